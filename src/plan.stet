@@ -1,0 +1,98 @@
+// What a planner enters: the grades, how people leave them, and how their posts are filled.
+import json { Json }
+
+// These two are far above any real payroll's numbers. They only keep arithmetic from overflowing.
+const max_count = 1_000_000_000
+type Money = Decimal(2)
+pub type Pay = Money where 0 < it <= 1_000_000_000_000
+
+pub type Count = Int where 1 <= it <= max_count
+pub type Months = Int where 0 <= it <= max_count
+pub type Percent = F64 where 0.0 <= it <= 100.0, "must be 0 to 100"
+
+// A whole number of months. Each from `min` to `max` is equally likely.
+pub data Delay { min: Months, max: Months } where min <= max, "min is above max"
+
+// The share who leave in a year, among those with at least `from_year` full years of service.
+pub data LeavingRate { from_year: Months, percent: Percent }
+
+pub type LeavingRates = List<LeavingRate>
+  where covers_every_tenure(it), "must begin at from_year 0, and go up from there"
+
+// Yearly pay at each step.
+pub type PaySteps = List<Pay>
+  where it.size > 0 and it.is_sorted(), "must have at least one step, and go from low to high"
+
+pub type Name = Text where not it.is_blank(), "can't be blank"
+
+pub data Grade {
+  name: Name,
+  positions: Count,
+  pay_steps: PaySteps,
+  months_per_step: Count = 12,
+  budget_pay: Pay?,
+  min_months_in_grade: Months = 0,
+  percent_from_within: Percent = 0.0,
+  months_to_promote: Delay = Delay { min: 0, max: 0 },
+  months_to_offer: Delay,
+  months_to_start: Delay,
+  leaving: LeavingRates?,
+}
+
+pub data Freeze { first_month: Count, months: Count }
+
+// The grades go from lowest to highest.
+pub data Plan { months: Count, freeze: Freeze, leaving: LeavingRates, grades: List<Grade> }
+
+Plan is Json
+
+pub data InvalidPlan { message: Text }
+
+fn covers_every_tenure(rates: [LeavingRate]) -> Bool {
+  rates.size > 0
+    and rates[0].from_year == 0
+    and every i in 1..rates.size { rates[i - 1].from_year < rates[i].from_year }
+}
+
+pub fn Freeze.last_month(self) -> Int { @first_month + @months - 1 }
+
+pub fn Freeze.covers(self, month: Int) -> Bool {
+  claim result == (0 <= month - @first_month < @months)
+
+  @first_month <= month <= @last_month()
+}
+
+pub fn Grade.top_pay(self) -> Pay { @pay_steps[@pay_steps.size - 1] }
+
+// Without a `budget_pay` this is the middle step, or the lower of the middle two.
+pub fn Grade.budgeted_pay(self) -> Pay { @budget_pay else @pay_steps[(@pay_steps.size - 1) / 2] }
+
+pub fn Plan.positions(self) -> Int { @grades.sum(grade => grade.positions) }
+
+// Finds a mistake that involves more than one field.
+fn Plan.mistake(self) -> Text? {
+  lowest = @grades.first() else return "the plan has no grades"
+  if lowest.percent_from_within > 0.0 {
+    return "{lowest.name} is the lowest grade, so it can't be filled from within"
+  }
+
+  if @freeze.first_month > @months { return "the freeze begins after the last month" }
+
+  var names = Set<Text>()
+  for at, grade in @grades {
+    if names.has(grade.name) { return "two grades are named {grade.name}" }
+    names.add(grade.name)
+    if at > 0 and grade.top_pay() < @grades[at - 1].top_pay() {
+      return "{grade.name}'s top step pays less than {@grades[at - 1].name}'s: "
+        + "list the grades from lowest to highest"
+    }
+  }
+
+  none
+}
+
+pub fn parse(source: [u8]) -> Plan {
+  plan = json.decode_strict<Plan>(source) catch e { fail InvalidPlan { message: "{e}" } }
+  if plan.mistake() is some(message) { fail InvalidPlan { message } }
+  plan
+}

@@ -1,0 +1,68 @@
+import ./samples { small, small_json }
+
+const company: [u8] = embed "../examples/company.json"
+
+fn refusal(source: Str) -> Text {
+  _ = parse(source) catch e { return e.message }
+  "accepted"
+}
+
+fn refusal_with(original: Str, changed: Str) -> Text {
+  refusal(small_json.replace(original, changed))
+}
+
+test "the example plan is valid" { expect parse(company).positions() == 10_000 }
+
+test "the budget is the middle step unless the plan gives one" {
+  grades = small().grades
+  expect grades[0].budgeted_pay() == 30_000 and grades[1].budgeted_pay() == 33_000
+  expect Grade { ..grades[0], budget_pay: 31_000.50 }.budgeted_pay() == 31_000.50
+}
+
+test "a freeze covers its first and last months" {
+  freeze = Freeze { first_month: 4, months: 2 }
+  expect [3, 4, 5, 6].map(month => freeze.covers(month)) == [false, true, true, false]
+}
+
+test "a bad value is refused with its place" {
+  expect refusal_with(`"positions": 8`, `"positions": 0`)
+    == `"grades[1].positions": must be 1 to 1000000000`
+  expect refusal_with(`"percent": 30`, `"percent": 101`) == `"leaving[0].percent": must be 0 to 100`
+  expect refusal_with(`"percent": 30`, `"percent": "NaN"`)
+    == `"leaving[0].percent": must be 0 to 100`
+  expect refusal_with(`"from_year": 0`, `"from_year": 1`)
+    == `"leaving": must begin at from_year 0, and go up from there`
+  expect refusal_with(`"from_year": 2`, `"from_year": 0`)
+    == `"leaving": must begin at from_year 0, and go up from there`
+  expect refusal_with("[33000, 48000]", "[]")
+    == `"grades[1].pay_steps": must have at least one step, and go from low to high`
+  expect refusal_with("[33000, 48000]", "[48000, 33000]")
+    == `"grades[1].pay_steps": must have at least one step, and go from low to high`
+  expect refusal_with("33000", "-5")
+    == `"grades[1].pay_steps[0]": must be more than 0 and at most 1000000000000`
+  expect refusal_with(`"min": 2`, `"min": 4`) == `"grades[1].months_to_offer": min is above max`
+  expect refusal_with("min_months_in_grade", "min_months")
+    == `"grades[0]": line 7: the name at column 6 isn't allowed here. Did you mean min_months_in_grade?`
+}
+
+test "fields that contradict each other are refused" {
+  expect refusal_with("Lead", "Clerk") == "two grades are named Clerk"
+  expect refusal_with("48000", "35000")
+    == "Lead's top step pays less than Clerk's: list the grades from lowest to highest"
+  expect refusal_with("min_months_in_grade", "percent_from_within")
+    == "Clerk is the lowest grade, so it can't be filled from within"
+  expect refusal_with(`"first_month": 4`, `"first_month": 18`) == "accepted"
+  expect refusal_with(`"first_month": 4`, `"first_month": 19`)
+    == "the freeze begins after the last month"
+  expect refusal(json.encode(Plan { ..small(), grades: [] })) == "the plan has no grades"
+}
+
+test "a damaged plan is read or refused, with no panic" (position: u16, new_byte: u8?) {
+  var source = copy small_json.bytes
+  at = Int(position) % source.size
+  if new_byte is some(byte) { source[at] = byte } else { source.truncate(at) }
+  _ = parse(source) catch e {
+    expect not e.message.is_empty()
+    return
+  }
+}
