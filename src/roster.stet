@@ -1,0 +1,189 @@
+// Who holds each post. A roster changes only through the methods here, so the claims on its type
+// cover every trial, whatever the simulation chooses to do.
+import ./plan { Freeze, Months }
+
+// The projection begins in month 1, and earlier months are the invented past.
+pub data Person { id: Int, hired: Int, entered_grade: Int, first_step: Size }
+
+// The departure that a vacancy goes back to, through any number of promotions.
+pub data Chain { grade: Size, began: Int }
+
+pub type Route = within | outside
+
+// `due` is the first month in which the promotion or the offer can be made.
+pub data Search { route: Route, due: Int }
+
+pub type Status = held(Person) | open(Search, Chain) | accepted(start: Int)
+pub data Post { grade: Size, status: Status }
+
+pub type Roster {
+  pub readonly month: Int,
+  pub readonly posts: List<Post>,
+  pub readonly min_months_in_grade: List<Months>,
+  pub readonly freeze: Freeze? = none,
+  pub readonly opening_headcount: Int,
+  pub readonly hires: Int = 0,
+  pub readonly departures: Int = 0,
+}
+  // Headcount changes by exactly hires minus departures.
+  claim @posts.count(post => post.status is :held(_)) == @opening_headcount + @hires - @departures
+
+  // Nobody holds two posts. Ids are given out in order, so none is used again.
+  claim every i in 0..@posts.size {
+    if @posts[i].status is :held(person) {
+      person.id < @opening_headcount + @hires
+        and every j in 0..@posts.size { i == j or not is_held_by(@posts[j], person.id) }
+    }
+  }
+
+  claim every post in @posts { post.grade < @min_months_in_grade.size }
+
+  // No start date passes without the hire.
+  claim every post in @posts {
+    if post.status is :accepted(start) { start > @month }
+  }
+
+  claim every method { keeps_the_posts(old self, self) }
+  claim every method { promotes_only_after_minimum(old self, self) }
+  claim every method { makes_no_offer_in_freeze(old self, self) }
+  claim every method { honors_accepted_offers(old self, self) }
+
+spec fn is_held_by(post: Post, id: Int) -> Bool { post.status is :held(person) and person.id == id }
+
+spec fn keeps_the_posts(was: Roster, now: Roster) -> Bool {
+  now.posts.size == was.posts.size
+    and now.min_months_in_grade == was.min_months_in_grade
+    and every i in 0..was.posts.size { now.posts[i].grade == was.posts[i].grade }
+}
+
+// Whoever is there both before and after has either stayed just as they were, or has served the
+// minimum and gone up one grade, where their time in grade begins again.
+spec fn promotes_only_after_minimum(was: Roster, now: Roster) -> Bool {
+  every i, from in was.posts {
+    every j, to in now.posts {
+      if from.status is :held(before) and to.status is :held(after) and before.id == after.id {
+        (i == j and after == before)
+          or (to.grade == from.grade + 1
+            and after.entered_grade == now.month
+            and was.min_months_in_grade.get(from.grade) is some(minimum)
+            and now.month - before.entered_grade >= minimum)
+      }
+    }
+  }
+}
+
+// In a frozen month, every accepted offer and every newcomer goes back to an earlier offer.
+spec fn makes_no_offer_in_freeze(was: Roster, now: Roster) -> Bool {
+  if now.freeze is some(freeze) and 0 <= now.month - freeze.first_month < freeze.months {
+    every i, post in now.posts {
+      is_from_outside = match post.status {
+        :accepted(_) => true
+        :held(person) => person.id >= was.opening_headcount + was.hires
+        :open(_, _) => false
+      }
+
+      not is_from_outside or (was.posts.get(i) is some(before) and before.status is :accepted(_))
+    }
+  } else {
+    true
+  }
+}
+
+spec fn honors_accepted_offers(was: Roster, now: Roster) -> Bool {
+  every i, before in was.posts {
+    if before.status is :accepted(start) {
+      now.posts.get(i) is some(after)
+        and if now.month < start {
+          after == before
+        } else {
+          after.status is :held(person)
+            and person.hired == start
+            and person.id >= was.opening_headcount + was.hires
+        }
+    }
+  }
+}
+
+fn Person.new(id: Int, hired: Int) -> Person {
+  Person { id, hired, entered_grade: hired, first_step: 0 }
+}
+
+// Someone who was hired straight into a grade before the roster began.
+pub data Founder { grade: Size, months_served: Months }
+
+// Makes a post for each founder, so none is empty.
+pub fn Roster.new(month: Int, min_months_in_grade: [Months], founders: [Founder]) -> Roster {
+  require founders.all(founder => founder.grade < min_months_in_grade.size)
+
+  var posts = List<Post>()
+  for id, founder in founders {
+    person = Person.new(id, month - founder.months_served)
+    posts.push(Post { grade: founder.grade, status: :held(person) })
+  }
+
+  Roster { month, posts, min_months_in_grade, opening_headcount: posts.size }
+}
+
+pub fn Roster.is_frozen(self) -> Bool { @freeze is some(freeze) and freeze.covers(@month) }
+
+// Says whether the post has a holder who has served the minimum time in its grade.
+pub fn Roster.is_eligible(self, at: Size) -> Bool {
+  post = @posts[at]
+  post.status is :held(person) and @month - person.entered_grade >= @min_months_in_grade[post.grade]
+}
+
+pub fn Roster.set_freeze(edit self, freeze: Freeze) { @freeze = freeze }
+
+// Moves on a month, and starts everyone who agreed to start in it.
+pub fn Roster.next_month(edit self) {
+  claim @month == old @month + 1
+
+  @month += 1
+  for at in 0..@posts.size {
+    if @posts[at].status is :accepted(start) and start == @month {
+      @posts[at].status = :held(Person.new(@opening_headcount + @hires, @month))
+      @hires += 1
+    }
+  }
+}
+
+// The holder leaves the company, which begins a chain.
+pub fn Roster.depart(edit self, at: Size, search: Search) {
+  require @posts[at].status is :held(_)
+
+  @posts[at].status = :open(search, Chain { grade: @posts[at].grade, began: @month })
+  @departures += 1
+}
+
+// Moves someone up into an open post. The chain moves down to the post that they leave.
+pub fn Roster.promote(edit self, from: Size, to: Size, first_step: Size, search: Search) {
+  require @is_eligible(from)
+  require @posts[to].grade == @posts[from].grade + 1
+
+  :held(person) = @posts[from].status else panic("an eligible post is held")
+  :open(_, chain) = @posts[to].status else panic("a promotion is into an open post")
+  @posts[to].status = :held(Person { ..person, entered_grade: @month, first_step })
+  @posts[from].status = :open(search, chain)
+}
+
+pub fn Roster.search_again(edit self, at: Size, search: Search) {
+  :open(_, chain) = @posts[at].status else panic("a search is for an open post")
+  @posts[at].status = :open(search, chain)
+}
+
+// Offers an open post to an outsider, who accepts. Returns false if a freeze blocks the offer.
+pub fn Roster.offer(edit self, at: Size, months_to_start: Months) -> Bool {
+  require @posts[at].status is :open(_, _)
+  claim result == not @is_frozen()
+  claim if result { @posts[at].status is not :open(_, _) } else { @posts == old @posts }
+
+  if @is_frozen() { return false }
+  if months_to_start == 0 {
+    @posts[at].status = :held(Person.new(@opening_headcount + @hires, @month))
+    @hires += 1
+  } else {
+    @posts[at].status = :accepted(@month + months_to_start)
+  }
+
+  true
+}

@@ -1,0 +1,53 @@
+const search = Search { route: :outside, due: 0 }
+
+// In month 0, posts 0 and 1 are in the lower grade, whose minimum is a year, and post 2 is above.
+fn three_posts() -> Roster {
+  Roster.new(
+    0,
+    [12, 0],
+    [
+      Founder { grade: 0, months_served: 11 },
+      Founder { grade: 0, months_served: 12 },
+      Founder { grade: 1, months_served: 50 },
+    ],
+  )
+}
+
+test "someone is eligible from the month in which they reach the minimum" {
+  var roster = three_posts()
+  expect not roster.is_eligible(0) and roster.is_eligible(1)
+  roster.next_month()
+  expect roster.is_eligible(0)
+}
+
+test "a promotion passes the chain down, and keeps the person's hiring date" {
+  var roster = three_posts()
+  roster.depart(2, search)
+  roster.next_month()
+  roster.promote(1, 2, 3, search)
+  expect roster.posts[2].status
+    == :held(Person { id: 1, hired: -12, entered_grade: 1, first_step: 3 })
+  expect roster.posts[1].status == :open(search, Chain { grade: 1, began: 0 })
+  expect roster.departures == 1 and roster.hires == 0
+}
+
+test "a freeze blocks a new offer, and honors one that was accepted" {
+  var roster = three_posts()
+  roster.set_freeze(Freeze { first_month: 1, months: 2 })
+  roster.depart(0, search)
+  roster.depart(1, search)
+  expect roster.offer(0, 2)
+
+  roster.next_month()
+  expect not roster.offer(1, 0)
+  expect roster.posts[0].status == :accepted(2)
+
+  roster.next_month()
+  expect not roster.offer(1, 0)
+  expect roster.posts[0].status == :held(Person.new(3, 2))
+
+  roster.next_month()
+  expect roster.offer(1, 0)
+  expect roster.posts[1].status == :held(Person.new(4, 3))
+  expect roster.hires == 2 and roster.departures == 2
+}
