@@ -3,7 +3,7 @@ import json { Json }
 
 // These two are far above any real payroll's numbers. They only keep arithmetic from overflowing.
 const max_count = 1_000_000_000
-type Money = Decimal(2)
+pub type Money = Decimal(2)
 pub type Pay = Money where 0 < it <= 1_000_000_000_000
 
 pub type Count = Int where 1 <= it <= max_count
