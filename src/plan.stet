@@ -30,13 +30,13 @@ pub data Grade {
   positions: Count,
   pay_steps: PaySteps,
   months_per_step: Count = 12,
-  budget_pay: Pay?,
+  budget_pay: Pay? = none,
   min_months_in_grade: Months = 0,
   percent_from_within: Percent = 0.0,
   months_to_promote: Delay = Delay { min: 0, max: 0 },
   months_to_offer: Delay,
   months_to_start: Delay,
-  leaving: LeavingRates?,
+  leaving: LeavingRates? = none,
 }
 
 pub data Freeze { first_month: Count, months: Count }

@@ -1,5 +1,5 @@
 // Plans that several modules' tests share.
-import ./plan { Plan }
+import ./plan { Delay, Freeze, Grade, LeavingRate, LeavingRates, Money, Pay, Plan }
 
 pub const small_json = `
   {
@@ -19,4 +19,83 @@ pub const small_json = `
 
 pub fn small() -> Plan {
   plan.parse(small_json) catch e { panic("the sample is valid") }
+}
+
+pub fn exactly(months: Int) -> Delay { Delay { min: months, max: months } }
+
+pub fn leaving_at(percent: F64) -> LeavingRates { [LeavingRate { from_year: 0, percent }] }
+
+// A grade with one step and no delays, that's filled from outside.
+pub fn plain_grade(name: Str, positions: Int, pay: Pay) -> Grade {
+  Grade {
+    name,
+    positions,
+    pay_steps: [pay],
+    months_to_offer: exactly(0),
+    months_to_start: exactly(0),
+  }
+}
+
+// A plan for a year, with a freeze in months 4 to 6.
+pub fn plan_of(grades: [Grade], percent_leaving: F64) -> Plan {
+  Plan {
+    months: 12,
+    freeze: Freeze { first_month: 4, months: 3 },
+    leaving: leaving_at(percent_leaving),
+    grades,
+  }
+}
+
+type Few = Int where 0 <= it <= 4
+type Share = Int where 0 <= it <= 100
+
+// What a test generates to get a small plan, with any mix of delays, rates and shares.
+pub data GradeShape {
+  positions: Few,
+  steps: Few,
+  min_quarters: Few,
+  within: Share,
+  delays: [(Few, Few); 3],
+  leaving: (Share, Share)?,
+}
+
+pub data PlanShape {
+  lowest: GradeShape,
+  higher: [GradeShape?; 4],
+  leaving: Share,
+  freeze_from: Few,
+  freeze_quarters: Few,
+}
+
+fn GradeShape.grade(self, index: Int) -> Grade {
+  delays = @delays.map(((least, extra)) => Delay { min: least, max: least + extra })
+  Grade {
+    name: "G{index}",
+    positions: 1 + 2 * @positions,
+    pay_steps: List.filled_by(
+      1 + @steps,
+      step => Money.units(1_200_000 * (5 + index - @steps + step)),
+    ),
+    months_per_step: 5,
+    budget_pay: 40_000.01,
+    min_months_in_grade: 3 * @min_quarters,
+    percent_from_within: if index == 0 { 0.0 } else { F64(@within) },
+    months_to_promote: delays[0],
+    months_to_offer: delays[1],
+    months_to_start: delays[2],
+    leaving: @leaving.map(((early, late)) => {
+      leaving_at(F64(early)) + [LeavingRate { from_year: 1, percent: F64(late) }]
+    }),
+  }
+}
+
+pub fn PlanShape.plan(self) -> Plan {
+  var grades: List<Grade> = [@lowest.grade(0)]
+  for shape in @higher.filter_map(shape => shape) { grades.push(shape.grade(grades.size)) }
+  Plan {
+    months: 20,
+    freeze: Freeze { first_month: 1 + @freeze_from, months: 1 + 3 * @freeze_quarters },
+    leaving: leaving_at(F64(@leaving)),
+    grades,
+  }
 }

@@ -1,0 +1,135 @@
+// Invents a workforce, and advances it a month at a time.
+import random { Rng }
+import ./leaving { Leaving }
+import ./pay
+import ./plan { Delay, Grade, Months, Plan }
+import ./roster { Chain, Founder, Roster, Search }
+
+// How long an invented workforce runs before month 1, so that its careers, pay steps and open posts
+// come from the plan's own rates.
+const settling_months = 20 * 12
+
+pub type Event =
+  | departed(grade: Size)
+  | promoted(from_grade: Size, months_in_grade: Int)
+  | offered(grade: Size, chain: Chain, start: Int)
+
+// A grade's posts are `first_post..end_post` in the roster.
+data Level { grade: Grade, first_post: Size, end_post: Size, leaving: Leaving }
+
+pub type Company {
+  levels: List<Level>,
+  pub readonly roster: Roster,
+  // This gives one draw to each post in each month, held or not. So a run with a freeze and one
+  // without get the same luck in who leaves, and the difference between them is the freeze's doing.
+  leaving_rng: Rng,
+  filling_rng: Rng,
+}
+
+// Returns a workforce at the end of month 0. Each trial of each seed has its own.
+pub fn Company.invent(plan: Plan, seed: Int, trial: Int) -> Company {
+  var company = Company.found(plan, seed, trial, -settling_months)
+  for _ in 0..settling_months { _ = company.advance() }
+  company
+}
+
+// Returns a company with every post held by someone who was hired straight into it.
+fn Company.found(plan: Plan, seed: Int, trial: Int, month: Int) -> Company {
+  var filling_rng = random.stream(seed, 2 * trial)
+  var levels = List<Level>(), founders = List<Founder>()
+  for index, grade in plan.grades {
+    leaving = Leaving.new(grade.leaving else plan.leaving)
+    first_post = founders.size
+    for months_served in leaving.draw_tenures(grade.positions, edit filling_rng) {
+      founders.push(Founder { grade: index, months_served })
+    }
+
+    levels.push(Level { grade, first_post, end_post: founders.size, leaving })
+  }
+
+  roster = Roster.new(month, plan.grades.map(grade => grade.min_months_in_grade), founders)
+  Company { levels, roster, leaving_rng: random.stream(seed, 2 * trial + 1), filling_rng }
+}
+
+pub fn Company.set_freeze(edit self, freeze: plan.Freeze) { @roster.set_freeze(freeze) }
+
+// Runs the next month. Everything happens on its first day, so the roster afterward is who is paid.
+pub fn Company.advance(edit self) -> List<Event> {
+  var events = List<Event>()
+  @roster.next_month()
+  for index in 0..@levels.size { @take_departures(index, edit events) }
+
+  // From the top down, so that a chain with no delays runs its whole length in one month.
+  for index in reverse 0..@levels.size {
+    if index > 0 { @promote_into(index, edit events) }
+    @make_offers(index, edit events)
+  }
+
+  events
+}
+
+fn draw(delay: Delay, edit rng: Rng) -> Months { rng.between(delay.min, delay.max) }
+
+fn outside_search(grade: Grade, month: Int, edit rng: Rng) -> Search {
+  Search { route: :outside, due: month + draw(grade.months_to_offer, edit rng) }
+}
+
+// Decides how a post that has just opened will be filled.
+fn new_search(grade: Grade, month: Int, edit rng: Rng) -> Search {
+  if rng.chance(grade.percent_from_within / 100.0) {
+    Search { route: :within, due: month + draw(grade.months_to_promote, edit rng) }
+  } else {
+    outside_search(grade, month, edit rng)
+  }
+}
+
+fn Company.take_departures(edit self, index: Size, edit events: List<Event>) {
+  level = @levels[index]
+  month = @roster.month
+  for at in level.first_post..level.end_post {
+    luck = @leaving_rng.float()
+    :held(person) = @roster.posts[at].status else continue
+    if level.leaving.leaves(month - person.hired, luck) {
+      @roster.depart(at, new_search(level.grade, month, edit @filling_rng))
+      events.push(:departed(index))
+    }
+  }
+}
+
+fn Company.promote_into(edit self, index: Size, edit events: List<Event>) {
+  level = @levels[index]
+  below = @levels[index - 1]
+  month = @roster.month
+  var candidates = List<Size>()
+  for at in below.first_post..below.end_post {
+    if @roster.is_eligible(at) { candidates.push(at) }
+  }
+
+  for to in level.first_post..level.end_post {
+    if not (@roster.posts[to].status is :open(Search { route: :within, due }, _) and due <= month) {
+      continue
+    }
+
+    if candidates.is_empty() {
+      @roster.search_again(to, outside_search(level.grade, month, edit @filling_rng))
+      continue
+    }
+
+    from = candidates.swap_remove(@filling_rng.below(candidates.size))
+    :held(person) = @roster.posts[from].status else panic("a candidate holds a post")
+    step = pay.step_on_promotion(level.grade, pay.current(below.grade, person, month))
+    events.push(:promoted(index - 1, month - person.entered_grade))
+    @roster.promote(from, to, step, new_search(below.grade, month, edit @filling_rng))
+  }
+}
+
+fn Company.make_offers(edit self, index: Size, edit events: List<Event>) {
+  level = @levels[index]
+  month = @roster.month
+  for at in level.first_post..level.end_post {
+    :open(Search { route: :outside, due }, chain) = @roster.posts[at].status else continue
+    if due > month { continue }
+    notice = draw(level.grade.months_to_start, edit @filling_rng)
+    if @roster.offer(at, notice) { events.push(:offered(index, chain, month + notice)) }
+  }
+}
