@@ -1,0 +1,123 @@
+// Runs the trials, and adds up what happens in each.
+import parallel
+import ./company { Company, Event }
+import ./pay
+import ./plan { Count, Pay, Plan }
+import ./roster { Roster }
+
+pub table Scenario | title: Str {
+  no_freeze        | "No freeze"
+  freeze           | "With freeze"
+}
+
+// Why a post is empty.
+pub table Wait | title: Str {
+  promotion    | "Waiting for a promotion"
+  search       | "Searching outside"
+  freeze       | "Offer blocked by the freeze"
+  notice       | "Offer accepted, not yet started"
+}
+
+pub data MonthTotals { wages: F64 = 0.0, empty_posts: Int = 0, hires: Int, departures: Int }
+
+// One grade's totals over the whole projection.
+pub data GradeTotals {
+  empty_months: [Int; 4] = [0; 4],  // by Wait
+  paid_over_budget: F64 = 0.0,      // to those in post, and negative if they earn less
+  outside_offers: Int = 0,
+  promoted_out: Int = 0,
+  months_before_promotion: Int = 0,
+  // These count the chains that began in this grade, when the offer that ends them is accepted.
+  chains: Int = 0,
+  chain_jobs: Int = 0,
+  chain_months: Int = 0,
+  longest_chain: Int = 0,
+}
+
+pub data Outcome { months: List<MonthTotals>, grades: List<GradeTotals> }
+
+// Both outcomes begin from the same workforce.
+pub data Trial { no_freeze: Outcome, freeze: Outcome }
+
+pub fn Trial.outcome(self, scenario: Scenario) -> read Outcome {
+  match scenario {
+    :no_freeze => @no_freeze
+    :freeze => @freeze
+  }
+}
+
+pub fn Outcome.wages(self) -> F64 { @months.sum(month => month.wages) }
+
+// Pay is exact in the plan. It becomes a float here, as all that follows is statistics.
+pub fn monthly(yearly: Pay) -> F64 { F64(yearly.units) / 1200.0 }
+
+fn Outcome.count_event(edit self, event: Event) {
+  match event {
+    :departed(_) => {}
+    :promoted(from_grade, months_in_grade) => {
+      @grades[from_grade].promoted_out += 1
+      @grades[from_grade].months_before_promotion += months_in_grade
+    }
+    :offered(grade, chain, start) => {
+      @grades[grade].outside_offers += 1
+      jobs = chain.grade - grade + 1  // Each promotion moves a chain down by one grade.
+      edit origin = @grades[chain.grade]
+      origin.chains += 1
+      origin.chain_jobs += jobs
+      origin.chain_months += start - chain.began
+      origin.longest_chain = max(origin.longest_chain, jobs)
+    }
+  }
+}
+
+fn Outcome.count_posts(edit self, plan: Plan, roster: Roster, edit month: MonthTotals) {
+  budgets = plan.grades.map(grade => monthly(grade.budgeted_pay()))
+  for post in roster.posts {
+    edit totals = @grades[post.grade]
+    wait: Wait = match post.status {
+      :held(person) => {
+        wage = monthly(pay.current(plan.grades[post.grade], person, roster.month))
+        month.wages += wage
+        totals.paid_over_budget += wage - budgets[post.grade]
+        continue
+      }
+      :open(search, _) if search.route is :within => :promotion
+      // Only a freeze leaves a post open once its offer is due.
+      :open(search, _) => if search.due > roster.month { :search } else { :freeze }
+      :accepted(_) => :notice
+    }
+
+    month.empty_posts += 1
+    totals.empty_months[Int(wait)] += 1
+  }
+}
+
+fn project(plan: Plan, take company: Company) -> Outcome {
+  var outcome = Outcome { months: [], grades: List.filled(plan.grades.size, GradeTotals {}) }
+  for _ in 0..plan.months {
+    hires_before = company.roster.hires
+    departures_before = company.roster.departures
+    for event in company.advance() { outcome.count_event(event) }
+
+    var month = MonthTotals {
+      hires: company.roster.hires - hires_before,
+      departures: company.roster.departures - departures_before,
+    }
+
+    outcome.count_posts(plan, company.roster, edit month)
+    outcome.months.push(month)
+  }
+
+  outcome
+}
+
+fn run_one(plan: Plan, seed: Int, index: Int) -> Trial {
+  var company = Company.invent(plan, seed, index)
+  no_freeze = project(plan, copy company)
+  company.set_freeze(plan.freeze)
+  Trial { no_freeze, freeze: project(plan, company) }
+}
+
+pub fn run(plan: Plan, seed: Int, count: Count) -> List<Trial> {
+  parallel.filled_by(count, index => run_one(plan, seed, index))
+}

@@ -1,0 +1,84 @@
+import ./plan { Delay, Grade }
+import ./samples { PlanShape, exactly, leaving_at, plain_grade, plan_of, small }
+
+test "where nobody leaves, every post is paid every month" {
+  trial = run_one(plan_of([plain_grade("A", 10, 12_000)], 0.0), 1, 0)
+  expect trial.freeze == trial.no_freeze
+  expect trial.freeze.months
+    == List.filled(12, MonthTotals { wages: 10_000.0, hires: 0, departures: 0 })
+}
+
+// Each holder works a month and leaves, and the post then takes a month to offer and two to start.
+// So the one post is held in months 0, 4, 8 and 12, and offered in months 2, 6 and 10.
+test "a worked example of a freeze" {
+  grade = Grade {
+    ..plain_grade("A", 1, 12_000),
+    months_to_offer: exactly(1),
+    months_to_start: exactly(2),
+  }
+
+  trial = run_one(plan_of([grade], 100.0), 1, 0)
+  expect trial.no_freeze.months.map(month => month.hires) == [0, 0, 0, 1, 0, 0, 0, 1, 0, 0, 0, 1]
+  expect trial.no_freeze.grades[0].empty_months == [0, 3, 0, 6]
+  expect trial.no_freeze.grades[0].chains == 3 and trial.no_freeze.grades[0].chain_months == 9
+
+  // In the freeze, month 4's start is honored, and month 6's offer waits until month 7.
+  expect trial.freeze.months.map(month => month.hires) == [0, 0, 0, 1, 0, 0, 0, 0, 1, 0, 0, 0]
+  expect trial.freeze.grades[0].empty_months == [0, 3, 1, 6]
+  expect trial.freeze.wages() == 2000.0
+}
+
+test "headcount and money add up" (shape: PlanShape, seed: u8) {
+  plan = shape.plan()
+  outcome = run_one(plan, seed, 0).outcome(each(Scenario.all))
+  for at in 1..plan.months {
+    month = outcome.months[at]
+    expect outcome.months[at - 1].empty_posts - month.empty_posts == month.hires - month.departures
+  }
+
+  var explained = 0.0
+  for index, totals in outcome.grades {
+    grade = plan.grades[index]
+    held_months = grade.positions * plan.months - totals.empty_months.sum()
+    explained += F64(held_months) * monthly(grade.budgeted_pay()) + totals.paid_over_budget
+  }
+
+  expect (explained - outcome.wages()).abs() < 0.001
+}
+
+test "the two scenarios are the same until the freeze" (shape: PlanShape, seed: u8) {
+  plan = shape.plan()
+  trial = run_one(plan, seed, 0)
+  before = plan.freeze.first_month - 1
+  expect trial.freeze.months[..before] == trial.no_freeze.months[..before]
+  expect trial.no_freeze.grades.all(grade => grade.empty_months[Int(Wait.freeze)] == 0)
+}
+
+test "trials give the same results in parallel as one at a time" {
+  expect run(small(), 5, 6) == List.filled_by(6, index => run_one(small(), 5, index))
+}
+
+fn is_near(measured: F64, expected: F64) -> Bool { (measured / expected - 1.0).abs() < 0.04 }
+
+// The expected values come from queueing theory, and not from this program.
+test "long-run averages match the plan's rates" {
+  lower = Grade { ..plain_grade("A", 600, 12_000), months_to_offer: Delay { min: 1, max: 5 } }
+  upper = Grade { ..plain_grade("B", 300, 24_000), percent_from_within: 60.0 }
+  outcome = run_one(Plan { ..plan_of([lower, upper], 40.0), months: 600 }, 1, 0).no_freeze
+  [a, b] = outcome.grades else panic("there are two grades")
+
+  chance = 1.0 - 0.6.pow(1.0 / 12.0)
+  expect is_near(F64(b.chains), 300.0 * 600.0 * chance)
+  expect is_near(F64(a.promoted_out) / F64(b.chains), 0.6)
+  expect is_near(F64(b.chain_jobs) / F64(b.chains), 1.6)
+  expect is_near(F64(b.chain_months) / F64(b.chains), 0.6 * 3.0)
+  expect b.longest_chain == 2 and a.longest_chain == 1
+
+  // Each opening in A lasts three months on average.
+  expect is_near(F64(a.empty_months.sum()), 3.0 * F64(a.outside_offers))
+
+  // Promotion is by lot, so the promoted have served as long as anyone does in A.
+  held_months = 600 * 600 - a.empty_months.sum()
+  stay = F64(held_months) / F64(a.outside_offers)
+  expect is_near(F64(a.months_before_promotion) / F64(a.promoted_out), stay)
+}
