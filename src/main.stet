@@ -1,15 +1,19 @@
-// payroll PLAN
+// payroll PLAN [--trials N] [--seed N]
 //
 // Reads a plan, and prints its projection. This is the only module that does input or output.
 import cli
 import io
 import system
 import ./plan
+import ./report { Report }
+import ./trials
 
 // Projects a payroll by simulating departures, promotions and the vacancies that they open, with
 // and without a hiring freeze.
 data Options {
-  plan: cli.FileOrDash,  // the plan as JSON, or - for standard input
+  plan: cli.FileOrDash,      // the plan as JSON, or - for standard input
+  trials: plan.Count = 200,  // how many workforces to invent and project
+  seed: Int = 1,             // the same seed gives the same report
 }
 
 Options is cli.Cli { plan as "PLAN" }
@@ -26,7 +30,8 @@ fn main() -> u8 {
   }
 
   entered = plan.parse(source) catch e { return report_error(1, e.message) }
-  output = "{entered.positions().with_commas()} positions\n"
+  results = trials.run(entered, options.seed, options.trials)
+  output = Report { plan: entered, seed: options.seed, trials: results }.text()
   io.with_stdout(add => add(output)) catch e {
     return report_error(3, "the output is incomplete: {e.text()}")
   }

@@ -14,12 +14,22 @@ test "a plan is read from a file or from standard input" with scenarios {
   })
 }
 
+test "a seed gives the same report each time, and another seed doesn't" with scenarios {
+  with_tool(() => {
+    first = run_command("plan.json --trials 5 --seed 9").stdout
+    expect first.contains("5 trials with seed 9")
+    expect run_command("plan.json --trials 5 --seed 9").stdout == first
+    expect run_command("plan.json --trials 5 --seed -9").stdout.lines()[2..] != first.lines()[2..]
+  })
+}
+
 test "a bad plan exits with 1, and a bad command line with 2" with scenarios {
   with_tool(() => {
     expect run_command("-", input: small_json.replace(`"first_month": 4`, `"first_month": 99`))
       == CommandResult { exit_code: 1, stderr: "payroll: the freeze begins after the last month\n" }
     expect run_command("x")
       == CommandResult { exit_code: 2, stderr: "payroll: \"x\": no such file or folder\n" }
+    expect run_command("plan.json --trials 0").exit_code == 2
     expect run_command("").exit_code == 2
     expect run_command("--help").stdout.contains("usage")
   })

@@ -12,10 +12,10 @@ pub table Scenario | title: Str {
 
 // Why a post is empty.
 pub table Wait | title: Str {
-  promotion    | "Waiting for a promotion"
-  search       | "Searching outside"
-  freeze       | "Offer blocked by the freeze"
-  notice       | "Offer accepted, not yet started"
+  promotion    | "waiting for a promotion"
+  search       | "searching outside"
+  freeze       | "offer blocked by the freeze"
+  notice       | "offer accepted, not yet started"
 }
 
 pub data MonthTotals { wages: F64 = 0.0, empty_posts: Int = 0, hires: Int, departures: Int }

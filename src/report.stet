@@ -1,0 +1,127 @@
+// The report for people to read.
+import unicode
+import ./figures { Scale }
+import ./plan { Plan }
+import ./trials { Outcome, Scenario, Trial, Wait, monthly }
+
+// There is at least one trial.
+pub data Report { plan: read Plan, seed: Int, trials: [Trial] }
+
+pub fn Report.text(self) -> Text { [@heading(), @wage_cost(), @budget_gap()].join("\n") }
+
+fn Report.heading(self) -> Text {
+  freeze = @plan.freeze
+  months = if freeze.months == 1 {
+    "month {freeze.first_month}"
+  } else {
+    "months {freeze.first_month} to {freeze.last_month()}"
+  }
+
+  """
+    {counted(@plan.positions(), "position")} over {counted(@plan.months, "month")}, with a freeze in {months}.
+    From {counted(@trials.size, "trial")} with seed {@seed}. A range is the median (10th to 90th percentile).
+
+    """
+}
+
+fn counted(count: Int, noun: Str) -> Text {
+  "{count.with_commas()} {noun}{if count == 1 { "" } else { "s" }}"
+}
+
+// Lays out a table with labels in its first column, and numbers in the others.
+fn section(title: Str, rows: [List<Text>]) -> Text {
+  alignments = List.filled_by(rows[0].size, at => if at == 0 { unicode.Align.left } else { :right })
+  "{title}\n{unicode.format_table(rows, alignments)}"
+}
+
+fn scenario_titles() -> List<Text> { Scenario.all.map(scenario => "{scenario.title}") }
+
+// Returns a cell for each scenario. A trial in which the measure is none is left out.
+fn Report.ranges(self, scale: Scale, measure: fn(Outcome) -> F64?) -> List<Text> {
+  Scenario.all.map(scenario => {
+    scale.range(@trials.filter_map(trial => measure(trial.outcome(scenario))))
+  })
+}
+
+fn Report.mean(self, scenario: Scenario, measure: fn(Outcome) -> F64) -> F64 {
+  @trials.sum(trial => measure(trial.outcome(scenario))) / F64(@trials.size)
+}
+
+fn Report.monthly_budget(self) -> F64 {
+  @plan.grades.sum(grade => F64(grade.positions) * monthly(grade.budgeted_pay()))
+}
+
+fn Report.money(self) -> Scale { Scale.for_money(12.0 * @monthly_budget()) }
+
+fn Report.wage_cost(self) -> Text {
+  var rows: List<List<Text>> = [["Period", "Budget"] + scenario_titles() + ["Freeze saves"]]
+  for start in 0..@plan.months by 12 {
+    end = min(start + 12, @plan.months)
+    part = if end - start < 12 { " ({counted(end - start, "month")})" } else { "" }
+    rows.push(@wage_row("Year {start / 12 + 1}{part}", start, end))
+  }
+
+  if @plan.months > 12 { rows.push(@wage_row("Total", 0, @plan.months)) }
+  section("Wage cost{@money().suffix}", rows)
+}
+
+fn wages_between(outcome: Outcome, start: Size, end: Size) -> F64 {
+  outcome.months[start..end].sum(month => month.wages)
+}
+
+fn Report.wage_row(self, label: Str, start: Size, end: Size) -> List<Text> {
+  money = @money()
+  savings = @trials.map(trial => {
+    wages_between(trial.no_freeze, start, end) - wages_between(trial.freeze, start, end)
+  })
+
+  var row: List<Text> = [label, money.number(@monthly_budget() * F64(end - start))]
+  row += @ranges(money, outcome => wages_between(outcome, start, end))
+  row.push(money.range(savings))
+  row
+}
+
+// What was budgeted for posts while they stood empty for this reason.
+fn Report.unspent(self, outcome: Outcome, wait: Wait) -> F64 {
+  var total = 0.0
+  for index, grade in @plan.grades {
+    total += F64(outcome.grades[index].empty_months[Int(wait)]) * monthly(grade.budgeted_pay())
+  }
+
+  total
+}
+
+// Returns the budget, each reason's effect, and the sum of those. They're means, since medians
+// wouldn't add up.
+fn Report.gap_column(self, scenario: Scenario) -> List<F64> {
+  var amounts: List<F64> = [@monthly_budget() * F64(@plan.months)]
+  for wait in Wait.all {
+    amounts.push(-@mean(scenario, outcome => @unspent(outcome, wait)))
+  }
+
+  amounts.push(@mean(scenario, outcome => outcome.grades.sum(grade => grade.paid_over_budget)))
+
+  // Rounding the running total, and not each line, makes the printed lines add up too.
+  var column = List<F64>(), total = 0.0
+  money = @money()
+  for amount in amounts {
+    column.push(money.round(total + amount) - money.round(total))
+    total += amount
+  }
+
+  column + [total]
+}
+
+fn Report.budget_gap(self) -> Text {
+  var labels: List<Text> = ["Budget, with every post filled"]
+  labels += Wait.all.map(wait => "Empty: {wait.title}")
+  labels += ["Pay above or below the budgeted rate", "Wage cost"]
+
+  columns = Scenario.all.map(scenario => @gap_column(scenario))
+  var rows: List<List<Text>> = [["Mean over the whole period"] + scenario_titles()]
+  for at, label in labels {
+    rows.push([label] + columns.map(column => @money().number(column[at])))
+  }
+
+  section("Why spending differs from the budget{@money().suffix}", rows)
+}

@@ -1,0 +1,63 @@
+import ./plan { Grade }
+import ./samples { PlanShape, exactly, plain_grade, plan_of }
+
+// The one post's holder always leaves after a month, so nothing is left to chance. It's held in
+// months 4, 8 and 12 without the freeze, and in months 4 and 9 with it.
+fn revolving_door() -> Plan {
+  grade = Grade {
+    ..plain_grade("Clerk", 1, 12_000),
+    budget_pay: 10_800,
+    months_to_offer: exactly(1),
+    months_to_start: exactly(2),
+  }
+
+  plan_of([grade], 100.0)
+}
+
+fn with_report(plan: Plan, look: fn(Report)) {
+  look(Report { plan, seed: 1, trials: trials.run(plan, 1, 3) })
+}
+
+// Returns a section's lines below its title and headings, with the padding taken out.
+fn rows_of(text: Str) -> List<Text> { text.lines()[2..].map(line => line.words().list().join(" ")) }
+
+test "wage cost and its gap from the budget, worked by hand" {
+  with_report(revolving_door(), report => {
+    expect rows_of(report.wage_cost())
+      == ["Year 1 10,800 3,000 (3,000 to 3,000) 2,000 (2,000 to 2,000) 1,000 (1,000 to 1,000)"]
+    expect rows_of(report.budget_gap()) == [
+      "Budget, with every post filled 10,800 10,800",
+      "Empty: waiting for a promotion 0 0",
+      "Empty: searching outside -2,700 -2,700",
+      "Empty: offer blocked by the freeze 0 -900",
+      "Empty: offer accepted, not yet started -5,400 -5,400",
+      "Pay above or below the budgeted rate 300 200",
+      "Wage cost 3,000 2,000",
+    ]
+  })
+}
+
+test "a part of a year has its own row and budget" {
+  with_report(Plan { ..plan_of([plain_grade("A", 1, 1200)], 0.0), months: 13 }, report => {
+    expect rows_of(report.wage_cost())[1..] == [
+      "Year 2 (1 month) 100 100 (100 to 100) 100 (100 to 100) 0 (0 to 0)",
+      "Total 1,300 1,300 (1,300 to 1,300) 1,300 (1,300 to 1,300) 0 (0 to 0)",
+    ]
+  })
+}
+
+test "the printed reasons add up to the wages that were paid" (shape: PlanShape) {
+  with_report(shape.plan(), report => {
+    for at, scenario in Scenario.all {
+      printed = rows_of(report.budget_gap()).map(row => {
+        cell = row.words().list().last_items(2)[at]
+        cell.replace(",", "").to_int() else panic("these plans' money has no decimals")
+      })
+
+      total = printed[printed.size - 1]
+      expect printed[..printed.size - 1].sum() == total
+      paid = report.mean(scenario, outcome => outcome.wages())
+      expect (F64(total) - paid / report.money().unit).abs() < 0.500_001
+    }
+  })
+}
