@@ -2,12 +2,19 @@
 import unicode
 import ./figures { Scale }
 import ./plan { Plan }
-import ./trials { Outcome, Scenario, Trial, Wait, monthly }
+import ./trials { GradeTotals, Outcome, Scenario, Trial, Wait, monthly }
 
 // There is at least one trial.
 pub data Report { plan: read Plan, seed: Int, trials: [Trial] }
 
-pub fn Report.text(self) -> Text { [@heading(), @wage_cost(), @budget_gap()].join("\n") }
+pub fn Report.text(self) -> Text {
+  var sections: List<Text> = [@heading(), @wage_cost(), @budget_gap(), @empty_posts()]
+  if @plan.grades.size > 1 {
+    sections += [@time_to_promotion(), @filled_from_within(), @chains()]
+  }
+
+  sections.join("\n")
+}
 
 fn Report.heading(self) -> Text {
   freeze = @plan.freeze
@@ -124,4 +131,103 @@ fn Report.budget_gap(self) -> Text {
   }
 
   section("Why spending differs from the budget{@money().suffix}", rows)
+}
+
+fn Report.empty_posts(self) -> Text {
+  months = F64(@plan.months)
+  var rows: List<List<Text>> = [["Grade", "Positions"] + scenario_titles()]
+  for index, grade in @plan.grades {
+    ranges = @ranges(:tenths, outcome => F64(outcome.grades[index].empty_months.sum()) / months)
+    rows.push([grade.name, grade.positions.with_commas()] + ranges)
+  }
+
+  positions = @plan.positions().with_commas()
+  all = @ranges(:tenths, outcome => F64(outcome.months.sum(month => month.empty_posts)) / months)
+  worst = @ranges(:tenths, outcome => F64(try outcome.months.map(month => month.empty_posts).max()))
+  rows.push(["All grades", positions] + all)
+  rows.push(["All, in the worst month", positions] + worst)
+  section("Empty posts in an average month", rows)
+}
+
+fn ratio(part: Int, whole: Int) -> F64? {
+  if whole == 0 { none } else { F64(part) / F64(whole) }
+}
+
+fn Report.time_to_promotion(self) -> Text {
+  var rows: List<List<Text>> = [["From", "Minimum"] + scenario_titles()]
+  for index, grade in @plan.grades[..@plan.grades.size - 1] {
+    ranges = @ranges(:tenths, outcome => {
+      totals = outcome.grades[index]
+      ratio(totals.months_before_promotion, totals.promoted_out)
+    })
+
+    rows.push([grade.name, grade.min_months_in_grade.with_commas()] + ranges)
+  }
+
+  section("Time to promotion: average months in grade, among those promoted", rows)
+}
+
+// Divides one total over all the trials by another.
+fn Report.pooled(
+  self,
+  scenario: Scenario,
+  part: fn(Outcome) -> Int,
+  whole: fn(Outcome) -> Int,
+) -> F64? {
+  ratio(
+    @trials.sum(trial => part(trial.outcome(scenario))),
+    @trials.sum(trial => whole(trial.outcome(scenario))),
+  )
+}
+
+fn tenths_or_none(value: F64?) -> Text { Scale.tenths.number(value else return "none") }
+
+// This shows where a grade falls short of its share because nobody below it is eligible.
+fn Report.filled_from_within(self) -> Text {
+  var rows: List<List<Text>> = [["Grade", "Planned"] + scenario_titles()]
+  for index in 1..@plan.grades.size {
+    grade = @plan.grades[index]
+    shares = Scenario.all.map(scenario => {
+      share = @pooled(
+        scenario,
+        outcome => 100 * outcome.grades[index - 1].promoted_out,
+        outcome => outcome.grades[index - 1].promoted_out + outcome.grades[index].outside_offers,
+      )
+      tenths_or_none(share)
+    })
+
+    rows.push([grade.name, Scale.tenths.number(grade.percent_from_within)] + shares)
+  }
+
+  section("Percent of jobs filled from within", rows)
+}
+
+fn Report.chains(self) -> Text {
+  var rows: List<List<Text>> = [
+    ["Departure from", "Chains", "Jobs opened", "Most jobs", "Months", "Months with freeze"],
+  ]
+  for index, grade in @plan.grades {
+    count = @mean(:no_freeze, outcome => F64(outcome.grades[index].chains))
+    jobs = @per_chain(:no_freeze, index, totals => totals.chain_jobs)
+    longest = @trials.map(trial => trial.no_freeze.grades[index].longest_chain).max()
+      else panic("there's at least one trial")
+    months =
+      Scenario.all.map(scenario => @per_chain(scenario, index, totals => totals.chain_months))
+    rows.push([grade.name, Scale.tenths.number(count), jobs, "{longest}"] + months)
+  }
+
+  section(
+    "Vacancy chains, until an outsider starts (means, with no freeze unless it says so)",
+    rows,
+  )
+}
+
+fn Report.per_chain(self, scenario: Scenario, grade: Size, total: fn(GradeTotals) -> Int) -> Text {
+  tenths_or_none(
+    @pooled(
+      scenario,
+      outcome => total(outcome.grades[grade]),
+      outcome => outcome.grades[grade].chains,
+    )
+  )
 }

@@ -1,5 +1,5 @@
 import ./plan { Grade }
-import ./samples { PlanShape, exactly, plain_grade, plan_of }
+import ./samples { PlanShape, exactly, leaving_at, plain_grade, plan_of }
 
 // The one post's holder always leaves after a month, so nothing is left to chance. It's held in
 // months 4, 8 and 12 without the freeze, and in months 4 and 9 with it.
@@ -60,4 +60,51 @@ test "the printed reasons add up to the wages that were paid" (shape: PlanShape)
       expect (F64(total) - paid / report.money().unit).abs() < 0.500_001
     }
   })
+}
+
+test "empty posts, worked by hand" {
+  with_report(revolving_door(), report => {
+    expect rows_of(report.empty_posts()) == [
+      "Clerk 1 0.8 (0.8 to 0.8) 0.8 (0.8 to 0.8)",
+      "All grades 1 0.8 (0.8 to 0.8) 0.8 (0.8 to 0.8)",
+      "All, in the worst month 1 1.0 (1.0 to 1.0) 1.0 (1.0 to 1.0)",
+    ]
+    expect not report.text().contains("Time to promotion")
+  })
+}
+
+// The lead leaves after a month, and two months later the clerk moves up and is replaced at once.
+// That's in months 3, 6, 9 and 12. With the freeze, month 6's clerk isn't replaced until month 7,
+// so the next is promoted after two months instead of three.
+fn two_rungs() -> Plan {
+  lead = Grade {
+    ..plain_grade("Lead", 1, 24_000),
+    percent_from_within: 100.0,
+    months_to_promote: exactly(2),
+    leaving: leaving_at(100.0),
+  }
+
+  plan_of([plain_grade("Clerk", 1, 12_000), lead], 0.0)
+}
+
+test "promotions and chains, worked by hand" {
+  with_report(two_rungs(), report => {
+    expect rows_of(report.time_to_promotion()) == ["Clerk 0 3.0 (3.0 to 3.0) 2.8 (2.8 to 2.8)"]
+    expect rows_of(report.filled_from_within()) == ["Lead 100.0 100.0 100.0"]
+    expect rows_of(report.chains()) == ["Clerk 0.0 none 0 none none", "Lead 4.0 2.0 2 2.0 2.3"]
+    expect rows_of(report.budget_gap())[1] == "Empty: waiting for a promotion -16,000 -16,000"
+  })
+}
+
+test "a minimum that nobody reaches shows as no promotions" {
+  var plan = two_rungs()
+  plan.grades[0].min_months_in_grade = 1000
+  with_report(plan, report => {
+    expect rows_of(report.time_to_promotion()) == ["Clerk 1,000 none none"]
+    expect rows_of(report.filled_from_within()) == ["Lead 100.0 0.0 0.0"]
+  })
+}
+
+test "any plan has a report" (shape: PlanShape) {
+  with_report(shape.plan(), report => { expect not report.text().contains("NaN") })
 }
