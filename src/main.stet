@@ -1,9 +1,10 @@
-// payroll PLAN [--trials N] [--seed N]
+// payroll PLAN [--trials N] [--seed N] [--monthly]
 //
 // Reads a plan, and prints its projection. This is the only module that does input or output.
 import cli
 import io
 import system
+import ./monthly
 import ./plan
 import ./report { Report }
 import ./trials
@@ -14,6 +15,7 @@ data Options {
   plan: cli.FileOrDash,      // the plan as JSON, or - for standard input
   trials: plan.Count = 200,  // how many workforces to invent and project
   seed: Int = 1,             // the same seed gives the same report
+  monthly: Bool,             // print each month's ranges as CSV, in place of the report
 }
 
 Options is cli.Cli { plan as "PLAN" }
@@ -31,7 +33,12 @@ fn main() -> u8 {
 
   entered = plan.parse(source) catch e { return report_error(1, e.message) }
   results = trials.run(entered, options.seed, options.trials)
-  output = Report { plan: entered, seed: options.seed, trials: results }.text()
+  output = if options.monthly {
+    monthly.as_csv(entered, results)
+  } else {
+    Report { plan: entered, seed: options.seed, trials: results }.text()
+  }
+
   io.with_stdout(add => add(output)) catch e {
     return report_error(3, "the output is incomplete: {e.text()}")
   }

@@ -23,6 +23,13 @@ test "a seed gives the same report each time, and another seed doesn't" with sce
   })
 }
 
+test "--monthly prints only CSV" with scenarios {
+  with_tool(() => {
+    output = run_command("plan.json --trials 5 --monthly").stdout
+    expect output.starts_with("month,scenario,") and output.lines().size == 1 + 18 * 10
+  })
+}
+
 test "a bad plan exits with 1, and a bad command line with 2" with scenarios {
   with_tool(() => {
     expect run_command("-", input: small_json.replace(`"first_month": 4`, `"first_month": 99`))
