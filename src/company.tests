@@ -110,7 +110,7 @@ test "an audit of each month agrees with the rules and the events" (shape: PlanS
 
     hires = after.count((id, _) => not before.has(id))
     expect hires
-      == was.posts.count(post => post.status == :accepted(month))
+      == was.posts.count(post => post.status is :accepted(start, _) and start == month)
         + events.count(event => event is :offered(_, _, start) and start == month)
     expect now.hires - was.hires == hires
     expect now.departures - was.departures == events.count(event => event is :departed(_))

@@ -88,11 +88,12 @@ fn Report.wage_row(self, label: Str, start: Size, end: Size) -> List<Text> {
   row
 }
 
-// What was budgeted for posts while they stood empty for this reason.
-fn Report.unspent(self, outcome: Outcome, wait: Wait) -> F64 {
+// What was budgeted for some of the months that posts stood empty, as a mean over the trials.
+fn Report.unspent(self, scenario: Scenario, empty_months: fn(GradeTotals) -> Int) -> F64 {
   var total = 0.0
   for index, grade in @plan.grades {
-    total += F64(outcome.grades[index].empty_months[Int(wait)]) * monthly(grade.budgeted_pay())
+    months = @mean(scenario, outcome => F64(empty_months(outcome.grades[index])))
+    total += months * monthly(grade.budgeted_pay())
   }
 
   total
@@ -103,7 +104,7 @@ fn Report.unspent(self, outcome: Outcome, wait: Wait) -> F64 {
 fn Report.gap_column(self, scenario: Scenario) -> List<F64> {
   var amounts: List<F64> = [@monthly_budget() * F64(@plan.months)]
   for wait in Wait.all {
-    amounts.push(-@mean(scenario, outcome => @unspent(outcome, wait)))
+    amounts.push(-@unspent(scenario, totals => totals.empty_months[Int(wait)]))
   }
 
   amounts.push(@mean(scenario, outcome => outcome.grades.sum(grade => grade.paid_over_budget)))
@@ -130,7 +131,13 @@ fn Report.budget_gap(self) -> Text {
     rows.push([label] + columns.map(column => @money().number(column[at])))
   }
 
+  knock_on = Scenario.all.map(scenario => {
+    @money().number(@unspent(scenario, totals => totals.empty_months_after_promotion))
+  })
+
   section("Why spending differs from the budget{@money().suffix}", rows)
+    + "Jobs opened by promotions make up {knock_on[0]} of the empty posts' pay, "
+    + "or {knock_on[1]} with the freeze.\n"
 }
 
 fn Report.empty_posts(self) -> Text {

@@ -33,6 +33,7 @@ test "wage cost and its gap from the budget, worked by hand" {
       "Empty: offer accepted, not yet started -5,400 -5,400",
       "Pay above or below the budgeted rate 300 200",
       "Wage cost 3,000 2,000",
+      "Jobs opened by promotions make up 0 of the empty posts' pay, or 0 with the freeze.",
     ]
   })
 }
@@ -49,7 +50,7 @@ test "a part of a year has its own row and budget" {
 test "the printed reasons add up to the wages that were paid" (shape: PlanShape) {
   with_report(shape.plan(), report => {
     for at, scenario in Scenario.all {
-      printed = rows_of(report.budget_gap()).map(row => {
+      printed = rows_of(report.budget_gap())[..7].map(row => {
         cell = row.words().list().last_items(2)[at]
         cell.replace(",", "").to_int() else panic("these plans' money has no decimals")
       })
@@ -93,6 +94,7 @@ test "promotions and chains, worked by hand" {
     expect rows_of(report.filled_from_within()) == ["Lead 100.0 100.0 100.0"]
     expect rows_of(report.chains()) == ["Clerk 0.0 none 0 none none", "Lead 4.0 2.0 2 2.0 2.3"]
     expect rows_of(report.budget_gap())[1] == "Empty: waiting for a promotion -16,000 -16,000"
+    expect report.budget_gap().contains("make up 0 of the empty posts' pay, or 1,000 with")
   })
 }
 

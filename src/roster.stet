@@ -13,7 +13,7 @@ pub type Route = within | outside
 // `due` is the first month in which the promotion or the offer can be made.
 pub data Search { route: Route, due: Int }
 
-pub type Status = held(Person) | open(Search, Chain) | accepted(start: Int)
+pub type Status = held(Person) | open(Search, Chain) | accepted(start: Int, Chain)
 pub data Post { grade: Size, status: Status }
 
 pub type Roster {
@@ -40,7 +40,7 @@ pub type Roster {
 
   // No start date passes without the hire.
   claim every post in @posts {
-    if post.status is :accepted(start) { start > @month }
+    if post.status is :accepted(start, _) { start > @month }
   }
 
   claim every method { keeps_the_posts(old self, self) }
@@ -77,12 +77,12 @@ spec fn makes_no_offer_in_freeze(was: Roster, now: Roster) -> Bool {
   if now.freeze is some(freeze) and 0 <= now.month - freeze.first_month < freeze.months {
     every i, post in now.posts {
       is_from_outside = match post.status {
-        :accepted(_) => true
+        :accepted(_, _) => true
         :held(person) => person.id >= was.opening_headcount + was.hires
         :open(_, _) => false
       }
 
-      not is_from_outside or (was.posts.get(i) is some(before) and before.status is :accepted(_))
+      not is_from_outside or (was.posts.get(i) is some(before) and before.status is :accepted(_, _))
     }
   } else {
     true
@@ -91,7 +91,7 @@ spec fn makes_no_offer_in_freeze(was: Roster, now: Roster) -> Bool {
 
 spec fn honors_accepted_offers(was: Roster, now: Roster) -> Bool {
   every i, before in was.posts {
-    if before.status is :accepted(start) {
+    if before.status is :accepted(start, _) {
       now.posts.get(i) is some(after)
         and if now.month < start {
           after == before
@@ -140,7 +140,7 @@ pub fn Roster.next_month(edit self) {
 
   @month += 1
   for at in 0..@posts.size {
-    if @posts[at].status is :accepted(start) and start == @month {
+    if @posts[at].status is :accepted(start, _) and start == @month {
       @posts[at].status = :held(Person.new(@opening_headcount + @hires, @month))
       @hires += 1
     }
@@ -173,16 +173,16 @@ pub fn Roster.search_again(edit self, at: Size, search: Search) {
 
 // Offers an open post to an outsider, who accepts. Returns false if a freeze blocks the offer.
 pub fn Roster.offer(edit self, at: Size, months_to_start: Months) -> Bool {
-  require @posts[at].status is :open(_, _)
   claim result == not @is_frozen()
   claim if result { @posts[at].status is not :open(_, _) } else { @posts == old @posts }
 
+  :open(_, chain) = @posts[at].status else panic("an offer is for an open post")
   if @is_frozen() { return false }
   if months_to_start == 0 {
     @posts[at].status = :held(Person.new(@opening_headcount + @hires, @month))
     @hires += 1
   } else {
-    @posts[at].status = :accepted(@month + months_to_start)
+    @posts[at].status = :accepted(@month + months_to_start, chain)
   }
 
   true

@@ -40,7 +40,7 @@ test "a freeze blocks a new offer, and honors one that was accepted" {
 
   roster.next_month()
   expect not roster.offer(1, 0)
-  expect roster.posts[0].status == :accepted(2)
+  expect roster.posts[0].status is :accepted(2, _)
 
   roster.next_month()
   expect not roster.offer(1, 0)

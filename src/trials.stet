@@ -3,7 +3,7 @@ import parallel
 import ./company { Company, Event }
 import ./pay
 import ./plan { Count, Pay, Plan }
-import ./roster { Roster }
+import ./roster { Roster, Search }
 
 pub table Scenario | title: Str {
   no_freeze        | "No freeze"
@@ -18,12 +18,18 @@ pub table Wait | title: Str {
   notice       | "offer accepted, not yet started"
 }
 
+// Only a freeze leaves a post open once its offer is due.
+fn Wait.of(search: Search, month: Int) -> Wait {
+  if search.route is :within { :promotion } else if search.due > month { :search } else { :freeze }
+}
+
 pub data MonthTotals { wages: F64 = 0.0, empty_posts: Int = 0, hires: Int, departures: Int }
 
 // One grade's totals over the whole projection.
 pub data GradeTotals {
-  empty_months: [Int; 4] = [0; 4],  // by Wait
-  paid_over_budget: F64 = 0.0,      // to those in post, and negative if they earn less
+  empty_months: [Int; 4] = [0; 4],        // by Wait
+  empty_months_after_promotion: Int = 0,  // those of them in posts whose holder moved up
+  paid_over_budget: F64 = 0.0,            // to those in post, and negative if they earn less
   outside_offers: Int = 0,
   promoted_out: Int = 0,
   months_before_promotion: Int = 0,
@@ -74,21 +80,20 @@ fn Outcome.count_posts(edit self, plan: Plan, roster: Roster, edit month: MonthT
   budgets = plan.grades.map(grade => monthly(grade.budgeted_pay()))
   for post in roster.posts {
     edit totals = @grades[post.grade]
-    wait: Wait = match post.status {
+    (wait, chain) = match post.status {
       :held(person) => {
         wage = monthly(pay.current(plan.grades[post.grade], person, roster.month))
         month.wages += wage
         totals.paid_over_budget += wage - budgets[post.grade]
         continue
       }
-      :open(search, _) if search.route is :within => :promotion
-      // Only a freeze leaves a post open once its offer is due.
-      :open(search, _) => if search.due > roster.month { :search } else { :freeze }
-      :accepted(_) => :notice
+      :open(search, chain) => (Wait.of(search, roster.month), chain)
+      :accepted(_, chain) => (Wait.notice, chain)
     }
 
     month.empty_posts += 1
     totals.empty_months[Int(wait)] += 1
+    if chain.grade > post.grade { totals.empty_months_after_promotion += 1 }
   }
 }
 
