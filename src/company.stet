@@ -96,16 +96,28 @@ fn Company.take_departures(edit self, index: Size, edit events: List<Event>) {
   }
 }
 
+// Each of these posts is listed once, and its holder has served the minimum.
+spec fn are_candidates(roster: Roster, posts: [Size]) -> Bool {
+  every i, at in posts {
+    roster.has_served_minimum(at) and every j in 0..i { posts[j] != at }
+  }
+}
+
 fn Company.promote_into(edit self, index: Size, edit events: List<Event>) {
   level = @levels[index]
   below = @levels[index - 1]
   month = @roster.month
   var candidates = List<Size>()
   for at in below.first_post..below.end_post {
+    invariant are_candidates(@roster, candidates)
+    invariant every candidate in candidates { candidate < at }
+
     if @roster.is_eligible(at) { candidates.push(at) }
   }
 
   for to in level.first_post..level.end_post {
+    invariant are_candidates(@roster, candidates)
+
     if not (@roster.posts[to].status is :open(Search { route: :within, due }, _) and due <= month) {
       continue
     }

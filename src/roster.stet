@@ -126,8 +126,17 @@ pub fn Roster.new(month: Int, min_months_in_grade: [Months], founders: [Founder]
 
 pub fn Roster.is_frozen(self) -> Bool { @freeze is some(freeze) and freeze.covers(@month) }
 
+pub spec fn Roster.has_served_minimum(self, at: Size) -> Bool {
+  @posts.get(at) is some(post)
+    and post.status is :held(person)
+    and @min_months_in_grade.get(post.grade) is some(minimum)
+    and @month - person.entered_grade >= minimum
+}
+
 // Says whether the post has a holder who has served the minimum time in its grade.
 pub fn Roster.is_eligible(self, at: Size) -> Bool {
+  claim result == @has_served_minimum(at)
+
   post = @posts[at]
   post.status is :held(person) and @month - person.entered_grade >= @min_months_in_grade[post.grade]
 }
@@ -157,7 +166,7 @@ pub fn Roster.depart(edit self, at: Size, search: Search) {
 
 // Moves someone up into an open post. The chain moves down to the post that they leave.
 pub fn Roster.promote(edit self, from: Size, to: Size, first_step: Size, search: Search) {
-  require @is_eligible(from)
+  proved require @has_served_minimum(from)
   require @posts[to].grade == @posts[from].grade + 1
 
   :held(person) = @posts[from].status else panic("an eligible post is held")
