@@ -110,3 +110,18 @@ test "a minimum that nobody reaches shows as no promotions" {
 test "any plan has a report" (shape: PlanShape) {
   with_report(shape.plan(), report => { expect not report.text().contains("NaN") })
 }
+
+test "the largest pay, delays and minimums don't overflow" {
+  most = 1_000_000_000
+  var plan = two_rungs()
+  plan.freeze.months = most
+  for edit grade in plan.grades {
+    grade.pay_steps = [0.01, 1_000_000_000_000]
+    grade.months_per_step = each(1, most)
+    grade.min_months_in_grade = most
+    grade.months_to_offer = exactly(each(0, most))
+    grade.months_to_start = exactly(most)
+  }
+
+  with_report(plan, report => { expect report.text().contains("months 4 to 1000000003") })
+}

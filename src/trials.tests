@@ -82,3 +82,23 @@ test "long-run averages match the plan's rates" {
   stay = F64(held_months) / F64(a.outside_offers)
   expect is_near(F64(a.months_before_promotion) / F64(a.promoted_out), stay)
 }
+
+const example: [u8] = embed "../examples/company.json"
+
+// If the invented workforce didn't match the plan, the numbers would drift as it wore off.
+test "with no freeze, the first year is like the tenth" {
+  var company_plan = Plan { ..plan.parse(example), months: 120 }
+  for edit grade in company_plan.grades { grade.positions /= 10 }
+  results = run(company_plan, 1, 40)
+  first = results.flat_map(trial => copy trial.no_freeze.months[..12])
+  tenth = results.flat_map(trial => copy trial.no_freeze.months[108..])
+  expect (first.sum(month => month.wages) / tenth.sum(month => month.wages) - 1.0).abs() < 0.003
+  expect is_near(
+    F64(first.sum(month => month.departures)),
+    F64(tenth.sum(month => month.departures)),
+  )
+  expect is_near(
+    F64(first.sum(month => month.empty_posts)),
+    F64(tenth.sum(month => month.empty_posts)),
+  )
+}
