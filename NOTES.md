@@ -18,3 +18,23 @@ SPEC.md leaves these open. Each says what the program does until the owner decid
 5. Whoever has accepted an offer starts in the agreed month, freeze or no freeze.
 6. The reasons given for the gap between budget and spending add up to that gap.
 7. The same plan, seed and number of trials give the same report.
+
+## Other rules that a user would notice
+- Each trial invents its own workforce, by running the plan for 20 years with no freeze. So month 1
+  begins with some posts empty and some offers accepted, and ranges include not knowing today's staff.
+- A trial's two scenarios share that workforce and their luck in who leaves. "Freeze saves" is the
+  range of the differences within trials, so it needn't equal the difference of the two medians.
+- Everything happens on a month's first day: starts, then departures, then promotions and offers from
+  the top grade down. Whoever then holds a post is paid a twelfth of their yearly pay.
+- Nobody leaves before working a month. Leaving rates go by time in the company, not in the grade.
+- Every offer is accepted, and an outsider starts on the lowest step. Pay scales never change.
+- A promotion is to the lowest step that's a raise, or to the top step if none is.
+- With an even number of steps, the default `budget_pay` is the lower of the middle two.
+- Time to promotion leaves out people who weren't promoted during the projection, and trials in which
+  nobody was. The report says "none" where there's nothing to average.
+- A chain counts if its last job is offered during the projection, even if it began earlier. Chains
+  that a freeze still blocks at the end aren't counted.
+- A freeze has to begin within the projection, and may run past its end.
+- A plan is refused if it has an unknown field, two grades of one name, a lowest grade that's filled
+  from within, or a grade whose top step pays less than that of the grade below.
+- So that arithmetic can't overflow, counts and months go up to a billion, and pay to a trillion.
