@@ -52,6 +52,7 @@ spec fn is_held_by(post: Post, id: Int) -> Bool { post.status is :held(person) a
 
 spec fn keeps_the_posts(was: Roster, now: Roster) -> Bool {
   now.posts.size == was.posts.size
+    and now.opening_headcount == was.opening_headcount
     and now.min_months_in_grade == was.min_months_in_grade
     and every i in 0..was.posts.size { now.posts[i].grade == was.posts[i].grade }
 }
@@ -124,7 +125,11 @@ pub fn Roster.new(month: Int, min_months_in_grade: [Months], founders: [Founder]
   Roster { month, posts, min_months_in_grade, opening_headcount: posts.size }
 }
 
-pub fn Roster.is_frozen(self) -> Bool { @freeze is some(freeze) and freeze.covers(@month) }
+pub fn Roster.is_frozen(self) -> Bool {
+  claim result == (@freeze is some(freeze) and 0 <= @month - freeze.first_month < freeze.months)
+
+  @freeze is some(freeze) and freeze.covers(@month)
+}
 
 pub spec fn Roster.has_served_minimum(self, at: Size) -> Bool {
   @posts.get(at) is some(post)
