@@ -1,4 +1,4 @@
-import ./plan { Grade }
+import ./plan { Freeze, Grade }
 import ./samples { PlanShape, exactly, leaving_at, plain_grade, plan_of }
 
 // The one post's holder always leaves after a month, so nothing is left to chance. It's held in
@@ -96,6 +96,38 @@ test "promotions and chains, worked by hand" {
     expect rows_of(report.budget_gap())[1] == "Empty: waiting for a promotion -16,000 -16,000"
     expect report.budget_gap().contains("make up 0 of the empty posts' pay, or 1,000 with")
   })
+}
+
+// Returns the rows on chains, for a projection of this length and a freeze in these months.
+fn chain_rows(plan: Plan, months: Int, frozen_from: Int, frozen_to: Int) -> List<Text> {
+  freeze = Freeze { first_month: frozen_from, months: frozen_to - frozen_from + 1 }
+  changed = Plan { ..plan, months, freeze }
+  rows_of(Report { plan: changed, seed: 1, trials: trials.run(changed, 1, 3) }.chains())
+}
+
+// The clerk who leaves in month 1 is replaced in month 4. The next leaves in month 5, and that
+// offer is due in month 6. If it has to wait for month 13, the outsider starts in month 15.
+test "a chain that's still blocked lasts until its outsider will start" {
+  plan = revolving_door()
+  expect chain_rows(plan, 12, 4, 12) == ["Clerk 3.0 1.0 1 3.0 6.5"]  // 3 months, and then 10
+  expect chain_rows(plan, 13, 4, 12) == ["Clerk 3.0 1.0 1 3.0 6.5"]
+  expect chain_rows(plan, 12, 4, 18) == ["Clerk 3.0 1.0 1 3.0 9.5"]  // 3, and then 16
+  expect chain_rows(plan, 12, 1, 12) == ["Clerk 3.0 1.0 1 3.0 14.0"]
+}
+
+// The third clerk leaves in month 9, and that offer is due in month 10.
+test "a chain in a freeze counts only once its offer is due" {
+  expect chain_rows(revolving_door(), 9, 8, 13) == ["Clerk 2.0 1.0 1 3.0 3.0"]
+  expect chain_rows(revolving_door(), 10, 8, 13) == ["Clerk 3.0 1.0 1 3.0 4.3"]  // 3, 3 and 7
+}
+
+// The lead who leaves in month 1 has a new clerk in month 4. The next leaves in month 4, and that
+// clerk is offered in month 13 and starts in 14. The third lead's search isn't due until month 21.
+test "a blocked chain counts under the grade whose departure began it" {
+  var plan = two_rungs()
+  plan.grades[0].months_to_start = exactly(1)
+  plan.grades[1].months_to_offer = exactly(12)
+  expect chain_rows(plan, 12, 6, 12) == ["Clerk 0.0 none 0 none none", "Lead 4.0 2.0 2 3.0 6.5"]
 }
 
 test "a minimum that nobody reaches shows as no promotions" {
