@@ -47,6 +47,7 @@ pub fn plan_of(grades: [Grade], percent_leaving: F64) -> Plan {
 }
 
 type Few = Int where 0 <= it <= 4
+type Quarters = Int where 0 <= it <= 8  // Enough for a freeze to outlast the projection.
 type Share = Int where 0 <= it <= 100
 
 // What a test generates to get a small plan, with any mix of delays, rates and shares.
@@ -64,7 +65,7 @@ pub data PlanShape {
   higher: [GradeShape?; 4],
   leaving: Share,
   freeze_from: Few,
-  freeze_quarters: Few,
+  freeze_quarters: Quarters,
 }
 
 fn GradeShape.grade(self, index: Int) -> Grade {

@@ -1,4 +1,4 @@
-import ./plan { Delay, Grade }
+import ./plan { Delay, Freeze, Grade }
 import ./samples { PlanShape, exactly, leaving_at, plain_grade, plan_of, small }
 
 test "where nobody leaves, every post is paid every month" {
@@ -54,6 +54,48 @@ test "the two scenarios are the same until the freeze" (shape: PlanShape, seed: 
   expect trial.no_freeze.grades.all(grade => grade.empty_months[Int(Wait.freeze)] == 0)
 }
 
+// Returns the offers that would go out next month if there were no freeze by then.
+fn offers_if_thawed(take company: Company) -> List<Event> {
+  company.set_freeze(Freeze { first_month: company.roster.month + 2, months: 1 })
+  company.advance().filter(event => event is :offered(_, _, _))
+}
+
+// This doesn't ask which posts are blocked. It lifts the freeze in the last month, and sees which
+// offers go out. It tries each month as the last, so the freeze ends before, with and after it.
+test "no chain is left out because the freeze blocked its offer" (shape: PlanShape, seed: u8) {
+  var plan = shape.plan()
+  if each(false, true) {  // With fixed delays to start, the bounds below meet.
+    for edit grade in plan.grades { grade.months_to_start = exactly(grade.months_to_start.max) }
+  }
+
+  var opening = Company.invent(plan, seed, 0)
+  opening.set_freeze(plan.freeze)
+  thaw = plan.freeze.first_month + plan.freeze.months
+  var company = copy opening, made = List<Event>()
+  for month in 1..=plan.months {
+    is_frozen = plan.freeze.first_month <= month < thaw
+    blocked = if is_frozen { offers_if_thawed(copy company) } else { [] }
+    made += company.advance()
+
+    for origin, totals in project(Plan { ..plan, months: month }, copy opening).grades {
+      var chains = 0, least = 0, most = 0
+      for at, event in made + blocked {
+        :offered(grade, chain, start) = event else continue
+        if chain.grade != origin { continue }
+        delay = plan.grades[grade].months_to_start
+        chains += 1
+        least += (if at < made.size { start } else { thaw + delay.min }) - chain.began
+        most += (if at < made.size { start } else { thaw + delay.max }) - chain.began
+      }
+
+      expect totals.chains == chains
+      expect least <= totals.chain_months <= most
+      expect totals.outside_offers
+        == made.count(e => e is :offered(grade, _, _) and grade == origin)
+    }
+  }
+}
+
 test "trials give the same results in parallel as one at a time" {
   expect run(small(), 5, 6) == List.filled_by(6, index => run_one(small(), 5, index))
 }
@@ -81,6 +123,19 @@ test "long-run averages match the plan's rates" {
   held_months = 600 * 600 - a.empty_months.sum()
   stay = F64(held_months) / F64(a.outside_offers)
   expect is_near(F64(a.months_before_promotion) / F64(a.promoted_out), stay)
+}
+
+// Everyone leaves after a month, so each post's offer is blocked until month 13. The start is 0 to
+// 6 months after that.
+test "blocked chains take the grade's whole range of delays to start" {
+  grade = Grade { ..plain_grade("A", 2000, 12_000), months_to_start: Delay { min: 0, max: 6 } }
+  frozen = Plan { ..plan_of([grade], 100.0), freeze: Freeze { first_month: 1, months: 12 } }
+  totals = run_one(frozen, 1, 0).freeze.grades[0]
+  expect totals.chains == 2000
+
+  // Each was blocked from its departure to the end of month 12.
+  months_after_the_end = totals.chain_months - totals.empty_months[Int(Wait.freeze)]
+  expect is_near(F64(months_after_the_end) / 2000.0, 3.0)
 }
 
 const example: [u8] = embed "../examples/company.json"
