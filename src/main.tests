@@ -30,6 +30,25 @@ test "--monthly prints only CSV" with scenarios {
   })
 }
 
+const golden_report: [u8] = embed "../test/golden/report.txt"
+const golden_monthly: [u8] = embed "../test/golden/monthly.csv"
+
+// The projection ends in the freeze. Counting its blocked chains takes random draws, which mustn't
+// change anyone else's luck. The golden report has everything but the last table's last column.
+test "blocked chains change no figure but their own months" with scenarios {
+  with_tool(() => {
+    input = small_json.replace(`"months": 18`, `"months": 6`)
+    expect run_command("- --trials 20 --monthly", input: input).stdout.bytes == golden_monthly
+
+    var lines = run_command("- --trials 20", input: input).stdout.lines().map(line => "{line}")
+    for at in lines.size - 3..lines.size {
+      lines[at].truncate(lines[at].size - "  Months with freeze".size)
+    }
+
+    expect lines == golden_report.utf8_lossy().lines().map(line => "{line}")
+  })
+}
+
 test "a bad plan exits with 1, and a bad command line with 2" with scenarios {
   with_tool(() => {
     expect run_command("-", input: small_json.replace(`"first_month": 4`, `"first_month": 99`))
