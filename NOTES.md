@@ -18,6 +18,7 @@ SPEC.md leaves these open. Each says what the program does until the owner decid
 5. Whoever has accepted an offer starts in the agreed month, freeze or no freeze.
 6. The reasons given for the gap between budget and spending add up to that gap.
 7. The same plan, seed and number of trials give the same report.
+8. No chain is left out of "Months with freeze" because the freeze blocked its offer.
 
 ## Other rules that a user would notice
 - Each trial invents its own workforce, by running the plan for 20 years with no freeze. So month 1
@@ -32,8 +33,12 @@ SPEC.md leaves these open. Each says what the program does until the owner decid
 - With an even number of steps, the default `budget_pay` is the lower of the middle two.
 - Time to promotion leaves out people who weren't promoted during the projection, and trials in which
   nobody was. The report says "none" where there's nothing to average.
-- A chain counts if its last job is offered during the projection, even if it began earlier. Chains
-  that a freeze still blocks at the end aren't counted.
+- A chain counts if its last job's outside offer is made during the projection, or is due by the last
+  month and still blocked by the freeze. It counts under the grade whose departure began it, even if
+  that was before month 1. One whose search isn't yet due, or that waits for a promotion, doesn't count.
+- A chain that's still blocked lasts until its outsider will start. The offer goes out in the first
+  month after the freeze, even past the projection, and the delay to start is drawn as usual for the
+  open post's grade. In every figure but "Months with freeze", a blocked offer is no offer and no hire.
 - A freeze has to begin within the projection, and may run past its end.
 - A plan is refused if it has an unknown field, two grades of one name, a lowest grade that's filled
   from within, or a grade whose top step pays less than that of the grade below.

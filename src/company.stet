@@ -70,6 +70,11 @@ pub fn Company.advance(edit self) -> List<Event> {
 
 fn draw(delay: Delay, edit rng: Rng) -> Months { rng.between(delay.min, delay.max) }
 
+// Draws the months from an outside offer in this grade until the outsider starts.
+pub fn Company.draw_notice(edit self, grade: Size) -> Months {
+  draw(@levels[grade].grade.months_to_start, edit @filling_rng)
+}
+
 fn outside_search(grade: Grade, month: Int, edit rng: Rng) -> Search {
   Search { route: :outside, due: month + draw(grade.months_to_offer, edit rng) }
 }
@@ -141,7 +146,7 @@ fn Company.make_offers(edit self, index: Size, edit events: List<Event>) {
   for at in level.first_post..level.end_post {
     :open(Search { route: :outside, due }, chain) = @roster.posts[at].status else continue
     if due > month { continue }
-    notice = draw(level.grade.months_to_start, edit @filling_rng)
+    notice = @draw_notice(index)
     if @roster.offer(at, notice) { events.push(:offered(index, chain, month + notice)) }
   }
 }

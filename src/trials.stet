@@ -2,8 +2,8 @@
 import parallel
 import ./company { Company, Event }
 import ./pay
-import ./plan { Count, Pay, Plan }
-import ./roster { Roster, Search }
+import ./plan { Count, Freeze, Pay, Plan }
+import ./roster { Chain, Roster, Search }
 
 pub table Scenario | title: Str {
   no_freeze        | "No freeze"
@@ -33,7 +33,8 @@ pub data GradeTotals {
   outside_offers: Int = 0,
   promoted_out: Int = 0,
   months_before_promotion: Int = 0,
-  // These count the chains that began in this grade, when the offer that ends them is accepted.
+  // These count the chains that began in this grade, and whose last offer was either accepted or
+  // still blocked by the freeze at the end.
   chains: Int = 0,
   chain_jobs: Int = 0,
   chain_months: Int = 0,
@@ -66,12 +67,29 @@ fn Outcome.count_event(edit self, event: Event) {
     }
     :offered(grade, chain, start) => {
       @grades[grade].outside_offers += 1
-      jobs = chain.grade - grade + 1  // Each promotion moves a chain down by one grade.
-      edit origin = @grades[chain.grade]
-      origin.chains += 1
-      origin.chain_jobs += jobs
-      origin.chain_months += start - chain.began
-      origin.longest_chain = max(origin.longest_chain, jobs)
+      @count_chain(chain, grade, start)
+    }
+  }
+}
+
+// The chain ends when an outsider starts in `last_grade`.
+fn Outcome.count_chain(edit self, chain: Chain, last_grade: Size, start: Int) {
+  jobs = chain.grade - last_grade + 1  // Each promotion moves a chain down by one grade.
+  edit origin = @grades[chain.grade]
+  origin.chains += 1
+  origin.chain_jobs += jobs
+  origin.chain_months += start - chain.began
+  origin.longest_chain = max(origin.longest_chain, jobs)
+}
+
+// Counts each chain whose offer is still blocked, and will go out in the month after the freeze.
+// This takes the company, because its draws would change the luck of any later month.
+fn Outcome.count_blocked_chains(edit self, freeze: Freeze, take company: Company) {
+  for at in 0..company.roster.posts.size {
+    post = company.roster.posts[at]
+    :open(search, chain) = post.status else continue
+    if Wait.of(search, company.roster.month) is :freeze {
+      @count_chain(chain, post.grade, freeze.last_month() + 1 + company.draw_notice(post.grade))
     }
   }
 }
@@ -113,6 +131,7 @@ fn project(plan: Plan, take company: Company) -> Outcome {
     outcome.months.push(month)
   }
 
+  outcome.count_blocked_chains(plan.freeze, company)
   outcome
 }
 

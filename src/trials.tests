@@ -1,4 +1,4 @@
-import ./plan { Delay, Freeze, Grade }
+import ./plan { Delay, Grade }
 import ./samples { PlanShape, exactly, leaving_at, plain_grade, plan_of, small }
 
 test "where nobody leaves, every post is paid every month" {

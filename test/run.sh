@@ -10,6 +10,12 @@ cmp first second
 grep -q '^10,000 positions' first
 grep -Eq '^Executive +[0-9.]+ +[0-9.]+ +5 ' first  # An executive's departure opened five jobs.
 
+# A freeze from month 4 to the end of the year. By hand, three months' chains take 2 months and nine
+# months' take 7, which is 5.75. It's a little more, as fewer are left to leave late in the freeze.
+sed -e 's/"months": 36/"months": 12/' -e 's/"first_month": 7/"first_month": 4/' "$example" > year.json
+"$PROGRAM" year.json --trials 20 > year
+grep -Eq '^Associate .* 2\.0 +5\.8$' year
+
 sed -E 's/("positions": [0-9]+)/\100/' "$example" > million.json
 "$PROGRAM" million.json --trials 1 > large
 grep -q '^1,000,000 positions' large
