@@ -22,6 +22,9 @@ Part of the example's report:
     Pay above or below the budgeted rate        32.22        33.28
     Wage cost                                1,921.25     1,901.70
 
+In the table of vacancy chains, "Months with freeze" includes the chains whose offers are still blocked
+when the projection ends. Each lasts until its outsider will start, after the freeze.
+
 On four cores, 200 trials take about 3 seconds for 10,000 positions, and 35 for 100,000. A million
 positions take a minute and 400 MB for 20 trials. The exit code is 1 for a mistake in the plan, 2 for
 a bad command line or a file that can't be read, and 3 if the output couldn't be written.
@@ -63,6 +66,11 @@ These are proved for every change to the roster of who holds each post:
 Handing the plan's minimums and freeze to the roster is only tested, by an audit that follows each
 person through generated plans. The audit also tests that no promotion cuts pay, and that only a
 freeze keeps a post open once it's due to be filled.
+
+The count of blocked chains at the end of a projection is proved to take in every post whose outside
+offer is due and not made, and no other, once each and under the grade that began its chain. Carrying
+that count into "Months with freeze" is only tested, as are those chains' lengths, and that they change
+no other figure.
 
 The rest is only tested: reading plans, the rates and delays (against long-run averages from theory),
 that the invented workforce doesn't drift, the report's figures (against cases worked by hand), that

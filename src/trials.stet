@@ -3,7 +3,7 @@ import parallel
 import ./company { Company, Event }
 import ./pay
 import ./plan { Count, Freeze, Pay, Plan }
-import ./roster { Chain, Roster, Search }
+import ./roster { Chain, Post, Roster, Search }
 
 pub table Scenario | title: Str {
   no_freeze        | "No freeze"
@@ -82,10 +82,33 @@ fn Outcome.count_chain(edit self, chain: Chain, last_grade: Size, start: Int) {
   origin.longest_chain = max(origin.longest_chain, jobs)
 }
 
+spec fn is_overdue(post: Post, origin: Size, month: Int) -> Bool {
+  post.status is :open(Search { route: :outside, due }, chain)
+    and due <= month
+    and chain.grade == origin
+}
+
 // Counts each chain whose offer is still blocked, and will go out in the month after the freeze.
 // This takes the company, because its draws would change the luck of any later month.
 fn Outcome.count_blocked_chains(edit self, freeze: Freeze, take company: Company) {
+  // Each grade gains just the chains that it began, and whose outside offer is due but not made.
+  claim @grades.size == old @grades.size
+  claim every origin, was in old @grades {
+    @grades[origin].chains
+      == was.chains + (old company.roster.posts).count(
+        post => is_overdue(post, origin, old company.roster.month)
+      )
+  }
+
   for at in 0..company.roster.posts.size {
+    invariant company.roster == old company.roster
+    invariant @grades.size == old @grades.size
+    invariant every origin, was in old @grades {
+      @grades[origin].chains
+        == was.chains
+          + company.roster.posts[..at].count(post => is_overdue(post, origin, company.roster.month))
+    }
+
     post = company.roster.posts[at]
     :open(search, chain) = post.status else continue
     if Wait.of(search, company.roster.month) is :freeze {
