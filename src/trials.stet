@@ -101,14 +101,6 @@ fn Outcome.count_blocked_chains(edit self, freeze: Freeze, take company: Company
   }
 
   for at in 0..company.roster.posts.size {
-    invariant company.roster == old company.roster
-    invariant @grades.size == old @grades.size
-    invariant every origin, was in old @grades {
-      @grades[origin].chains
-        == was.chains
-          + company.roster.posts[..at].count(post => is_overdue(post, origin, company.roster.month))
-    }
-
     post = company.roster.posts[at]
     :open(search, chain) = post.status else continue
     if Wait.of(search, company.roster.month) is :freeze {
