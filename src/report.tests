@@ -157,3 +157,17 @@ test "the largest pay, delays and minimums don't overflow" {
 
   with_report(plan, report => { expect report.text().contains("months 4 to 1000000003") })
 }
+
+// A freeze of a billion months makes each blocked chain that long, and many trials have many
+// chains.
+test "the months of all the trials' chains don't overflow" {
+  plan = revolving_door()
+  var results = trials.run(plan, 1, 10)
+  for edit trial in results {
+    trial.freeze.grades[0].chains = 1_000_000_000
+    trial.freeze.grades[0].chain_months = 1_000_000_000 * 1_000_000_000
+  }
+
+  expect rows_of(Report { plan, seed: 1, trials: results }.chains())
+    == ["Clerk 3.0 1.0 1 3.0 1,000,000,000.0"]
+}
