@@ -156,7 +156,7 @@ fn Report.empty_posts(self) -> Text {
   section("Empty posts in an average month", rows)
 }
 
-fn ratio(part: Int, whole: Int) -> F64? {
+fn ratio(part: i128, whole: Int) -> F64? {
   if whole == 0 { none } else { F64(part) / F64(whole) }
 }
 
@@ -174,7 +174,7 @@ fn Report.time_to_promotion(self) -> Text {
   section("Time to promotion: average months in grade, among those promoted", rows)
 }
 
-// Divides one total over all the trials by another.
+// Divides one total over all the trials by another. The first may be too large for an Int.
 fn Report.pooled(
   self,
   scenario: Scenario,
@@ -182,7 +182,7 @@ fn Report.pooled(
   whole: fn(Outcome) -> Int,
 ) -> F64? {
   ratio(
-    @trials.sum(trial => part(trial.outcome(scenario))),
+    @trials.sum(trial => i128(part(trial.outcome(scenario)))),
     @trials.sum(trial => whole(trial.outcome(scenario))),
   )
 }
