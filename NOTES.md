@@ -1,14 +1,7 @@
 # Notes
 
 ## Open questions
-SPEC.md leaves these open. Each says what the program does until the owner decides.
-- **Does a freeze turn outside jobs into promotions?** No. Promotions go on at the plan's share, and
-  a post that's meant for an outsider stays empty.
-- **Does a freeze stop the search, or only the offer?** Only the offer. Every offer that was held up
-  is made in the first month after the freeze, so a real recovery may be slower.
-- **Who is promoted?** Anyone in the grade just below who has served its minimum, each equally
-  likely. If nobody has, an outside search begins, so the share filled from within can fall short.
-- **What is the budget?** Every position filled all the time, at its grade's `budget_pay`.
+None.
 
 ## Rules that always hold
 1. Headcount changes by exactly hires minus departures.
@@ -21,6 +14,13 @@ SPEC.md leaves these open. Each says what the program does until the owner decid
 8. No chain is left out of "Months with freeze" because the freeze blocked its offer.
 
 ## Other rules that a user would notice
+- A freeze turns no outside job into a promotion. Promotions go on at the plan's share, and a post
+  that's meant for an outsider stays empty.
+- A freeze stops only the offer, and not the search. Every offer that was held up is made in the first
+  month after the freeze.
+- Promotion is by lot among those in the grade just below who have served its minimum. If nobody has,
+  an outside search begins, so the share filled from within can fall short.
+- The budget is every position filled all the time, at its grade's `budget_pay`.
 - Each trial invents its own workforce, by running the plan for 20 years with no freeze. So month 1
   begins with some posts empty and some offers accepted, and ranges include not knowing today's staff.
 - A trial's two scenarios share that workforce and their luck in who leaves. "Freeze saves" is the
