@@ -44,9 +44,16 @@ pub type Roster {
   }
 
   claim every method { keeps_the_posts(old self, self) }
+  claim every method { counts_real_hires(old self, self) }
+  claim every method { counts_real_departures(old self, self) }
+  claim every method { starts_newcomers_afresh(old self, self) }
   claim every method { promotes_only_after_minimum(old self, self) }
   claim every method { makes_no_offer_in_freeze(old self, self) }
   claim every method { honors_accepted_offers(old self, self) }
+
+  // No change can get around those rules by lifting the freeze or moving the date.
+  claim every method except [set_freeze] { @freeze == old @freeze }
+  claim every method except [next_month] { @month == old @month }
 
 spec fn is_held_by(post: Post, id: Int) -> Bool { post.status is :held(person) and person.id == id }
 
@@ -57,6 +64,36 @@ spec fn keeps_the_posts(was: Roster, now: Roster) -> Bool {
     and every i in 0..was.posts.size { now.posts[i].grade == was.posts[i].grade }
 }
 
+spec fn Roster.employs(self, id: Int) -> Bool {
+  any post in @posts { is_held_by(post, id) }
+}
+
+// Counts the people in this roster who aren't in the other.
+spec fn Roster.count_not_in(self, other: Roster) -> Int {
+  @posts.count(post => post.status is :held(person) and not other.employs(person.id))
+}
+
+spec fn counts_real_hires(was: Roster, now: Roster) -> Bool {
+  now.hires - was.hires == now.count_not_in(was)
+}
+
+spec fn counts_real_departures(was: Roster, now: Roster) -> Bool {
+  now.departures - was.departures == was.count_not_in(now)
+}
+
+// Whoever wasn't there before has a new id, no time in the company or the grade, and the lowest
+// step.
+spec fn starts_newcomers_afresh(was: Roster, now: Roster) -> Bool {
+  every post in now.posts {
+    if post.status is :held(person) and not was.employs(person.id) {
+      person.id >= was.opening_headcount + was.hires
+        and person.hired == now.month
+        and person.entered_grade == now.month
+        and person.first_step == 0
+    }
+  }
+}
+
 // Whoever is there both before and after has either stayed just as they were, or has served the
 // minimum and gone up one grade, where their time in grade begins again.
 spec fn promotes_only_after_minimum(was: Roster, now: Roster) -> Bool {
@@ -65,6 +102,7 @@ spec fn promotes_only_after_minimum(was: Roster, now: Roster) -> Bool {
       if from.status is :held(before) and to.status is :held(after) and before.id == after.id {
         (i == j and after == before)
           or (to.grade == from.grade + 1
+            and after.hired == before.hired
             and after.entered_grade == now.month
             and was.min_months_in_grade.get(from.grade) is some(minimum)
             and now.month - before.entered_grade >= minimum)
@@ -116,6 +154,14 @@ pub data Founder { grade: Size, months_served: Months }
 pub fn Roster.new(month: Int, min_months_in_grade: [Months], founders: [Founder]) -> Roster {
   require founders.all(founder => founder.grade < min_months_in_grade.size)
 
+  claim result.posts.size == founders.size
+  claim every at, founder in founders {
+    result.posts[at].grade == founder.grade
+      and result.posts[at].status is :held(person)
+      and person.hired == month - founder.months_served
+      and person.entered_grade == person.hired
+  }
+
   var posts = List<Post>()
   for id, founder in founders {
     person = Person.new(id, month - founder.months_served)
@@ -154,10 +200,18 @@ pub fn Roster.next_month(edit self) {
 
   @month += 1
   for at in 0..@posts.size {
+    invariant every i, post in old @posts {
+      if post.status is :held(_) { @posts[i] == post }
+    }
+
     if @posts[at].status is :accepted(start, _) and start == @month {
       @posts[at].status = :held(Person.new(@opening_headcount + @hires, @month))
       @hires += 1
     }
+  }
+
+  prove every post in old @posts {
+    if post.status is :held(person) { @employs(person.id) }
   }
 }
 
@@ -185,10 +239,18 @@ pub fn Roster.search_again(edit self, at: Size, search: Search) {
   @posts[at].status = :open(search, chain)
 }
 
+spec fn Post.starts_in(self, month: Int) -> Bool {
+  match @status {
+    :held(person) => person.hired == month
+    :accepted(start, _) => start == month
+    :open(_, _) => false
+  }
+}
+
 // Offers an open post to an outsider, who accepts. Returns false if a freeze blocks the offer.
 pub fn Roster.offer(edit self, at: Size, months_to_start: Months) -> Bool {
   claim result == not @is_frozen()
-  claim if result { @posts[at].status is not :open(_, _) } else { @posts == old @posts }
+  claim if result { @posts[at].starts_in(@month + months_to_start) } else { @posts == old @posts }
 
   :open(_, chain) = @posts[at].status else panic("an offer is for an open post")
   if @is_frozen() { return false }

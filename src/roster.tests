@@ -51,3 +51,16 @@ test "a freeze blocks a new offer, and honors one that was accepted" {
   expect roster.posts[1].status == :held(Person.new(4, 3))
   expect roster.hires == 2 and roster.departures == 2
 }
+
+test "an outsider's time in grade runs from the start, and not from the offer" {
+  notice = each(0, 3)
+  var roster = three_posts()
+  roster.depart(0, search)
+  expect roster.offer(0, notice)
+  for _ in 0..notice + 11 { roster.next_month() }
+  expect roster.posts[0].status
+    == :held(Person { id: 3, hired: notice, entered_grade: notice, first_step: 0 })
+  expect not roster.is_eligible(0)
+  roster.next_month()
+  expect roster.is_eligible(0)
+}
