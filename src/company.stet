@@ -25,9 +25,28 @@ pub type Company {
   leaving_rng: Rng,
   filling_rng: Rng,
 }
+  // A level's posts are all in its grade, and its minimum is the one that the roster enforces.
+  claim @levels.size == @roster.min_months_in_grade.size
+  claim every index, level in @levels {
+    level.grade.min_months_in_grade == @roster.min_months_in_grade[index]
+      and level.end_post <= @roster.posts.size
+      and every at in level.first_post..level.end_post { @roster.posts[at].grade == index }
+  }
+
+  claim every method { identical(@levels, old @levels) }
+  claim every method except [set_freeze] { @roster.freeze == old @roster.freeze }
+
+// Says whether the company has just the plan's grades, and so its roster has the plan's minimums.
+pub spec fn Company.follows(self, plan: Plan) -> Bool {
+  @levels.size == plan.grades.size
+    and every index, grade in plan.grades { identical(@levels[index].grade, grade) }
+}
 
 // Returns a workforce at the end of month 0. Each trial of each seed has its own.
 pub fn Company.invent(plan: Plan, seed: Int, trial: Int) -> Company {
+  claim result.follows(plan)
+  claim result.roster.month == 0 and result.roster.freeze is none
+
   var company = Company.found(plan, seed, trial, -settling_months)
   for _ in 0..settling_months { _ = company.advance() }
   company
@@ -35,12 +54,29 @@ pub fn Company.invent(plan: Plan, seed: Int, trial: Int) -> Company {
 
 // Returns a company with every post held by someone who was hired straight into it.
 fn Company.found(plan: Plan, seed: Int, trial: Int, month: Int) -> Company {
+  claim result.follows(plan)
+  claim result.roster.month == month and result.roster.freeze is none
+
   var filling_rng = random.stream(seed, 2 * trial)
   var levels = List<Level>(), founders = List<Founder>()
   for index, grade in plan.grades {
+    invariant levels.size == index
+    invariant every i, level in levels {
+      identical(level.grade, plan.grades[i])
+        and level.end_post <= founders.size
+        and every at in level.first_post..level.end_post { founders[at].grade == i }
+    }
+
     leaving = Leaving.new(grade.leaving else plan.leaving)
     first_post = founders.size
     for months_served in leaving.draw_tenures(grade.positions, edit filling_rng) {
+      invariant first_post <= founders.size
+      invariant every at in first_post..founders.size { founders[at].grade == index }
+      invariant every i, level in levels {
+        level.end_post <= first_post
+          and every at in level.first_post..level.end_post { founders[at].grade == i }
+      }
+
       founders.push(Founder { grade: index, months_served })
     }
 
@@ -55,6 +91,15 @@ pub fn Company.set_freeze(edit self, freeze: plan.Freeze) { @roster.set_freeze(f
 
 // Runs the next month. Everything happens on its first day, so the roster afterward is who is paid.
 pub fn Company.advance(edit self) -> List<Event> {
+  claim @roster.month == old @roster.month + 1
+
+  // The freeze and the minimums apply all through the month.
+  claim before Roster.offer(roster, _, _) { roster.freeze == old @roster.freeze }
+  claim before Roster.promote(roster, from, _, _, _) {
+    roster.has_served_minimum(from)
+      and roster.min_months_in_grade == old @roster.min_months_in_grade
+  }
+
   var events = List<Event>()
   @roster.next_month()
   for index in 0..@levels.size { @take_departures(index, edit events) }

@@ -26,6 +26,16 @@ fn report_error(exit_code: u8, message: Str) -> u8 {
 }
 
 fn main() -> u8 {
+  // The trials are of the plan that was read, and the output is made from those trials.
+  claim before trials.run(projected, _, _) {
+    last plan.parse returned parsed and identical(parsed, projected)
+  }
+
+  claim before monthly.as_csv(_, shown) { last trials.run returned ran and identical(ran, shown) }
+  claim before Report.text(report) {
+    last trials.run returned ran and identical(ran, report.trials)
+  }
+
   options = cli.read<Options>("payroll") catch e { return cli.report(e) }
   source = io.reader_or_stdin(options.plan.path()).read_all() catch e {
     return report_error(2, "{e}")

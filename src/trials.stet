@@ -130,7 +130,28 @@ fn Outcome.count_posts(edit self, plan: Plan, roster: Roster, edit month: MonthT
   }
 }
 
-fn project(plan: Plan, take company: Company) -> Outcome {
+// Runs one scenario, from a workforce that was invented for this plan.
+fn project(plan: Plan, scenario: Scenario, take company: Company) -> Outcome {
+  proved require company.follows(plan)
+  proved require company.roster.month == 0 and company.roster.freeze is none
+
+  // Nobody is promoted before serving the plan's minimum for the grade that they leave.
+  claim before Roster.promote(roster, from, _, _, _) {
+    roster.posts[from].status is :held(person)
+      and plan.grades.get(roster.posts[from].grade) is some(grade)
+      and roster.month - person.entered_grade >= grade.min_months_in_grade
+  }
+
+  // Offers are blocked in just the plan's frozen months, and only in the scenario with the freeze.
+  claim before Roster.offer(roster, _, _) {
+    roster.is_frozen()
+      == (scenario is :freeze and 0 <= roster.month - plan.freeze.first_month < plan.freeze.months)
+  }
+
+  // Starting a new roster would get around the rules on how one changes.
+  claim Roster.new never called
+
+  if scenario is :freeze { company.set_freeze(plan.freeze) }
   var outcome = Outcome { months: [], grades: List.filled(plan.grades.size, GradeTotals {}) }
   for _ in 0..plan.months {
     hires_before = company.roster.hires
@@ -151,12 +172,19 @@ fn project(plan: Plan, take company: Company) -> Outcome {
 }
 
 fn run_one(plan: Plan, seed: Int, index: Int) -> Trial {
-  var company = Company.invent(plan, seed, index)
-  no_freeze = project(plan, copy company)
-  company.set_freeze(plan.freeze)
-  Trial { no_freeze, freeze: project(plan, company) }
+  company = Company.invent(plan, seed, index)
+  Trial { no_freeze: project(plan, :no_freeze, company), freeze: project(plan, :freeze, company) }
 }
 
 pub fn run(plan: Plan, seed: Int, count: Count) -> List<Trial> {
+  // A trial's scenarios begin from one workforce. They depend on the plan, the seed and the trial's
+  // number, and on nothing else.
+  claim result.size == count
+  claim every index, trial in result {
+    every scenario: Scenario {
+      identical(trial.outcome(scenario), project(plan, scenario, Company.invent(plan, seed, index)))
+    }
+  }
+
   parallel.filled_by(count, index => run_one(plan, seed, index))
 }

@@ -68,16 +68,16 @@ test "no chain is left out because the freeze blocked its offer" (shape: PlanSha
     for edit grade in plan.grades { grade.months_to_start = exactly(grade.months_to_start.max) }
   }
 
-  var opening = Company.invent(plan, seed, 0)
-  opening.set_freeze(plan.freeze)
+  opening = Company.invent(plan, seed, 0)
   thaw = plan.freeze.first_month + plan.freeze.months
   var company = copy opening, made = List<Event>()
+  company.set_freeze(plan.freeze)
   for month in 1..=plan.months {
     is_frozen = plan.freeze.first_month <= month < thaw
     blocked = if is_frozen { offers_if_thawed(copy company) } else { [] }
     made += company.advance()
 
-    for origin, totals in project(Plan { ..plan, months: month }, copy opening).grades {
+    for origin, totals in project(Plan { ..plan, months: month }, :freeze, opening).grades {
       var chains = 0, least = 0, most = 0
       for at, event in made + blocked {
         :offered(grade, chain, start) = event else continue
