@@ -34,11 +34,14 @@ pub type Company {
   }
 
   claim every method { identical(@levels, old @levels) }
+  claim every method { @roster.posts.size == old @roster.posts.size }
   claim every method except [set_freeze] { @roster.freeze == old @roster.freeze }
 
-// Says whether the company has just the plan's grades, and so its roster has the plan's minimums.
+// Says whether the company has just the plan's grades and positions. Its roster then has the plan's
+// minimums.
 pub spec fn Company.follows(self, plan: Plan) -> Bool {
   @levels.size == plan.grades.size
+    and @roster.posts.size == plan.grades.sum(grade => grade.positions)
     and every index, grade in plan.grades { identical(@levels[index].grade, grade) }
 }
 
@@ -61,6 +64,7 @@ fn Company.found(plan: Plan, seed: Int, trial: Int, month: Int) -> Company {
   var levels = List<Level>(), founders = List<Founder>()
   for index, grade in plan.grades {
     invariant levels.size == index
+    invariant founders.size == plan.grades[..index].sum(each => each.positions)
     invariant every i, level in levels {
       identical(level.grade, plan.grades[i])
         and level.end_post <= founders.size
@@ -69,8 +73,8 @@ fn Company.found(plan: Plan, seed: Int, trial: Int, month: Int) -> Company {
 
     leaving = Leaving.new(grade.leaving else plan.leaving)
     first_post = founders.size
-    for months_served in leaving.draw_tenures(grade.positions, edit filling_rng) {
-      invariant first_post <= founders.size
+    for drawn, months_served in leaving.draw_tenures(grade.positions, edit filling_rng) {
+      invariant founders.size == first_post + drawn
       invariant every at in first_post..founders.size { founders[at].grade == index }
       invariant every i, level in levels {
         level.end_post <= first_post

@@ -55,6 +55,8 @@ pub type Roster {
   claim every method except [set_freeze] { @freeze == old @freeze }
   claim every method except [next_month] { @month == old @month }
 
+pub spec fn Roster.headcount(self) -> Int { @posts.count(post => post.status is :held(_)) }
+
 spec fn is_held_by(post: Post, id: Int) -> Bool { post.status is :held(person) and person.id == id }
 
 spec fn keeps_the_posts(was: Roster, now: Roster) -> Bool {

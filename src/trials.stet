@@ -110,6 +110,9 @@ fn Outcome.count_blocked_chains(edit self, freeze: Freeze, take company: Company
 }
 
 fn Outcome.count_posts(edit self, plan: Plan, roster: Roster, edit month: MonthTotals) {
+  claim month.empty_posts == old month.empty_posts + roster.posts.size - roster.headcount()
+  claim month.hires == old month.hires and month.departures == old month.departures
+
   budgets = plan.grades.map(grade => monthly(grade.budgeted_pay()))
   for post in roster.posts {
     edit totals = @grades[post.grade]
@@ -127,6 +130,14 @@ fn Outcome.count_posts(edit self, plan: Plan, roster: Roster, edit month: MonthT
     month.empty_posts += 1
     totals.empty_months[Int(wait)] += 1
     if chain.grade > post.grade { totals.empty_months_after_promotion += 1 }
+  }
+}
+
+// Each month's headcount is the last one's, plus its hires and minus its departures.
+spec fn headcount_adds_up(positions: Int, opening: Int, months: [MonthTotals]) -> Bool {
+  every at, month in months {
+    before = if at == 0 { opening } else { positions - months[at - 1].empty_posts }
+    positions - month.empty_posts == before + month.hires - month.departures
   }
 }
 
@@ -148,12 +159,33 @@ fn project(plan: Plan, scenario: Scenario, take company: Company) -> Outcome {
       == (scenario is :freeze and 0 <= roster.month - plan.freeze.first_month < plan.freeze.months)
   }
 
+  claim result.months.size == plan.months
+  claim headcount_adds_up(
+    plan.grades.sum(grade => grade.positions),
+    old company.roster.headcount(),
+    result.months,
+  )
+
   // Starting a new roster would get around the rules on how one changes.
   claim Roster.new never called
 
   if scenario is :freeze { company.set_freeze(plan.freeze) }
   var outcome = Outcome { months: [], grades: List.filled(plan.grades.size, GradeTotals {}) }
-  for _ in 0..plan.months {
+  for done in 0..plan.months {
+    invariant outcome.months.size == done
+    invariant company.follows(plan)
+    invariant headcount_adds_up(
+      company.roster.posts.size,
+      old company.roster.headcount(),
+      outcome.months,
+    )
+    invariant company.roster.headcount()
+      == if done == 0 {
+        old company.roster.headcount()
+      } else {
+        company.roster.posts.size - outcome.months[done - 1].empty_posts
+      }
+
     hires_before = company.roster.hires
     departures_before = company.roster.departures
     for event in company.advance() { outcome.count_event(event) }
