@@ -3,7 +3,7 @@ import random { Rng }
 import ./leaving { Leaving }
 import ./pay
 import ./plan { Delay, Grade, Months, Plan }
-import ./roster { Chain, Founder, Roster, Search }
+import ./roster { Chain, Founder, Post, Roster, Search }
 
 // How long an invented workforce runs before month 1, so that its careers, pay steps and open posts
 // come from the plan's own rates.
@@ -97,11 +97,23 @@ pub fn Company.set_freeze(edit self, freeze: plan.Freeze) { @roster.set_freeze(f
 pub fn Company.advance(edit self) -> List<Event> {
   claim @roster.month == old @roster.month + 1
 
-  // The freeze and the minimums apply all through the month.
+  // The freeze applies all through the month.
   claim before Roster.offer(roster, _, _) { roster.freeze == old @roster.freeze }
-  claim before Roster.promote(roster, from, _, _, _) {
-    roster.has_served_minimum(from)
-      and roster.min_months_in_grade == old @roster.min_months_in_grade
+
+  // A promotion comes after the minimum, and is to the lowest step of the next grade that's a
+  // raise.
+  claim before Roster.promote(roster, from, to, step, _) {
+    roster.posts.get(from) is some(Post { grade, status: :held(person) })
+      and roster.posts.get(to) is some(opening)
+      and opening.grade == grade + 1
+      and (old @levels).get(grade) is some(below)
+      and (old @levels).get(grade + 1) is some(level)
+      and roster.month - person.entered_grade >= below.grade.min_months_in_grade
+      and pay.is_lowest_raise_or_top(
+        level.grade,
+        step,
+        pay.current(below.grade, person, roster.month),
+      )
   }
 
   var events = List<Event>()

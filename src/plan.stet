@@ -62,15 +62,35 @@ pub fn Freeze.covers(self, month: Int) -> Bool {
   @first_month <= month <= @last_month()
 }
 
-pub fn Grade.top_pay(self) -> Pay { @pay_steps[@pay_steps.size - 1] }
+pub fn Grade.top_pay(self) -> Pay {
+  claim @pay_steps.has(result) and every pay in @pay_steps { pay <= result }
+
+  @pay_steps[@pay_steps.size - 1]
+}
 
 // Without a `budget_pay` this is the middle step, or the lower of the middle two.
 pub fn Grade.budgeted_pay(self) -> Pay { @budget_pay else @pay_steps[(@pay_steps.size - 1) / 2] }
 
 pub fn Plan.positions(self) -> Int { @grades.sum(grade => grade.positions) }
 
+pub spec fn Plan.top_pay_never_falls(self) -> Bool {
+  every at in 1..@grades.size { @grades[at - 1].top_pay() <= @grades[at].top_pay() }
+}
+
+spec fn Plan.is_consistent(self) -> Bool {
+  @grades.size > 0
+    and not (@grades[0].percent_from_within > 0.0)
+    and @freeze.first_month <= @months
+    and @top_pay_never_falls()
+    and every at, grade in @grades {
+      every earlier in 0..at { @grades[earlier].name != grade.name }
+    }
+}
+
 // Finds a mistake that involves more than one field.
 fn Plan.mistake(self) -> Text? {
+  claim (result is none) == @is_consistent()
+
   lowest = @grades.first() else return "the plan has no grades"
   if lowest.percent_from_within > 0.0 {
     return "{lowest.name} is the lowest grade, so it can't be filled from within"
@@ -80,6 +100,10 @@ fn Plan.mistake(self) -> Text? {
 
   var names = Set<Text>()
   for at, grade in @grades {
+    invariant every name in names {
+      any earlier in 0..at { @grades[earlier].name == name }
+    }
+
     if names.has(grade.name) { return "two grades are named {grade.name}" }
     names.add(grade.name)
     if at > 0 and grade.top_pay() < @grades[at - 1].top_pay() {
@@ -92,6 +116,8 @@ fn Plan.mistake(self) -> Text? {
 }
 
 pub fn parse(source: [u8]) -> Plan {
+  claim if succeeds { result.is_consistent() }
+
   plan = json.decode_strict<Plan>(source) catch e { fail InvalidPlan { message: "{e}" } }
   if plan.mistake() is some(message) { fail InvalidPlan { message } }
   plan

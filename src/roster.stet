@@ -230,6 +230,8 @@ pub fn Roster.promote(edit self, from: Size, to: Size, first_step: Size, search:
   proved require @has_served_minimum(from)
   require @posts[to].grade == @posts[from].grade + 1
 
+  claim @posts[to].status is :held(moved) and moved.first_step == first_step
+
   :held(person) = @posts[from].status else panic("an eligible post is held")
   :open(_, chain) = @posts[to].status else panic("a promotion is into an open post")
   @posts[to].status = :held(Person { ..person, entered_grade: @month, first_step })

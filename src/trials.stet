@@ -143,7 +143,7 @@ spec fn headcount_adds_up(positions: Int, opening: Int, months: [MonthTotals]) -
 
 // Runs one scenario, from a workforce that was invented for this plan.
 fn project(plan: Plan, scenario: Scenario, take company: Company) -> Outcome {
-  proved require company.follows(plan)
+  proved require plan.top_pay_never_falls() and company.follows(plan)
   proved require company.roster.month == 0 and company.roster.freeze is none
 
   // Nobody is promoted before serving the plan's minimum for the grade that they leave.
@@ -151,6 +151,15 @@ fn project(plan: Plan, scenario: Scenario, take company: Company) -> Outcome {
     roster.posts[from].status is :held(person)
       and plan.grades.get(roster.posts[from].grade) is some(grade)
       and roster.month - person.entered_grade >= grade.min_months_in_grade
+  }
+
+  // No promotion cuts pay.
+  claim before Roster.promote(roster, from, _, step, _) {
+    roster.posts.get(from) is some(Post { grade, status: :held(person) })
+      and plan.grades.get(grade) is some(below)
+      and plan.grades.get(grade + 1) is some(above)
+      and above.pay_steps.get(step) is some(new_pay)
+      and new_pay >= pay.current(below, person, roster.month)
   }
 
   // Offers are blocked in just the plan's frozen months, and only in the scenario with the freeze.
@@ -204,11 +213,15 @@ fn project(plan: Plan, scenario: Scenario, take company: Company) -> Outcome {
 }
 
 fn run_one(plan: Plan, seed: Int, index: Int) -> Trial {
+  proved require plan.top_pay_never_falls()
+
   company = Company.invent(plan, seed, index)
   Trial { no_freeze: project(plan, :no_freeze, company), freeze: project(plan, :freeze, company) }
 }
 
 pub fn run(plan: Plan, seed: Int, count: Count) -> List<Trial> {
+  proved require plan.top_pay_never_falls()
+
   // A trial's scenarios begin from one workforce. They depend on the plan, the seed and the trial's
   // number, and on nothing else.
   claim result.size == count
