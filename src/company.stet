@@ -150,6 +150,12 @@ fn new_search(grade: Grade, month: Int, edit rng: Rng) -> Search {
 }
 
 fn Company.take_departures(edit self, index: Size, edit events: List<Event>) {
+  // Whether someone leaves goes by their time in the company.
+  claim before Roster.depart(roster, at, _) {
+    roster.posts.get(at) is some(Post { status: :held(person), .. })
+      and last Leaving.leaves(months_served: roster.month - person.hired) returned true
+  }
+
   level = @levels[index]
   month = @roster.month
   for at in level.first_post..level.end_post {

@@ -1,3 +1,4 @@
+import ./plan { LeavingRate }
 import ./roster { Person, Post }
 import ./samples { PlanShape, exactly, leaving_at, plain_grade, plan_of, small }
 
@@ -51,6 +52,25 @@ test "an invented workforce depends on the seed and the trial, and nothing else"
   expect Company.invent(small(), 7, 3).roster.month == 0
 }
 
+test "no two trials draw the same random numbers, and nor do leaving and filling" {
+  var seen = Set<u64>()
+  for trial in 0..5 {
+    var company = Company.found(small(), 7, trial, 0)
+    for _ in 0..100 {
+      seen.extend([company.leaving_rng.next(), company.filling_rng.next()])
+    }
+  }
+
+  expect seen.size == 5 * 100 * 2
+}
+
+// The founder leaves in the first month, and the search outlasts the invented past.
+test "a workforce settles for 20 years before month 1" {
+  grade = Grade { ..plain_grade("A", 1, 1000), months_to_offer: exactly(1000) }
+  company = Company.invent(plan_of([grade], 100.0), 1, 0)
+  expect company.roster.posts[0].status is :open(_, Chain { began: -239, .. })
+}
+
 // Maps each person's id to the person and their grade.
 fn people(posts: [Post]) -> Map<Int, (Person, Size)> {
   var found = Map<Int, (Person, Size)>()
@@ -61,6 +81,57 @@ fn people(posts: [Post]) -> Map<Int, (Person, Size)> {
   }
 
   found
+}
+
+// Runs a month. Returns the posts whose holders left the company, as they were before it.
+fn Company.advance_to_leavers(edit self) -> Map<Size, Person> {
+  was = copy @roster.posts
+  _ = @advance()
+  staying = people(@roster.posts)
+  var leavers = Map<Size, Person>()
+  for at, post in was {
+    if post.status is :held(person) and not staying.has(person.id) { leavers[at] = person }
+  }
+
+  leavers
+}
+
+// Nobody leaves in their first two years, and everyone does after one more month.
+test "leaving goes by time in the company, which a promotion doesn't restart" {
+  leaving = leaving_at(0.0) + [LeavingRate { from_year: 2, percent: 100.0 }]
+  var company = Company.invent(Plan { ..small(), leaving }, 1, 0), promoted_leavers = 0
+  for month in 1..=60 {
+    for _, person in company.advance_to_leavers() {
+      expect month - person.hired == 25
+      if person.entered_grade > person.hired { promoted_leavers += 1 }
+    }
+
+    expect people(company.roster.posts).all((_, (person, _)) => month - person.hired < 25)
+  }
+
+  expect promoted_leavers > 0
+}
+
+// With one rate for all, it doesn't matter who holds a post, so only its luck decides.
+test "a post has the same luck with a freeze as without" (shape: PlanShape, seed: u8) {
+  var plan = shape.plan()
+  for edit grade in plan.grades { grade.leaving = none }
+  var unfrozen = Company.invent(plan, seed, 0)
+  var frozen = copy unfrozen
+  frozen.set_freeze(plan.freeze)
+  for _ in 0..plan.months {
+    var held_in_both = List<Size>()
+    for at, post in frozen.roster.posts {
+      if post.status is :held(_) and unfrozen.roster.posts[at].status is :held(_) {
+        held_in_both.push(at)
+      }
+    }
+
+    with_freeze = frozen.advance_to_leavers()
+    without = unfrozen.advance_to_leavers()
+    expect held_in_both.filter(at => with_freeze.has(at))
+      == held_in_both.filter(at => without.has(at))
+  }
 }
 
 // This follows people by their ids from one month to the next, and works out for itself what

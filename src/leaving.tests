@@ -25,3 +25,8 @@ test "tenures are spread evenly up to the point where everyone leaves" {
   expect tenures.min() == 0 and tenures.max() == 36
   expect (F64(tenures.sum()) / 10_000.0 - 18.0).abs() < 0.5
 }
+
+test "where nobody leaves, founders have served up to 40 years" {
+  var rng = random.new(1)
+  expect rates([(0, 0.0)]).draw_tenures(10_000, edit rng).max() == 480
+}

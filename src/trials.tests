@@ -54,6 +54,14 @@ test "the two scenarios are the same until the freeze" (shape: PlanShape, seed: 
   expect trial.no_freeze.grades.all(grade => grade.empty_months[Int(Wait.freeze)] == 0)
 }
 
+// With no delays, every post is held again in month 7. With one step and one rate, it doesn't
+// matter by whom.
+test "once a freeze is made up, the scenarios have the same departures again" {
+  trial = run_one(plan_of([plain_grade("A", 500, 12_000)], 40.0), 1, 0)
+  expect trial.freeze.months[5].empty_posts > 0 and trial.freeze.months[6].empty_posts == 0
+  expect trial.freeze.months[7..] == trial.no_freeze.months[7..]
+}
+
 // Returns the offers that would go out next month if there were no freeze by then.
 fn offers_if_thawed(take company: Company) -> List<Event> {
   company.set_freeze(Freeze { first_month: company.roster.month + 2, months: 1 })
