@@ -1,4 +1,4 @@
-import ./plan { LeavingRate }
+import ./plan { Freeze, LeavingRate, PaySteps }
 import ./roster { Person, Post }
 import ./samples { PlanShape, exactly, leaving_at, plain_grade, plan_of, small }
 
@@ -42,6 +42,108 @@ test "with a delay, the jobs open in turn" {
 test "a post goes outside if nobody below has served the minimum" {
   var company = Company.found(ladder(0, 1000), 1, 0, 0)
   expect company.advance() == [:departed(4), :offered(4, Chain { grade: 4, began: 1 }, 1)]
+}
+
+// Says whether the values from `low` to `high` are about equally common, and there are no others.
+fn is_spread_evenly(values: [Int], low: Int, high: Int) -> Bool {
+  expected = F64(values.size) / F64(high - low + 1)
+  values.all(value => low <= value <= high) and every value in low..=high {
+    (F64(values.count(each => each == value)) / expected - 1.0).abs() < 0.2
+  }
+}
+
+// A lower grade that nobody leaves, and an upper one that everyone leaves after a month.
+fn two_grades(lower: Grade, upper: Grade) -> Plan {
+  plan_of([lower, Grade { ..upper, leaving: leaving_at(100.0) }], 0.0)
+}
+
+// Returns the months in which a grade's searches by this route are due.
+fn due_months(company: Company, grade: Size, route: roster.Route) -> List<Int> {
+  company.roster.posts.filter_map(post => {
+    :open(search, _) = post.status else return none
+    if post.grade == grade and search.route == route { search.due } else { none }
+  })
+}
+
+test "each length of a delay is equally likely, and comes from the open post's grade" {
+  lower = Grade {
+    ..plain_grade("A", 3000, 1000),
+    months_to_offer: Delay { min: 11, max: 12 },
+    months_to_start: exactly(30),
+  }
+
+  upper = Grade {
+    ..plain_grade("B", 3000, 1000),
+    percent_from_within: 50.0,
+    months_to_promote: Delay { min: 2, max: 4 },
+    months_to_offer: Delay { min: 5, max: 8 },
+    months_to_start: Delay { min: 20, max: 24 },
+  }
+
+  var company = Company.found(two_grades(lower, upper), 1, 0, -1)
+  _ = company.advance()  // In month 0, everyone in the upper grade leaves.
+  expect is_spread_evenly(due_months(company, 1, :within), 2, 4)
+  expect is_spread_evenly(due_months(company, 1, :outside), 5, 8)
+
+  var notices = List<Int>()
+  for month in 1..=8 {
+    for event in company.advance() {
+      if event is :offered(1, _, start) { notices.push(start - month) }
+    }
+
+    if month == 2 {
+      expect is_spread_evenly(due_months(company, 0, :outside), 2 + 11, 2 + 12)
+    }
+  }
+
+  expect is_spread_evenly(notices, 20, 24)
+}
+
+// Neither the order of the posts nor length of service gives anyone a better chance.
+test "promotion is by lot" {
+  upper = Grade { ..plain_grade("B", 1, 1000), percent_from_within: 100.0 }
+  plan = two_grades(plain_grade("A", 4, 1000), upper)
+  var posts = List<Int>(), seniorities = List<Int>()
+  for trial in 0..1000 {
+    var company = Company.found(plan, 1, trial, 0)
+    lower = people(company.roster.posts[..4]).values().map(((person, _)) => person)
+    _ = company.advance()
+    :held(promoted) = company.roster.posts[4].status else panic("there's no delay")
+    posts.push(promoted.id)
+    seniorities.push(lower.count(person => person.hired < promoted.hired))
+  }
+
+  expect is_spread_evenly(posts, 0, 3)
+  expect is_spread_evenly(seniorities, 0, 3)
+}
+
+// Whoever has served the lower grade's minimum earns 2,000.
+test "a promotion is to the lowest step that's a raise, or to the top step if none is" {
+  (steps, expected) =
+    each<(PaySteps, Int)>(([2500, 3000], 0), ([1500, 2000, 2500, 3000], 2), ([1500, 2000], 1))
+
+  lower = Grade { ..plain_grade("A", 1, 1000), pay_steps: [1000, 2000], min_months_in_grade: 12 }
+  upper = Grade { ..plain_grade("B", 1, 1000), pay_steps: steps, percent_from_within: 100.0 }
+  var company = Company.found(two_grades(lower, upper), 1, 0, 0)
+  expect company.advance() is [:departed(1), :promoted(0, _), _]
+  expect company.roster.posts[1].status is :held(person) and person.first_step == expected
+}
+
+test "in a freeze, promotions go on at the plan's share and the other posts stay empty" {
+  upper = Grade { ..plain_grade("B", 2000, 1000), percent_from_within: 30.0 }
+  var company = Company.found(two_grades(plain_grade("A", 3000, 1000), upper), 1, 0, 0)
+  company.set_freeze(Freeze { first_month: 1, months: 3 })
+  promotions = company.advance().count(event => event is :promoted(_, _))
+  expect 540 <= promotions <= 660
+
+  // Those searches stay as they are, until every offer goes out in the month after the freeze.
+  for _ in 2..=3 {
+    _ = company.advance()
+    expect due_months(company, 1, :outside).count(due => due == 1) == 2000 - promotions
+  }
+
+  _ = company.advance()
+  expect open_grades(company) == []
 }
 
 test "an invented workforce depends on the seed and the trial, and nothing else" {
