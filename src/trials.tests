@@ -1,4 +1,5 @@
 import ./plan { Delay, Grade }
+import ./roster { Person }
 import ./samples { PlanShape, exactly, leaving_at, plain_grade, plan_of, small }
 
 test "where nobody leaves, every post is paid every month" {
@@ -44,6 +45,82 @@ test "headcount and money add up" (shape: PlanShape, seed: u8) {
   }
 
   expect (explained - outcome.wages()).abs() < 0.001
+}
+
+// Works out a month's pay from the plan alone, a step at a time.
+fn wage_by_hand(grade: Grade, person: Person, month: Int) -> F64 {
+  var step = person.first_step
+  for served in 1..=month - person.entered_grade {
+    if served % grade.months_per_step == 0 and step + 1 < grade.pay_steps.size { step += 1 }
+  }
+
+  F64(grade.pay_steps[step].units) / 100.0 / 12.0
+}
+
+// Says why a post is empty, from the plan's freeze and not from how late the search is.
+fn wait_by_hand(post: Post, month: Int, is_frozen: Bool) -> Wait? {
+  match post.status {
+    :held(_) => none
+    :accepted(_, _) => :notice
+    :open(Search { route: :within, .. }, _) => :promotion
+    :open(Search { due, .. }, _) => if is_frozen and due <= month { :freeze } else { :search }
+  }
+}
+
+test "a projection's totals agree with a count of each month's posts" (shape: PlanShape, seed: u8) {
+  plan = shape.plan()
+  scenario = each(Scenario.all)
+  outcome = run_one(plan, seed, 0).outcome(scenario)
+  var company = Company.invent(plan, seed, 0)
+  if scenario is :freeze { company.set_freeze(plan.freeze) }
+
+  var events = List<Event>(), waits = List<(Size, Wait)>()
+  for at, totals in outcome.months {
+    month = at + 1
+    is_frozen = scenario is :freeze and 0 <= month - plan.freeze.first_month < plan.freeze.months
+    happened = company.advance()
+    var wages = 0.0, empty_posts = 0
+    for post in company.roster.posts {
+      if post.status is :held(person) {
+        wages += wage_by_hand(plan.grades[post.grade], person, month)
+      }
+
+      wait = wait_by_hand(post, month, is_frozen) else continue
+      waits.push((post.grade, wait))
+      empty_posts += 1
+    }
+
+    expect (totals.wages - wages).abs() < 0.001
+    expect totals.empty_posts == empty_posts
+    expect totals.departures == happened.count(event => event is :departed(_))
+    events += happened
+  }
+
+  for index, totals in outcome.grades {
+    for wait in Wait.all {
+      expect totals.empty_months[Int(wait)] == waits.count(each => each == (index, wait))
+    }
+
+    months_served = events.filter_map(event => {
+      if event is :promoted(from, months) and from == index { months } else { none }
+    })
+
+    expect totals.promoted_out == months_served.size
+    expect totals.months_before_promotion == months_served.sum()
+  }
+}
+
+test "a grade's longest chain stands when a shorter one follows" {
+  var outcome = Outcome { months: [], grades: List.filled(3, GradeTotals {}) }
+  outcome.count_event(:offered(0, Chain { grade: 2, began: 1 }, 6))
+  outcome.count_event(:offered(2, Chain { grade: 2, began: 4 }, 6))
+  expect outcome.grades[2] == GradeTotals {
+    outside_offers: 1,
+    chains: 2,
+    chain_jobs: 4,
+    chain_months: 7,
+    longest_chain: 3,
+  }
 }
 
 test "the two scenarios are the same until the freeze" (shape: PlanShape, seed: u8) {
@@ -106,6 +183,11 @@ test "no chain is left out because the freeze blocked its offer" (shape: PlanSha
 
 test "trials give the same results in parallel as one at a time" {
   expect run(small(), 5, 6) == List.filled_by(6, index => run_one(small(), 5, index))
+}
+
+test "each trial invents its own workforce" {
+  results = run(small(), 5, 6)
+  expect results.all(trial => results.count(other => other.no_freeze == trial.no_freeze) == 1)
 }
 
 fn is_near(measured: F64, expected: F64) -> Bool { (measured / expected - 1.0).abs() < 0.04 }
