@@ -1,4 +1,4 @@
-import ./samples { plain_grade, plan_of }
+import ./samples { eleven_trials, plain_grade, plan_of }
 
 test "each month has a row for each scenario and measure" {
   // Everyone leaves each month, and is replaced at once unless there's a freeze.
@@ -17,5 +17,25 @@ test "each month has a row for each scenario and measure" {
     "4,freeze,empty_posts,3.00,3.00,3.00",
     "4,freeze,hires,0.00,0.00,0.00",
     "4,freeze,departures,3.00,3.00,3.00",
+  ]
+}
+
+test "each row has the 10th percentile, the median and the 90th, in that order" {
+  plan = plan_of([plain_grade("A", 500, 12_000)], 0.0)
+  results = eleven_trials(plan, (edit trial, n) => {
+    trial.freeze.months[1] = MonthTotals {
+      wages: F64(n * n) + 0.25,
+      empty_posts: 2 * n * n,
+      hires: 3 * n * n,
+      departures: 4 * n * n,
+    }
+  })
+
+  expect as_csv(plan, results).lines()[16..21] == [
+    "2,freeze,wage_cost,1.25,25.25,81.25",
+    "2,freeze,headcount,338.00,450.00,498.00",
+    "2,freeze,empty_posts,2.00,50.00,162.00",
+    "2,freeze,hires,3.00,75.00,243.00",
+    "2,freeze,departures,4.00,100.00,324.00",
   ]
 }

@@ -1,5 +1,5 @@
 import ./plan { Freeze, Grade }
-import ./samples { PlanShape, exactly, leaving_at, plain_grade, plan_of }
+import ./samples { PlanShape, eleven_trials, exactly, leaving_at, plain_grade, plan_of }
 
 // The one post's holder always leaves after a month, so nothing is left to chance. It's held in
 // months 4, 8 and 12 without the freeze, and in months 4 and 9 with it.
@@ -136,6 +136,131 @@ test "a minimum that nobody reaches shows as no promotions" {
   with_report(plan, report => {
     expect rows_of(report.time_to_promotion()) == ["Clerk 1,000 none none"]
     expect rows_of(report.filled_from_within()) == ["Lead 100.0 0.0 0.0"]
+  })
+}
+
+// The trials above are all alike. The next tests make up ones that differ, so that a mean, a median
+// and any one trial's figure can be told apart.
+fn with_uneven_report(fill: fn(edit Trial, Int), look: fn(Report)) {
+  grades = [plain_grade("A", 10, 12_000), plain_grade("B", 2, 24_000)]
+  plan = Plan { ..plan_of(grades, 0.0), months: 24 }
+  look(Report { plan, seed: 1, trials: eleven_trials(plan, fill) })
+}
+
+// The medians are 200 a month apart, but the median saving within a trial is 179.
+test "each year has its own wages, and the freeze's saving is taken within each trial" {
+  with_uneven_report(
+    (edit trial, n) => {
+      for at in 0..24 {
+        base = if at < 12 { 1000 } else { 2000 }
+        trial.no_freeze.months[at].wages = F64(base + n * n)
+        trial.freeze.months[at].wages = F64(base - 200 + ((n + 3) % 11).pow(2))
+      }
+    },
+    report => {
+      expect rows_of(report.wage_cost()) == [
+        "Year 1 168,000 12,300 (12,012 to 12,972) 9,900 (9,612 to 10,572) 2,148 (1,860 to 3,360)",
+        "Year 2 168,000 24,300 (24,012 to 24,972) 21,900 (21,612 to 22,572) 2,148 (1,860 to 3,360)",
+        "Total 336,000 36,600 (36,024 to 37,944) 31,800 (31,224 to 33,144) 4,296 (3,720 to 6,720)",
+      ]
+    },
+  )
+}
+
+test "the reasons for the gap are means over the trials, at each grade's own budget" {
+  with_uneven_report(
+    (edit trial, n) => {
+      trial.no_freeze.grades[0].empty_months[Int(Wait.search)] = n * n
+      trial.no_freeze.grades[0].empty_months_after_promotion = n
+      trial.freeze.grades[1].empty_months[Int(Wait.freeze)] = n * n
+      trial.freeze.grades[1].paid_over_budget = F64(n * n)
+    },
+    report => {
+      expect rows_of(report.budget_gap()) == [
+        "Budget, with every post filled 336,000 336,000",
+        "Empty: waiting for a promotion 0 0",
+        "Empty: searching outside -35,000 0",
+        "Empty: offer blocked by the freeze 0 -70,000",
+        "Empty: offer accepted, not yet started 0 0",
+        "Pay above or below the budgeted rate 0 35",
+        "Wage cost 301,000 266,035",
+        "Jobs opened by promotions make up 5,000 of the empty posts' pay, or 0 with the freeze.",
+      ]
+    },
+  )
+}
+
+test "empty posts are given for each grade, and for each trial's worst month" {
+  with_uneven_report(
+    (edit trial, n) => {
+      trial.freeze.grades[1].empty_months[Int(Wait.notice)] = 24 * n
+      trial.freeze.months[1 + n].empty_posts = 18 * n
+      trial.freeze.months[23].empty_posts = 6 * n
+    },
+    report => {
+      expect rows_of(report.empty_posts()) == [
+        "A 10 0.0 (0.0 to 0.0) 0.0 (0.0 to 0.0)",
+        "B 2 0.0 (0.0 to 0.0) 5.0 (1.0 to 9.0)",
+        "All grades 12 0.0 (0.0 to 0.0) 5.0 (1.0 to 9.0)",
+        "All, in the worst month 12 0.0 (0.0 to 0.0) 90.0 (18.0 to 162.0)",
+      ]
+    },
+  )
+}
+
+test "time to promotion leaves out the trials in which nobody was promoted" {
+  with_uneven_report(
+    (edit trial, n) => {
+      if n >= 5 {
+        trial.no_freeze.grades[0].promoted_out = 2
+        trial.no_freeze.grades[0].months_before_promotion = 2 * n
+      }
+    },
+    report => {
+      expect rows_of(report.time_to_promotion()) == ["A 0 7.5 (5.5 to 9.5) none"]
+    },
+  )
+}
+
+// In all there are 55 promotions and 385 outside offers. Grade B begins 55 chains.
+test "shares and chains are pooled over the trials" {
+  with_uneven_report(
+    (edit trial, n) => {
+      trial.no_freeze.grades[0].promoted_out = n
+      trial.no_freeze.grades[1] = GradeTotals {
+        outside_offers: n * n,
+        chains: n,
+        chain_jobs: n + n / 10 * 11,
+        chain_months: n * n,
+        longest_chain: 1 + n / 10,
+      }
+    },
+    report => {
+      expect rows_of(report.filled_from_within()) == ["B 0.0 12.5 none"]
+      expect rows_of(report.chains())[1] == "B 5.0 1.2 2 7.0 none"
+    },
+  )
+}
+
+test "a report of two grades has its heading and all six tables" {
+  plan = Plan { ..two_rungs(), freeze: Freeze { first_month: 4, months: 1 } }
+  with_report(plan, report => {
+    expect report.text().split_text("\n\n").map(part => "{part.lines()[0]}") == [
+      "2 positions over 12 months, with a freeze in month 4.",
+      "Wage cost",
+      "Why spending differs from the budget",
+      "Empty posts in an average month",
+      "Time to promotion: average months in grade, among those promoted",
+      "Percent of jobs filled from within",
+      "Vacancy chains, until an outsider starts (means, with no freeze unless it says so)",
+    ]
+  })
+}
+
+test "the unit of money goes by a year's budget" {
+  with_report(plan_of([plain_grade("A", 1, 1_200_000)], 0.0), report => {
+    expect report.wage_cost().starts_with("Wage cost, in thousands\n")
+    expect rows_of(report.budget_gap())[0] == "Budget, with every post filled 1,200 1,200"
   })
 }
 

@@ -1,5 +1,6 @@
-// Plans that several modules' tests share.
+// Plans and results that several modules' tests share.
 import ./plan { Delay, Freeze, Grade, LeavingRate, LeavingRates, Money, Pay, Plan }
+import ./trials { GradeTotals, MonthTotals, Outcome, Trial }
 
 pub const small_json = `
   {
@@ -99,4 +100,19 @@ pub fn PlanShape.plan(self) -> Plan {
     leaving: leaving_at(F64(@leaving)),
     grades,
   }
+}
+
+// Returns trials numbered 0 to 10, out of order, whose totals are zero until `fill` sets them. Of
+// the squares of those numbers, the mean is 35, and the range is "25 (1 to 81)".
+pub fn eleven_trials(plan: Plan, fill: fn(edit Trial, Int)) -> List<Trial> {
+  blank = Outcome {
+    months: List.filled(plan.months, MonthTotals { hires: 0, departures: 0 }),
+    grades: List.filled(plan.grades.size, GradeTotals {}),
+  }
+
+  [7, 2, 10, 0, 4, 9, 1, 6, 8, 5, 3].map(number => {
+    var trial = Trial { no_freeze: blank, freeze: blank }
+    fill(edit trial, number)
+    trial
+  })
 }
