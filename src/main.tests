@@ -23,6 +23,12 @@ test "a seed gives the same report each time, and another seed doesn't" with sce
   })
 }
 
+test "the defaults are 200 trials and seed 1" with scenarios {
+  with_tool(() => {
+    expect run_command("plan.json").stdout.contains("From 200 trials with seed 1.")
+  })
+}
+
 test "--monthly prints only CSV" with scenarios {
   with_tool(() => {
     output = run_command("plan.json --trials 5 --monthly").stdout

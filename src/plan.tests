@@ -47,6 +47,7 @@ test "a bad value is refused with its place" {
 
 test "fields that contradict each other are refused" {
   expect refusal_with("Lead", "Clerk") == "two grades are named Clerk"
+  expect refusal_with("48000", "36000") == "accepted"
   expect refusal_with("48000", "35000")
     == "Lead's top step pays less than Clerk's: list the grades from lowest to highest"
   expect refusal_with("min_months_in_grade", "percent_from_within")
