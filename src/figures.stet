@@ -25,15 +25,26 @@ pub fn Scale.for_money(yearly_budget: F64) -> Scale {
   if yearly_budget >= 1e8 { :millions } else if yearly_budget >= 1e6 { :thousands } else { :whole }
 }
 
-// Rounds to the last digit that is shown.
-pub fn Scale.round(self, value: F64) -> F64 {
+// Rounds to the last digit that is shown, and counts in that digit. So 1.26 is 13 in tenths. These
+// counts add up exactly, where large floats wouldn't.
+pub fn Scale.round(self, value: F64) -> i128 {
   step = @unit / 10.0.powi(@places)
-  (value / step).round() * step + 0.0  // Adding zero turns -0 into 0.
+
+  // It goes by way of text, since a float converts to nothing wider than an Int.
+  i128.parse((value / step).round().to_fixed(0)) catch _ {
+    panic("a plan's limits bound its figures")
+  }
 }
 
-pub fn Scale.number(self, value: F64) -> Text {
-  (@round(value) / @unit).to_fixed(@places).with_commas()
+pub fn Scale.show(self, rounded: i128) -> Text {
+  sign = if rounded < 0 { "-" } else { "" }
+  digits = "{rounded.abs()}".pad_start(@places + 1, '0')
+  point = digits.size - @places
+  fraction = if @places == 0 { "" } else { ".{digits[point..]}" }
+  "{sign}{digits[..point].with_commas()}{fraction}"
 }
+
+pub fn Scale.number(self, value: F64) -> Text { @show(@round(value)) }
 
 pub fn Scale.range(self, values: [F64]) -> Text {
   range = Range.of(values) else return "none"
@@ -52,4 +63,6 @@ test "numbers are scaled, and zero has no sign" {
   expect Scale.for_money(1e6).number(1_234_567.0) == "1,235"
   expect Scale.for_money(1e8).number(1_234_567_890.0) == "1,234.57"
   expect Scale.millions.number(-4000.0) == "0.00"
+  expect Scale.millions.number(-50_000.0) == "-0.05"
+  expect Scale.whole.number(1e20) == "100,000,000,000,000,000,000"
 }

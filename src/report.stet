@@ -99,9 +99,11 @@ fn Report.unspent(self, scenario: Scenario, empty_months: fn(GradeTotals) -> Int
   total
 }
 
-// Returns the budget, each reason's effect, and the sum of those. They're means, since medians
-// wouldn't add up.
-fn Report.gap_column(self, scenario: Scenario) -> List<F64> {
+// Returns the budget, each reason's effect, and the sum of those, rounded for printing. They're
+// means, since medians wouldn't add up.
+fn Report.gap_column(self, scenario: Scenario) -> List<i128> {
+  claim result.last() is some(total) and result[..result.size - 1].sum() == total
+
   var amounts: List<F64> = [@monthly_budget() * F64(@plan.months)]
   for wait in Wait.all {
     amounts.push(-@unspent(scenario, totals => totals.empty_months[Int(wait)]))
@@ -110,14 +112,16 @@ fn Report.gap_column(self, scenario: Scenario) -> List<F64> {
   amounts.push(@mean(scenario, outcome => outcome.grades.sum(grade => grade.paid_over_budget)))
 
   // Rounding the running total, and not each line, makes the printed lines add up too.
-  var column = List<F64>(), total = 0.0
+  var column = List<i128>(), total = 0.0, shown: i128 = 0
   money = @money()
   for amount in amounts {
-    column.push(money.round(total + amount) - money.round(total))
     total += amount
+    rounded = money.round(total)
+    column.push(rounded - shown)
+    shown = rounded
   }
 
-  column + [total]
+  column + [shown]
 }
 
 fn Report.budget_gap(self) -> Text {
@@ -128,7 +132,7 @@ fn Report.budget_gap(self) -> Text {
   columns = Scenario.all.map(scenario => @gap_column(scenario))
   var rows: List<List<Text>> = [["Mean over the whole period"] + scenario_titles()]
   for at, label in labels {
-    rows.push([label] + columns.map(column => @money().number(column[at])))
+    rows.push([label] + columns.map(column => @money().show(column[at])))
   }
 
   knock_on = Scenario.all.map(scenario => {

@@ -47,19 +47,35 @@ test "a part of a year has its own row and budget" {
   })
 }
 
-test "the printed reasons add up to the wages that were paid" (shape: PlanShape) {
-  with_report(shape.plan(), report => {
-    for at, scenario in Scenario.all {
-      printed = rows_of(report.budget_gap())[..7].map(row => {
-        cell = row.words().list().last_items(2)[at]
-        cell.replace(",", "").to_int() else panic("these plans' money has no decimals")
-      })
+// Reads a column of the budget's gap as it's printed, counting in its last digit.
+fn printed_gap(report: Report, column: Size) -> List<Int> {
+  rows_of(report.budget_gap())[..7].map(row => {
+    cell = row.words().list().last_items(2)[column]
+    cell.replace(",", "").replace(".", "").to_int() else panic("a cell is a number")
+  })
+}
 
+test "the printed reasons add up to the wages that were paid" (shape: PlanShape) {
+  var plan = shape.plan()
+  if each(false, true) { plan.grades[0].budget_pay = 123_456_789.01 }  // This is shown in millions.
+  with_report(plan, report => {
+    money = report.money()
+    for at, scenario in Scenario.all {
+      printed = printed_gap(report, at)
       total = printed[printed.size - 1]
       expect printed[..printed.size - 1].sum() == total
       paid = report.mean(scenario, outcome => outcome.wages())
-      expect (F64(total) - paid / report.money().unit).abs() < 0.500_001
+      expect (F64(total) - paid / money.unit * 10.0.powi(money.places)).abs() < 0.500_001
     }
+  })
+}
+
+// The small budget has money shown in whole units, and the wages have more digits than a float.
+test "the printed reasons add up even where pay dwarfs the budget" {
+  grade = Grade { ..plain_grade("A", 1001, 1_000_000_000_000), budget_pay: 0.07 }
+  with_report(Plan { ..plan_of([grade], 30.0), months: 240 }, report => {
+    printed = printed_gap(report, each(0, 1))
+    expect printed[..6].sum() == printed[6]
   })
 }
 
