@@ -1,4 +1,4 @@
-import ./plan { Delay, Grade }
+import ./plan { Delay, Grade, LeavingRate }
 import ./roster { Person }
 import ./samples { PlanShape, exactly, leaving_at, plain_grade, plan_of, small }
 
@@ -230,20 +230,32 @@ test "blocked chains take the grade's whole range of delays to start" {
 
 const example: [u8] = embed "../examples/company.json"
 
+// Divides a total for year 1 by that for year 10, with no freeze.
+fn first_year_over_tenth(results: [Trial], measure: fn(MonthTotals) -> F64) -> F64 {
+  results.sum(trial => trial.no_freeze.months[..12].sum(measure))
+    / results.sum(trial => trial.no_freeze.months[108..].sum(measure))
+}
+
+// Returns the example for ten years, at a tenth of its size.
+fn example_decade() -> Plan {
+  var decade = Plan { ..plan.parse(example), months: 120 }
+  for edit grade in decade.grades { grade.positions /= 10 }
+  decade
+}
+
 // If the invented workforce didn't match the plan, the numbers would drift as it wore off.
 test "with no freeze, the first year is like the tenth" {
-  var company_plan = Plan { ..plan.parse(example), months: 120 }
-  for edit grade in company_plan.grades { grade.positions /= 10 }
-  results = run(company_plan, 1, 40)
-  first = results.flat_map(trial => copy trial.no_freeze.months[..12])
-  tenth = results.flat_map(trial => copy trial.no_freeze.months[108..])
-  expect (first.sum(month => month.wages) / tenth.sum(month => month.wages) - 1.0).abs() < 0.003
-  expect is_near(
-    F64(first.sum(month => month.departures)),
-    F64(tenth.sum(month => month.departures)),
-  )
-  expect is_near(
-    F64(first.sum(month => month.empty_posts)),
-    F64(tenth.sum(month => month.empty_posts)),
-  )
+  var decade = example_decade()
+  if each(false, true) { decade.leaving = leaving_at(30.0) }
+  results = run(decade, 1, 40)
+  expect (first_year_over_tenth(results, month => month.wages) - 1.0).abs() < 0.003
+  expect is_near(first_year_over_tenth(results, month => F64(month.departures)), 1.0)
+  expect is_near(first_year_over_tenth(results, month => F64(month.empty_posts)), 1.0)
+}
+
+// Many founders outlast the 20 years of settling here, so wages do drift: by 0.2% at full size.
+test "where careers are long, wages drift by less than half a percent in ten years" {
+  leaving = leaving_at(4.0) + [LeavingRate { from_year: 30, percent: 100.0 }]
+  results = run(Plan { ..example_decade(), leaving }, 1, 40)
+  expect (first_year_over_tenth(results, month => month.wages) - 1.0).abs() < 0.005
 }
