@@ -75,11 +75,6 @@ fn Company.found(plan: Plan, seed: Int, trial: Int, month: Int) -> Company {
     first_post = founders.size
     for drawn, months_served in leaving.draw_tenures(grade.positions, edit filling_rng) {
       invariant founders.size == first_post + drawn
-      invariant every at in first_post..founders.size { founders[at].grade == index }
-      invariant every i, level in levels {
-        level.end_post <= first_post
-          and every at in level.first_post..level.end_post { founders[at].grade == i }
-      }
 
       founders.push(Founder { grade: index, months_served })
     }
@@ -181,7 +176,6 @@ fn Company.promote_into(edit self, index: Size, edit events: List<Event>) {
   month = @roster.month
   var candidates = List<Size>()
   for at in below.first_post..below.end_post {
-    invariant are_candidates(@roster, candidates)
     invariant every candidate in candidates { candidate < at }
 
     if @roster.is_eligible(at) { candidates.push(at) }

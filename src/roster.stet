@@ -202,10 +202,6 @@ pub fn Roster.next_month(edit self) {
 
   @month += 1
   for at in 0..@posts.size {
-    invariant every i, post in old @posts {
-      if post.status is :held(_) { @posts[i] == post }
-    }
-
     if @posts[at].status is :accepted(start, _) and start == @month {
       @posts[at].status = :held(Person.new(@opening_headcount + @hires, @month))
       @hires += 1

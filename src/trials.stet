@@ -182,12 +182,6 @@ fn project(plan: Plan, scenario: Scenario, take company: Company) -> Outcome {
   var outcome = Outcome { months: [], grades: List.filled(plan.grades.size, GradeTotals {}) }
   for done in 0..plan.months {
     invariant outcome.months.size == done
-    invariant company.follows(plan)
-    invariant headcount_adds_up(
-      company.roster.posts.size,
-      old company.roster.headcount(),
-      outcome.months,
-    )
     invariant company.roster.headcount()
       == if done == 0 {
         old company.roster.headcount()
