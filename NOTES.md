@@ -4,14 +4,15 @@
 None.
 
 ## Rules that always hold
-1. Headcount changes by exactly hires minus departures.
+1. Headcount changes by exactly hires minus departures, and those count real people.
 2. A position holds at most one person, and nobody holds two.
-3. Nobody is promoted before serving the minimum time in grade.
+3. Nobody is promoted before serving the minimum time in grade, which for an outsider runs from the start.
 4. No outside offer is made during a freeze.
 5. Whoever has accepted an offer starts in the agreed month, freeze or no freeze.
 6. The reasons given for the gap between budget and spending add up to that gap.
 7. The same plan, seed and number of trials give the same report.
 8. No chain is left out of "Months with freeze" because the freeze blocked its offer.
+9. No promotion cuts pay.
 
 ## Other rules that a user would notice
 - A freeze turns no outside job into a promotion. Promotions go on at the plan's share, and a post
@@ -23,6 +24,8 @@ None.
 - The budget is every position filled all the time, at its grade's `budget_pay`.
 - Each trial invents its own workforce, by running the plan for 20 years with no freeze. So month 1
   begins with some posts empty and some offers accepted, and ranges include not knowing today's staff.
+- Those 20 years begin with every post held by someone who was hired straight into it, and has served
+  at most 40 years.
 - A trial's two scenarios share that workforce and their luck in who leaves. "Freeze saves" is the
   range of the differences within trials, so it needn't equal the difference of the two medians.
 - Everything happens on a month's first day: starts, then departures, then promotions and offers from

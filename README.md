@@ -25,6 +25,12 @@ Part of the example's report:
 In the table of vacancy chains, "Months with freeze" includes the chains whose offers are still blocked
 when the projection ends. Each lasts until its outsider will start, after the freeze.
 
+The invented workforce settles for 20 years, which is too short where careers or pay scales are long.
+Its costs then drift even with no freeze. Over ten years, the example's yearly wage cost falls by 0.1%.
+With 4% leaving a year and 100% from year 30, it falls by 0.2%, from 660 to 659 million. With hardly
+anyone leaving and 20 years between steps, it rises by 1.7%. To see your own plan's drift, project
+120 months and read down the "No freeze" column.
+
 On four cores, 200 trials take about 3 seconds for 10,000 positions, and 35 for 100,000. A million
 positions take a minute and 400 MB for 20 trials. The exit code is 1 for a mistake in the plan, 2 for
 a bad command line or a file that can't be read, and 3 if the output couldn't be written.
@@ -56,23 +62,53 @@ A delay is written `{"min": 1, "max": 3}`, and each whole number of months in it
 [NOTES.md](NOTES.md) has the model's other assumptions.
 
 ## What's proved, and what's tested
-These are proved for every change to the roster of who holds each post:
-- Headcount changes by exactly hires minus departures.
+### Proved
+For every change to the roster of who holds each post:
+- Headcount changes by exactly hires minus departures. Hires are just the people who weren't there
+  before, and departures just those who are gone.
 - A position holds at most one person, and nobody holds two.
+- An outsider begins on the lowest step, and their time in the company and the grade runs from then.
 - Nobody is promoted before serving the minimum time in grade, or by more than one grade at once.
+  A promotion restarts their time in the grade, and not in the company.
 - No outside offer is made during a freeze, and the roster refuses none at any other time.
 - Whoever has accepted an offer starts in the agreed month.
 
-Handing the plan's minimums and freeze to the roster is only tested, by an audit that follows each
-person through generated plans. The audit also tests that no promotion cuts pay, and that only a
-freeze keeps a post open once it's due to be filled.
+For the run that the command makes, from the plan as it was read to each trial's totals:
+- The minimums are the plan's. Offers are blocked in just the plan's frozen months, and only in the
+  scenario with the freeze.
+- A trial's two scenarios begin from the same workforce. Their totals depend only on the plan, the seed
+  and the trial's number, and those totals are what the report and the CSV are given.
+- In each trial, a month's headcount is the last month's plus its hires and minus its departures.
+- A promotion is to the lowest step that's a raise, or to the top step if none is, and never cuts pay.
+  From there, pay goes up a step for each `months_per_step`, as far as the top. Adding it up into wage
+  cost is only tested.
+- Nobody leaves unless a draw at their time in the company says so. The chance of that is only tested.
+- The count of blocked chains at the end takes in every post whose outside offer is due and not made,
+  and no other, once each and under the grade that began its chain. Carrying that count into "Months
+  with freeze" is only tested, as are those chains' lengths, and that they change no other figure.
 
-The count of blocked chains at the end of a projection is proved to take in every post whose outside
-offer is due and not made, and no other, once each and under the grade that began its chain. Carrying
-that count into "Months with freeze" is only tested, as are those chains' lengths, and that they change
-no other figure.
+And on either side of the run:
+- A plan that's accepted has a grade, no two grades of one name, no lowest grade that's filled from
+  within, no top step below that of the grade beneath, and a freeze that begins within the projection.
+  Reading the JSON, and that a good plan is accepted, are only tested.
+- The rounded budget and reasons for the gap add up exactly to the rounded "Wage cost" below them.
+  Printing them, and that this total is the wages that were paid, are only tested.
 
-The rest is only tested: reading plans, the rates and delays (against long-run averages from theory),
-that the invented workforce doesn't drift, the report's figures (against cases worked by hand), that
-the reasons for the budget gap add up, and that a seed repeats its report. That a departure is from a
-held post, and an offer or a promotion is into an open one, is checked at run time.
+The proofs assume that parallel trials give a plain loop's results. They don't rule out a crash, and
+they'd hold if nobody ever left, was promoted or got an offer. Tests cover that those things happen.
+
+### Only tested
+- On generated plans: that only a freeze keeps a post open once it's due to be filled, that a post has
+  the same luck in both scenarios, and that wages and empty posts agree with a plain count.
+- Against what chance predicts: leaving rates, delays, promotion by lot, and the share filled from
+  within, with and without a freeze.
+- Against cases worked by hand: the 20 years of settling, and the figures in the report and the CSV,
+  including their percentiles and means.
+- That a seed repeats the printed report, and the exit codes.
+- Drift, on three versions of the example at a tenth of its size. Wages in years 1 and 10 are within
+  0.3% with its own rates or with 30% leaving, and within 0.5% with the long careers above. Nothing
+  limits the drift of other plans.
+
+### Checked at run time
+A departure is from a held post, and an offer or a promotion is into an open one. Numbers don't
+overflow, and indexes are in range. If one of these fails, the program stops.
