@@ -79,6 +79,14 @@ test "the printed reasons add up even where pay dwarfs the budget" {
   })
 }
 
+// Nobody leaves, so 10,000 people earn 60,000 a year for ten years.
+test "the reasons end at the wages that were paid, even where the budget dwarfs them" {
+  grade = Grade { ..plain_grade("A", 10_000, 60_000), budget_pay: 1_000_000_000_000 }
+  with_report(Plan { ..plan_of([grade], 0.0), months: 120 }, report => {
+    expect rows_of(report.budget_gap())[6] == "Wage cost 6,000.00 6,000.00"
+  })
+}
+
 test "empty posts, worked by hand" {
   with_report(revolving_door(), report => {
     expect rows_of(report.empty_posts()) == [
