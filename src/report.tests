@@ -1,4 +1,7 @@
-import ./plan { Freeze, Grade }
+import ./company { Company }
+import ./monthly { as_csv }
+import ./pay
+import ./plan { Freeze, Grade, Money }
 import ./samples { PlanShape, eleven_trials, exactly, leaving_at, plain_grade, plan_of }
 
 // The one post's holder always leaves after a month, so nothing is left to chance. It's held in
@@ -85,6 +88,67 @@ test "the reasons end at the wages that were paid, even where the budget dwarfs 
   with_report(Plan { ..plan_of([grade], 0.0), months: 120 }, report => {
     expect rows_of(report.budget_gap())[6] == "Wage cost 6,000.00 6,000.00"
   })
+}
+
+// A grade's size, and any amount from a cent to the most that a plan allows.
+type Crowd = Int where 1 <= it <= 300
+type Digits = Int where 0 <= it <= 14
+
+// Returns the yearly pay, in cents, of those in post in each month of the first trial.
+fn payrolls(plan: Plan, scenario: Scenario) -> List<i128> {
+  var company = Company.invent(plan, 1, 0)
+  if scenario is :freeze { company.set_freeze(plan.freeze) }
+  List.filled_by(plan.months, at => {
+    _ = company.advance()
+    company.roster.posts.sum(post => {
+      :held(person) = post.status else return i128(0)
+      i128(pay.current(plan.grades[post.grade], person, at + 1).units)
+    })
+  })
+}
+
+// Says whether a figure is a twelfth of the yearly pay, to its last digit or else its fifteenth.
+fn is_twelfth_of(figure: Str, cents_per_digit: Int, yearly_cents: i128) -> Bool {
+  digits = figure.replace(",", "").replace(".", "").to_int() else panic("a figure is a number")
+  (i128(digits) * cents_per_digit * 12 - yearly_cents).abs()
+    <= cents_per_digit * 6 + yearly_cents / 10.pow(15)
+}
+
+test "every printed wage cost is what was paid, at any size of pay and budget" (
+  shape: PlanShape,
+  crowd: Crowd,
+  pay_digits: Digits,
+  budget_digits: Digits,
+) {
+  var plan = shape.plan()
+  for index, edit grade in plan.grades {
+    grade.positions = crowd
+    grade.budget_pay = Money.units(10.pow(budget_digits))
+    grade.pay_steps = [Money.units(10.pow(pay_digits).ceil_div(9 - index))]
+  }
+
+  report = Report { plan, seed: 1, trials: trials.run(plan, 1, 1) }
+  cents_per_digit = if report.money() is :whole {
+    100
+  } else if report.money() is :thousands {
+    100_000
+  } else {
+    1_000_000
+  }
+
+  by_month = as_csv(plan, report.trials)
+  for column, scenario in Scenario.all {
+    paid = payrolls(plan, scenario)
+    rows = by_month.lines().filter(line => line.contains(",{scenario.name},wage_cost,"))
+    for at, yearly_cents in paid {
+      expect is_twelfth_of(rows[at].split(',').list()[4], 1, yearly_cents)
+    }
+
+    total = rows_of(report.wage_cost())[2].words().list()[2 + 4 * column]
+    expect is_twelfth_of(total, cents_per_digit, paid.sum())
+    below_reasons = rows_of(report.budget_gap())[6].words().list()[2 + column]
+    expect is_twelfth_of(below_reasons, cents_per_digit, paid.sum())
+  }
 }
 
 test "empty posts, worked by hand" {
