@@ -2,13 +2,13 @@
 import csv
 import ./figures { Range }
 import ./plan { Plan }
-import ./trials { MonthTotals, Scenario, Trial }
+import ./trials { MonthTotals, Scenario, Trial, in_currency }
 
 type Measure = wage_cost | headcount | empty_posts | hires | departures
 
 fn Measure.of(self, plan: Plan, month: MonthTotals) -> F64 {
   match self {
-    :wage_cost => month.wages
+    :wage_cost => in_currency(month.wages)
     :headcount => F64(plan.positions() - month.empty_posts)
     :empty_posts => F64(month.empty_posts)
     :hires => F64(month.hires)

@@ -1,4 +1,4 @@
-import ./samples { eleven_trials, plain_grade, plan_of }
+import ./samples { cost_of, eleven_trials, plain_grade, plan_of }
 
 test "each month has a row for each scenario and measure" {
   // Everyone leaves each month, and is replaced at once unless there's a freeze.
@@ -24,7 +24,7 @@ test "each row has the 10th percentile, the median and the 90th, in that order" 
   plan = plan_of([plain_grade("A", 500, 12_000)], 0.0)
   results = eleven_trials(plan, (edit trial, n) => {
     trial.freeze.months[1] = MonthTotals {
-      wages: F64(n * n) + 0.25,
+      wages: cost_of(n * n) + cost_of(1) / 4,
       empty_posts: 2 * n * n,
       hires: 3 * n * n,
       departures: 4 * n * n,

@@ -2,7 +2,7 @@
 import unicode
 import ./figures { Scale }
 import ./plan { Plan }
-import ./trials { GradeTotals, Outcome, Scenario, Trial, Wait, monthly }
+import ./trials { Cost, GradeTotals, Outcome, Scenario, Trial, Wait, in_currency, monthly }
 
 // There is at least one trial.
 pub data Report { plan: read Plan, seed: Int, trials: [Trial] }
@@ -50,15 +50,19 @@ fn Report.ranges(self, scale: Scale, measure: fn(Outcome) -> F64?) -> List<Text>
   })
 }
 
-fn Report.mean(self, scenario: Scenario, measure: fn(Outcome) -> F64) -> F64 {
-  @trials.sum(trial => measure(trial.outcome(scenario))) / F64(@trials.size)
+// Adds up a measure over all the trials.
+fn Report.total(self, scenario: Scenario, measure: fn(Outcome) -> i128) -> i128 {
+  @trials.sum(trial => measure(trial.outcome(scenario)))
 }
 
-fn Report.monthly_budget(self) -> F64 {
-  @plan.grades.sum(grade => F64(grade.positions) * monthly(grade.budgeted_pay()))
+// Turns a cost over all the trials into their mean. What the division drops is too small to show.
+fn Report.mean_cost(self, total: Cost) -> F64 { in_currency(total / @trials.size) }
+
+fn Report.budget(self, months: Int) -> Cost {
+  @plan.grades.sum(grade => monthly(grade.budgeted_pay()) * grade.positions) * months
 }
 
-fn Report.money(self) -> Scale { Scale.for_money(12.0 * @monthly_budget()) }
+fn Report.money(self) -> Scale { Scale.for_money(in_currency(@budget(12))) }
 
 fn Report.wage_cost(self) -> Text {
   var rows: List<List<Text>> = [["Period", "Budget"] + scenario_titles() + ["Freeze saves"]]
@@ -72,27 +76,29 @@ fn Report.wage_cost(self) -> Text {
   section("Wage cost{@money().suffix}", rows)
 }
 
-fn wages_between(outcome: Outcome, start: Size, end: Size) -> F64 {
+fn wages_between(outcome: Outcome, start: Size, end: Size) -> Cost {
   outcome.months[start..end].sum(month => month.wages)
 }
 
 fn Report.wage_row(self, label: Str, start: Size, end: Size) -> List<Text> {
   money = @money()
   savings = @trials.map(trial => {
-    wages_between(trial.no_freeze, start, end) - wages_between(trial.freeze, start, end)
+    in_currency(
+      wages_between(trial.no_freeze, start, end) - wages_between(trial.freeze, start, end)
+    )
   })
 
-  var row: List<Text> = [label, money.number(@monthly_budget() * F64(end - start))]
-  row += @ranges(money, outcome => wages_between(outcome, start, end))
+  var row: List<Text> = [label, money.number(in_currency(@budget(end - start)))]
+  row += @ranges(money, outcome => in_currency(wages_between(outcome, start, end)))
   row.push(money.range(savings))
   row
 }
 
-// What was budgeted for some of the months that posts stood empty, as a mean over the trials.
-fn Report.unspent(self, scenario: Scenario, empty_months: fn(GradeTotals) -> Int) -> F64 {
-  var total = 0.0
+// What was budgeted for some of the months that posts stood empty, in all the trials.
+fn Report.unspent(self, scenario: Scenario, empty_months: fn(GradeTotals) -> Int) -> Cost {
+  var total: Cost = 0
   for index, grade in @plan.grades {
-    months = @mean(scenario, outcome => F64(empty_months(outcome.grades[index])))
+    months = @total(scenario, outcome => empty_months(outcome.grades[index]))
     total += months * monthly(grade.budgeted_pay())
   }
 
@@ -104,19 +110,19 @@ fn Report.unspent(self, scenario: Scenario, empty_months: fn(GradeTotals) -> Int
 fn Report.gap_column(self, scenario: Scenario) -> List<i128> {
   claim result.last() is some(total) and result[..result.size - 1].sum() == total
 
-  var amounts: List<F64> = [@monthly_budget() * F64(@plan.months)]
+  var amounts: List<Cost> = [@budget(@plan.months) * @trials.size]
   for wait in Wait.all {
     amounts.push(-@unspent(scenario, totals => totals.empty_months[Int(wait)]))
   }
 
-  amounts.push(@mean(scenario, outcome => outcome.grades.sum(grade => grade.paid_over_budget)))
+  amounts.push(@total(scenario, outcome => outcome.grades.sum(grade => grade.paid_over_budget)))
 
   // Rounding the running total, and not each line, makes the printed lines add up too.
-  var column = List<i128>(), total = 0.0, shown: i128 = 0
+  var column = List<i128>(), total: Cost = 0, shown: i128 = 0
   money = @money()
   for amount in amounts {
     total += amount
-    rounded = money.round(total)
+    rounded = money.round(@mean_cost(total))
     column.push(rounded - shown)
     shown = rounded
   }
@@ -136,7 +142,7 @@ fn Report.budget_gap(self) -> Text {
   }
 
   knock_on = Scenario.all.map(scenario => {
-    @money().number(@unspent(scenario, totals => totals.empty_months_after_promotion))
+    @money().number(@mean_cost(@unspent(scenario, totals => totals.empty_months_after_promotion)))
   })
 
   section("Why spending differs from the budget{@money().suffix}", rows)
@@ -160,7 +166,7 @@ fn Report.empty_posts(self) -> Text {
   section("Empty posts in an average month", rows)
 }
 
-fn ratio(part: i128, whole: Int) -> F64? {
+fn ratio(part: i128, whole: i128) -> F64? {
   if whole == 0 { none } else { F64(part) / F64(whole) }
 }
 
@@ -178,17 +184,14 @@ fn Report.time_to_promotion(self) -> Text {
   section("Time to promotion: average months in grade, among those promoted", rows)
 }
 
-// Divides one total over all the trials by another. The first may be too large for an Int.
+// Divides one total over all the trials by another.
 fn Report.pooled(
   self,
   scenario: Scenario,
   part: fn(Outcome) -> Int,
   whole: fn(Outcome) -> Int,
 ) -> F64? {
-  ratio(
-    @trials.sum(trial => i128(part(trial.outcome(scenario)))),
-    @trials.sum(trial => whole(trial.outcome(scenario))),
-  )
+  ratio(@total(scenario, outcome => part(outcome)), @total(scenario, outcome => whole(outcome)))
 }
 
 fn tenths_or_none(value: F64?) -> Text { Scale.tenths.number(value else return "none") }
@@ -218,7 +221,7 @@ fn Report.chains(self) -> Text {
     ["Departure from", "Chains", "Jobs opened", "Most jobs", "Months", "Months with freeze"],
   ]
   for index, grade in @plan.grades {
-    count = @mean(:no_freeze, outcome => F64(outcome.grades[index].chains))
+    count = F64(@total(:no_freeze, outcome => outcome.grades[index].chains)) / F64(@trials.size)
     jobs = @per_chain(:no_freeze, index, totals => totals.chain_jobs)
     longest = @trials.map(trial => trial.no_freeze.grades[index].longest_chain).max()
       else panic("there's at least one trial")

@@ -2,7 +2,7 @@ import ./company { Company }
 import ./monthly { as_csv }
 import ./pay
 import ./plan { Freeze, Grade, Money }
-import ./samples { PlanShape, eleven_trials, exactly, leaving_at, plain_grade, plan_of }
+import ./samples { PlanShape, cost_of, eleven_trials, exactly, leaving_at, plain_grade, plan_of }
 
 // The one post's holder always leaves after a month, so nothing is left to chance. It's held in
 // months 4, 8 and 12 without the freeze, and in months 4 and 9 with it.
@@ -67,7 +67,8 @@ test "the printed reasons add up to the wages that were paid" (shape: PlanShape)
       printed = printed_gap(report, at)
       total = printed[printed.size - 1]
       expect printed[..printed.size - 1].sum() == total
-      paid = report.mean(scenario, outcome => outcome.wages())
+      paid =
+        F64(report.total(scenario, outcome => outcome.wages())) / F64(cost_of(report.trials.size))
       expect (F64(total) - paid / money.unit * 10.0.powi(money.places)).abs() < 0.500_001
     }
   })
@@ -241,8 +242,8 @@ test "each year has its own wages, and the freeze's saving is taken within each 
     (edit trial, n) => {
       for at in 0..24 {
         base = if at < 12 { 1000 } else { 2000 }
-        trial.no_freeze.months[at].wages = F64(base + n * n)
-        trial.freeze.months[at].wages = F64(base - 200 + ((n + 3) % 11).pow(2))
+        trial.no_freeze.months[at].wages = cost_of(base + n * n)
+        trial.freeze.months[at].wages = cost_of(base - 200 + ((n + 3) % 11).pow(2))
       }
     },
     report => {
@@ -261,7 +262,7 @@ test "the reasons for the gap are means over the trials, at each grade's own bud
       trial.no_freeze.grades[0].empty_months[Int(Wait.search)] = n * n
       trial.no_freeze.grades[0].empty_months_after_promotion = n
       trial.freeze.grades[1].empty_months[Int(Wait.freeze)] = n * n
-      trial.freeze.grades[1].paid_over_budget = F64(n * n)
+      trial.freeze.grades[1].paid_over_budget = cost_of(n * n)
     },
     report => {
       expect rows_of(report.budget_gap()) == [

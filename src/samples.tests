@@ -1,6 +1,6 @@
 // Plans and results that several modules' tests share.
 import ./plan { Delay, Freeze, Grade, LeavingRate, LeavingRates, Money, Pay, Plan }
-import ./trials { GradeTotals, MonthTotals, Outcome, Trial }
+import ./trials { Cost, GradeTotals, MonthTotals, Outcome, Trial }
 
 pub const small_json = `
   {
@@ -21,6 +21,9 @@ pub const small_json = `
 pub fn small() -> Plan {
   plan.parse(small_json) catch e { panic("the sample is valid") }
 }
+
+// A whole amount in the plan's currency.
+pub fn cost_of(amount: Int) -> Cost { 1200 * amount }
 
 pub fn exactly(months: Int) -> Delay { Delay { min: months, max: months } }
 

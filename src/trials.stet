@@ -23,13 +23,22 @@ fn Wait.of(search: Search, month: Int) -> Wait {
   if search.route is :within { :promotion } else if search.due > month { :search } else { :freeze }
 }
 
-pub data MonthTotals { wages: F64 = 0.0, empty_posts: Int = 0, hires: Int, departures: Int }
+// Money in twelfths of a cent, in which a month's pay is whole. So costs add up exactly, where
+// floats would lose a little with each wage.
+pub type Cost = i128
+
+pub fn monthly(yearly: Pay) -> Cost { yearly.units }
+
+// Converts a finished total to the plan's currency, for statistics and printing.
+pub fn in_currency(cost: Cost) -> F64 { F64(cost) / 1200.0 }
+
+pub data MonthTotals { wages: Cost = 0, empty_posts: Int = 0, hires: Int, departures: Int }
 
 // One grade's totals over the whole projection.
 pub data GradeTotals {
   empty_months: [Int; 4] = [0; 4],        // by Wait
   empty_months_after_promotion: Int = 0,  // those of them in posts whose holder moved up
-  paid_over_budget: F64 = 0.0,            // to those in post, and negative if they earn less
+  paid_over_budget: Cost = 0,             // to those in post, and negative if they earn less
   outside_offers: Int = 0,
   promoted_out: Int = 0,
   months_before_promotion: Int = 0,
@@ -53,10 +62,7 @@ pub fn Trial.outcome(self, scenario: Scenario) -> read Outcome {
   }
 }
 
-pub fn Outcome.wages(self) -> F64 { @months.sum(month => month.wages) }
-
-// Pay is exact in the plan. It becomes a float here, as all that follows is statistics.
-pub fn monthly(yearly: Pay) -> F64 { F64(yearly.units) / 1200.0 }
+pub fn Outcome.wages(self) -> Cost { @months.sum(month => month.wages) }
 
 fn Outcome.count_event(edit self, event: Event) {
   match event {

@@ -1,12 +1,12 @@
 import ./plan { Delay, Grade, LeavingRate }
 import ./roster { Person }
-import ./samples { PlanShape, exactly, leaving_at, plain_grade, plan_of, small }
+import ./samples { PlanShape, cost_of, exactly, leaving_at, plain_grade, plan_of, small }
 
 test "where nobody leaves, every post is paid every month" {
   trial = run_one(plan_of([plain_grade("A", 10, 12_000)], 0.0), 1, 0)
   expect trial.freeze == trial.no_freeze
   expect trial.freeze.months
-    == List.filled(12, MonthTotals { wages: 10_000.0, hires: 0, departures: 0 })
+    == List.filled(12, MonthTotals { wages: cost_of(10_000), hires: 0, departures: 0 })
 }
 
 // Each holder works a month and leaves, and the post then takes a month to offer and two to start.
@@ -26,7 +26,7 @@ test "a worked example of a freeze" {
   // In the freeze, month 4's start is honored, and month 6's offer waits until month 7.
   expect trial.freeze.months.map(month => month.hires) == [0, 0, 0, 1, 0, 0, 0, 0, 1, 0, 0, 0]
   expect trial.freeze.grades[0].empty_months == [0, 3, 1, 6]
-  expect trial.freeze.wages() == 2000.0
+  expect trial.freeze.wages() == cost_of(2000)
 }
 
 test "headcount and money add up" (shape: PlanShape, seed: u8) {
@@ -37,14 +37,14 @@ test "headcount and money add up" (shape: PlanShape, seed: u8) {
     expect outcome.months[at - 1].empty_posts - month.empty_posts == month.hires - month.departures
   }
 
-  var explained = 0.0
+  var explained: Cost = 0
   for index, totals in outcome.grades {
     grade = plan.grades[index]
     held_months = grade.positions * plan.months - totals.empty_months.sum()
-    explained += F64(held_months) * monthly(grade.budgeted_pay()) + totals.paid_over_budget
+    explained += monthly(grade.budgeted_pay()) * held_months + totals.paid_over_budget
   }
 
-  expect (explained - outcome.wages()).abs() < 0.001
+  expect explained == outcome.wages()
 }
 
 // Works out a month's pay from the plan alone, a step at a time.
@@ -90,7 +90,7 @@ test "a projection's totals agree with a count of each month's posts" (shape: Pl
       empty_posts += 1
     }
 
-    expect (totals.wages - wages).abs() < 0.001
+    expect (in_currency(totals.wages) - wages).abs() < 0.001
     expect totals.empty_posts == empty_posts
     expect totals.departures == happened.count(event => event is :departed(_))
     events += happened
@@ -248,7 +248,7 @@ test "with no freeze, the first year is like the tenth" {
   var decade = example_decade()
   if each(false, true) { decade.leaving = leaving_at(30.0) }
   results = run(decade, 1, 40)
-  expect (first_year_over_tenth(results, month => month.wages) - 1.0).abs() < 0.003
+  expect (first_year_over_tenth(results, month => F64(month.wages)) - 1.0).abs() < 0.003
   expect is_near(first_year_over_tenth(results, month => F64(month.departures)), 1.0)
   expect is_near(first_year_over_tenth(results, month => F64(month.empty_posts)), 1.0)
 }
@@ -257,5 +257,5 @@ test "with no freeze, the first year is like the tenth" {
 test "where careers are long, wages drift by less than half a percent in ten years" {
   leaving = leaving_at(4.0) + [LeavingRate { from_year: 30, percent: 100.0 }]
   results = run(Plan { ..example_decade(), leaving }, 1, 40)
-  expect (first_year_over_tenth(results, month => month.wages) - 1.0).abs() < 0.005
+  expect (first_year_over_tenth(results, month => F64(month.wages)) - 1.0).abs() < 0.005
 }
