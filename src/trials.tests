@@ -139,6 +139,35 @@ test "once a freeze is made up, the scenarios have the same departures again" {
   expect trial.freeze.months[7..] == trial.no_freeze.months[7..]
 }
 
+// The freeze always holds up the clerk's offer. No clerk is ever promoted, so that can't reach the
+// grades above, and in most trials it holds up no offer of theirs.
+test "a freeze changes nothing in the grades that it doesn't reach" {
+  clerk = Grade { ..plain_grade("Clerk", 1, 12_000), leaving: leaving_at(100.0) }
+  manager = Grade {
+    ..plain_grade("Manager", 10, 90_000),
+    months_to_offer: Delay { min: 1, max: 6 },
+    months_to_start: Delay { min: 0, max: 3 },
+  }
+
+  director = Grade {
+    ..manager,
+    name: "Director",
+    percent_from_within: 50.0,
+    months_to_promote: Delay { min: 0, max: 3 },
+  }
+
+  freeze = Freeze { first_month: 1, months: 1 }
+  plan = Plan { ..plan_of([clerk, manager, director], 20.0), months: 36, freeze }
+  unreached = run(plan, 1, 20).filter(trial => {
+    trial.freeze.grades[1..].all(grade => grade.empty_months[Int(Wait.freeze)] == 0)
+  })
+
+  expect unreached.size >= 10
+  for trial in unreached {
+    expect trial.freeze.grades[1..] == trial.no_freeze.grades[1..]
+  }
+}
+
 // Returns the offers that would go out next month if there were no freeze by then.
 fn offers_if_thawed(take company: Company) -> List<Event> {
   company.set_freeze(Freeze { first_month: company.roster.month + 2, months: 1 })
