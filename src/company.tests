@@ -236,6 +236,37 @@ test "a post has the same luck with a freeze as without" (shape: PlanShape, seed
   }
 }
 
+// Where a post stands, whoever holds it and whichever chain it's in.
+type Stage = held | searching(Search) | starting(Int)
+
+fn stages(company: Company) -> List<Stage> {
+  company.roster.posts.map(post => match post.status {
+    :held(_) => Stage.held
+    :open(search, _) => :searching(search)
+    :accepted(start, _) => :starting(start)
+  })
+}
+
+// The scenarios may differ in whether a post is held. But if it stood alike in both, and is now
+// empty in both, only a blocked offer can tell them apart.
+test "a post is filled with the same luck with a freeze as without" (shape: PlanShape, seed: u8) {
+  plan = shape.plan()
+  var unfrozen = Company.invent(plan, seed, 0)
+  var frozen = copy unfrozen
+  frozen.set_freeze(plan.freeze)
+  for month in 1..=plan.months {
+    (was_frozen, was_unfrozen) = (stages(frozen), stages(unfrozen))
+    _ = frozen.advance()
+    _ = unfrozen.advance()
+    without = stages(unfrozen)
+    for at, stage in stages(frozen) {
+      if was_frozen[at] != was_unfrozen[at] or stage is :held or without[at] is :held { continue }
+      is_blocked = stage is :searching(search) and search.due <= month
+      expect is_blocked or stage == without[at]
+    }
+  }
+}
+
 // This follows people by their ids from one month to the next, and works out for itself what
 // happened. It checks that against the rules, and against the events that the report is made from.
 test "an audit of each month agrees with the rules and the events" (shape: PlanShape, seed: u8) {
