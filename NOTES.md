@@ -13,6 +13,7 @@ None.
 7. The same plan, seed and number of trials give the same report.
 8. No chain is left out of "Months with freeze" because the freeze blocked its offer.
 9. No promotion cuts pay.
+10. A trial's two scenarios differ only in what follows from the blocked offers.
 
 ## Other rules that a user would notice
 - A freeze turns no outside job into a promotion. Promotions go on at the plan's share, and a post
@@ -26,8 +27,9 @@ None.
   begins with some posts empty and some offers accepted, and ranges include not knowing today's staff.
 - Those 20 years begin with every post held by someone who was hired straight into it, and has served
   at most 40 years.
-- A trial's two scenarios share that workforce and their luck in who leaves. "Freeze saves" is the
-  range of the differences within trials, so it needn't equal the difference of the two medians.
+- A trial's two scenarios share that workforce, and each post's luck in each month: in who leaves, and
+  in how and when it's filled. "Freeze saves" is the range of the differences within trials, so it
+  needn't equal the difference of the two medians. It can be below zero, as a freeze changes who is there.
 - Everything happens on a month's first day: starts, then departures, then promotions and offers from
   the top grade down. Whoever then holds a post is paid a twelfth of their yearly pay.
 - Nobody leaves before working a month. Leaving rates go by time in the company, not in the grade.

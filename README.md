@@ -15,12 +15,12 @@ Part of the example's report:
     Why spending differs from the budget, in millions
     Mean over the whole period              No freeze  With freeze
     Budget, with every post filled           1,945.38     1,945.38
-    Empty: waiting for a promotion             -11.68       -11.59
-    Empty: searching outside                   -30.66       -30.06
-    Empty: offer blocked by the freeze           0.00       -21.58
-    Empty: offer accepted, not yet started     -14.01       -13.73
-    Pay above or below the budgeted rate        32.22        33.28
-    Wage cost                                1,921.25     1,901.70
+    Empty: waiting for a promotion             -11.70       -11.60
+    Empty: searching outside                   -30.74       -30.13
+    Empty: offer blocked by the freeze           0.00       -21.64
+    Empty: offer accepted, not yet started     -14.03       -13.79
+    Pay above or below the budgeted rate        32.10        33.17
+    Wage cost                                1,921.01     1,901.39
 
 In the table of vacancy chains, "Months with freeze" includes the chains whose offers are still blocked
 when the projection ends. Each lasts until its outsider will start, after the freeze.
@@ -99,7 +99,8 @@ they'd hold if nobody ever left, was promoted or got an offer. Tests cover that 
 
 ### Only tested
 - On generated plans: that only a freeze keeps a post open once it's due to be filled, that a post has
-  the same luck in both scenarios, and that wages and empty posts agree with a plain count.
+  the same luck in both scenarios, in who leaves it and in how it's filled, and that wages and empty
+  posts agree with a plain count. Printed wage costs are tested with pay from a cent to a trillion.
 - Against what chance predicts: leaving rates, delays, promotion by lot, and the share filled from
   within, with and without a freeze.
 - Against cases worked by hand: the 20 years of settling, and the figures in the report and the CSV,

@@ -17,13 +17,16 @@ pub type Event =
 // A grade's posts are `first_post..end_post` in the roster.
 data Level { grade: Grade, first_post: Size, end_post: Size, leaving: Leaving }
 
+// What a draw decides about filling a post. Each comes up at most once for a post and a month.
+type Choice = route | months_to_promote | lot | months_to_offer | months_to_start
+
+// A run with a freeze and one without get the same luck, post by post and month by month. So they
+// differ only in what follows from the blocked offers.
 pub type Company {
   levels: List<Level>,
   pub readonly roster: Roster,
-  // This gives one draw to each post in each month, held or not. So a run with a freeze and one
-  // without get the same luck in who leaves, and the difference between them is the freeze's doing.
-  leaving_rng: Rng,
-  filling_rng: Rng,
+  leaving_rng: Rng,  // gives one draw to each post in each month, held or not
+  filling_seed: u64,
 }
   // A level's posts are all in its grade, and its minimum is the one that the roster enforces.
   claim @levels.size == @roster.min_months_in_grade.size
@@ -60,7 +63,7 @@ fn Company.found(plan: Plan, seed: Int, trial: Int, month: Int) -> Company {
   claim result.follows(plan)
   claim result.roster.month == month and result.roster.freeze is none
 
-  var filling_rng = random.stream(seed, 2 * trial)
+  var rng = random.stream(seed, 2 * trial)
   var levels = List<Level>(), founders = List<Founder>()
   for index, grade in plan.grades {
     invariant levels.size == index
@@ -73,7 +76,7 @@ fn Company.found(plan: Plan, seed: Int, trial: Int, month: Int) -> Company {
 
     leaving = Leaving.new(grade.leaving else plan.leaving)
     first_post = founders.size
-    for drawn, months_served in leaving.draw_tenures(grade.positions, edit filling_rng) {
+    for drawn, months_served in leaving.draw_tenures(grade.positions, edit rng) {
       invariant founders.size == first_post + drawn
 
       founders.push(Founder { grade: index, months_served })
@@ -83,7 +86,12 @@ fn Company.found(plan: Plan, seed: Int, trial: Int, month: Int) -> Company {
   }
 
   roster = Roster.new(month, plan.grades.map(grade => grade.min_months_in_grade), founders)
-  Company { levels, roster, leaving_rng: random.stream(seed, 2 * trial + 1), filling_rng }
+  Company {
+    levels,
+    roster,
+    leaving_rng: random.stream(seed, 2 * trial + 1),
+    filling_seed: rng.next(),
+  }
 }
 
 pub fn Company.set_freeze(edit self, freeze: plan.Freeze) { @roster.set_freeze(freeze) }
@@ -124,24 +132,37 @@ pub fn Company.advance(edit self) -> List<Event> {
   events
 }
 
-fn draw(delay: Delay, edit rng: Rng) -> Months { rng.between(delay.min, delay.max) }
-
-// Draws the months from an outside offer in this grade until the outsider starts.
-pub fn Company.draw_notice(edit self, grade: Size) -> Months {
-  draw(@levels[grade].grade.months_to_start, edit @filling_rng)
+// Returns a generator for this one choice, which no other draw can shift.
+fn Company.luck(self, choice: Choice, at: Size, month: Int) -> Rng {
+  var monthly = random.stream(@filling_seed, month)
+  random.stream(monthly.next(), at * Choice.all.size + Int(choice))
 }
 
-fn outside_search(grade: Grade, month: Int, edit rng: Rng) -> Search {
-  Search { route: :outside, due: month + draw(grade.months_to_offer, edit rng) }
+fn Company.draw(self, delay: Delay, choice: Choice, at: Size, month: Int) -> Months {
+  var rng = @luck(choice, at, month)
+  rng.between(delay.min, delay.max)
 }
 
-// Decides how a post that has just opened will be filled.
-fn new_search(grade: Grade, month: Int, edit rng: Rng) -> Search {
-  if rng.chance(grade.percent_from_within / 100.0) {
-    Search { route: :within, due: month + draw(grade.months_to_promote, edit rng) }
-  } else {
-    outside_search(grade, month, edit rng)
-  }
+fn Company.grade_of(self, at: Size) -> read Grade { @levels[@roster.posts[at].grade].grade }
+
+// Returns the months from a post's outside offer until the outsider starts. It goes by when the
+// offer was due, so it's the same however long a freeze holds that up.
+pub fn Company.notice(self, at: Size, due: Int) -> Months {
+  @draw(@grade_of(at).months_to_start, :months_to_start, at, due)
+}
+
+fn Company.outside_search(self, at: Size) -> Search {
+  delay = @draw(@grade_of(at).months_to_offer, :months_to_offer, at, @roster.month)
+  Search { route: :outside, due: @roster.month + delay }
+}
+
+// Decides how a post that opens this month will be filled.
+fn Company.new_search(self, at: Size) -> Search {
+  grade = @grade_of(at)
+  var rng = @luck(:route, at, @roster.month)
+  if not rng.chance(grade.percent_from_within / 100.0) { return @outside_search(at) }
+  delay = @draw(grade.months_to_promote, :months_to_promote, at, @roster.month)
+  Search { route: :within, due: @roster.month + delay }
 }
 
 fn Company.take_departures(edit self, index: Size, edit events: List<Event>) {
@@ -157,7 +178,7 @@ fn Company.take_departures(edit self, index: Size, edit events: List<Event>) {
     luck = @leaving_rng.float()
     :held(person) = @roster.posts[at].status else continue
     if level.leaving.leaves(month - person.hired, luck) {
-      @roster.depart(at, new_search(level.grade, month, edit @filling_rng))
+      @roster.depart(at, @new_search(at))
       events.push(:departed(index))
     }
   }
@@ -189,15 +210,16 @@ fn Company.promote_into(edit self, index: Size, edit events: List<Event>) {
     }
 
     if candidates.is_empty() {
-      @roster.search_again(to, outside_search(level.grade, month, edit @filling_rng))
+      @roster.search_again(to, @outside_search(to))
       continue
     }
 
-    from = candidates.swap_remove(@filling_rng.below(candidates.size))
+    var lot = @luck(:lot, to, month)
+    from = candidates.swap_remove(lot.below(candidates.size))
     :held(person) = @roster.posts[from].status else panic("a candidate holds a post")
     step = pay.step_on_promotion(level.grade, pay.current(below.grade, person, month))
     events.push(:promoted(index - 1, month - person.entered_grade))
-    @roster.promote(from, to, step, new_search(below.grade, month, edit @filling_rng))
+    @roster.promote(from, to, step, @new_search(from))
   }
 }
 
@@ -207,7 +229,7 @@ fn Company.make_offers(edit self, index: Size, edit events: List<Event>) {
   for at in level.first_post..level.end_post {
     :open(Search { route: :outside, due }, chain) = @roster.posts[at].status else continue
     if due > month { continue }
-    notice = @draw_notice(index)
+    notice = @notice(at, due)
     if @roster.offer(at, notice) { events.push(:offered(index, chain, month + notice)) }
   }
 }

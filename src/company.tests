@@ -154,16 +154,22 @@ test "an invented workforce depends on the seed and the trial, and nothing else"
   expect Company.invent(small(), 7, 3).roster.month == 0
 }
 
-test "no two trials draw the same random numbers, and nor do leaving and filling" {
+test "no two trials, months, posts or choices draw the same random numbers" {
   var seen = Set<u64>()
   for trial in 0..5 {
     var company = Company.found(small(), 7, trial, 0)
-    for _ in 0..100 {
-      seen.extend([company.leaving_rng.next(), company.filling_rng.next()])
+    for month in -10..10 {
+      for at in 0..5 {
+        seen.add(company.leaving_rng.next())
+        for choice in Choice.all {
+          var rng = company.luck(choice, at, month)
+          seen.extend([rng.next(), rng.next()])
+        }
+      }
     }
   }
 
-  expect seen.size == 5 * 100 * 2
+  expect seen.size == 5 * 20 * 5 * (1 + 2 * Choice.all.size)
 }
 
 // The founder leaves in the first month, and the search outlasts the invented past.

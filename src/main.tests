@@ -39,8 +39,8 @@ test "--monthly prints only CSV" with scenarios {
 const golden_report: [u8] = embed "../test/golden/report.txt"
 const golden_monthly: [u8] = embed "../test/golden/monthly.csv"
 
-// The projection ends in the freeze. Counting its blocked chains takes random draws, which mustn't
-// change anyone else's luck. The golden report has everything but the last table's last column.
+// The projection ends in the freeze. The golden files are from a build that counts no blocked
+// chains, and the report has everything but the last table's last column.
 test "blocked chains change no figure but their own months" with scenarios {
   with_tool(() => {
     input = small_json.replace(`"months": 18`, `"months": 6`)

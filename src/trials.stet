@@ -95,22 +95,19 @@ spec fn is_overdue(post: Post, origin: Size, month: Int) -> Bool {
 }
 
 // Counts each chain whose offer is still blocked, and will go out in the month after the freeze.
-// This takes the company, because its draws would change the luck of any later month.
-fn Outcome.count_blocked_chains(edit self, freeze: Freeze, take company: Company) {
+fn Outcome.count_blocked_chains(edit self, freeze: Freeze, company: Company) {
   // Each grade gains just the chains that it began, and whose outside offer is due but not made.
   claim @grades.size == old @grades.size
   claim every origin, was in old @grades {
     @grades[origin].chains
-      == was.chains + (old company.roster.posts).count(
-        post => is_overdue(post, origin, old company.roster.month)
-      )
+      == was.chains
+        + company.roster.posts.count(post => is_overdue(post, origin, company.roster.month))
   }
 
-  for at in 0..company.roster.posts.size {
-    post = company.roster.posts[at]
+  for at, post in company.roster.posts {
     :open(search, chain) = post.status else continue
     if Wait.of(search, company.roster.month) is :freeze {
-      @count_chain(chain, post.grade, freeze.last_month() + 1 + company.draw_notice(post.grade))
+      @count_chain(chain, post.grade, freeze.last_month() + 1 + company.notice(at, search.due))
     }
   }
 }
