@@ -58,6 +58,13 @@ test "fields that contradict each other are refused" {
   expect refusal(json.encode(Plan { ..small(), grades: [] })) == "the plan has no grades"
 }
 
+test "two grades can't share a name by spelling it differently" {
+  again = each("Employ\u{e9} ", " Employ\u{e9}", "Employe\u{301}", "EMPLOY\u{c9}")
+  source = small_json.replace("Clerk", "Employ\u{e9}")
+  expect refusal(source.replace("Lead", again)) == "two grades are named {again}"
+  expect refusal(source.replace("Lead", "Employe")) == "accepted"
+}
+
 test "a damaged plan is read or refused, with no panic" (position: u16, new_byte: u8?) {
   var source = copy small_json.bytes
   at = Int(position) % source.size
