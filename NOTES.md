@@ -46,6 +46,7 @@ None.
   open post's grade. In every figure but "Months with freeze", a blocked offer is no offer and no hire.
 - A freeze has to begin within the projection, and may run past its end.
 - A plan is refused if it has an unknown field, two grades of one name, a lowest grade that's filled
-  from within, or a grade whose top step pays less than that of the grade below.
+  from within, or a grade whose top step pays less than that of the grade below. Names are the same if
+  they differ only in case, in spaces at either end, or in how an accent was typed.
 - Money is added up exactly. A printed amount is right to its last digit, or to 15 digits if it has more.
 - So that arithmetic can't overflow, counts and months go up to a billion, and pay to a trillion.

@@ -1,5 +1,6 @@
 // What a planner enters: the grades, how people leave them, and how their posts are filled.
 import json { Json }
+import unicode { name_key }
 
 // These two are far above any real payroll's numbers. They only keep arithmetic from overflowing.
 const max_count = 1_000_000_000
@@ -83,7 +84,7 @@ spec fn Plan.is_consistent(self) -> Bool {
     and @freeze.first_month <= @months
     and @top_pay_never_falls()
     and every at, grade in @grades {
-      every earlier in 0..at { @grades[earlier].name != grade.name }
+      every earlier in 0..at { name_key(@grades[earlier].name) != name_key(grade.name) }
     }
 }
 
@@ -100,12 +101,20 @@ fn Plan.mistake(self) -> Text? {
 
   var names = Set<Text>()
   for at, grade in @grades {
-    invariant every name in names {
-      any earlier in 0..at { @grades[earlier].name == name }
+    invariant every earlier in 0..at { names.has(name_key(@grades[earlier].name)) }
+    invariant every later in 0..at {
+      every earlier in 0..later {
+        name_key(@grades[earlier].name) != name_key(@grades[later].name)
+      }
     }
 
-    if names.has(grade.name) { return "two grades are named {grade.name}" }
-    names.add(grade.name)
+    invariant every name in names {
+      any earlier in 0..at { name_key(@grades[earlier].name) == name }
+    }
+
+    key = name_key(grade.name)
+    if names.has(key) { return "two grades are named {grade.name}" }
+    names.add(key)
     if at > 0 and grade.top_pay() < @grades[at - 1].top_pay() {
       return "{grade.name}'s top step pays less than {@grades[at - 1].name}'s: "
         + "list the grades from lowest to highest"
