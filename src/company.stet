@@ -28,10 +28,12 @@ pub type Company {
   leaving_rng: Rng,  // gives one draw to each post in each month, held or not
   filling_seed: u64,
 }
-  // A level's posts are all in its grade, and its minimum is the one that the roster enforces.
+  // A level has its grade's number of posts, all in that grade. Its minimum is the one that the
+  // roster enforces.
   claim @levels.size == @roster.min_months_in_grade.size
   claim every index, level in @levels {
     level.grade.min_months_in_grade == @roster.min_months_in_grade[index]
+      and level.end_post - level.first_post == level.grade.positions
       and level.end_post <= @roster.posts.size
       and every at in level.first_post..level.end_post { @roster.posts[at].grade == index }
   }
@@ -70,6 +72,7 @@ fn Company.found(plan: Plan, seed: Int, trial: Int, month: Int) -> Company {
     invariant founders.size == plan.grades[..index].sum(each => each.positions)
     invariant every i, level in levels {
       identical(level.grade, plan.grades[i])
+        and level.end_post - level.first_post == level.grade.positions
         and level.end_post <= founders.size
         and every at in level.first_post..level.end_post { founders[at].grade == i }
     }
@@ -102,6 +105,12 @@ pub fn Company.advance(edit self) -> List<Event> {
 
   // The freeze applies all through the month.
   claim before Roster.offer(roster, _, _) { roster.freeze == old @roster.freeze }
+
+  // Whether someone leaves goes by their time in the company.
+  claim before Roster.depart(roster, at, _) {
+    roster.posts.get(at) is some(Post { status: :held(person), .. })
+      and last Leaving.leaves(months_served: roster.month - person.hired) returned true
+  }
 
   // A promotion comes after the minimum, and is to the lowest step of the next grade that's a
   // raise.
@@ -166,12 +175,6 @@ fn Company.new_search(self, at: Size) -> Search {
 }
 
 fn Company.take_departures(edit self, index: Size, edit events: List<Event>) {
-  // Whether someone leaves goes by their time in the company.
-  claim before Roster.depart(roster, at, _) {
-    roster.posts.get(at) is some(Post { status: :held(person), .. })
-      and last Leaving.leaves(months_served: roster.month - person.hired) returned true
-  }
-
   level = @levels[index]
   month = @roster.month
   for at in level.first_post..level.end_post {
