@@ -41,6 +41,22 @@ pub type Company {
   claim every method { identical(@levels, old @levels) }
   claim every method { @roster.posts.size == old @roster.posts.size }
   claim every method except [set_freeze] { @roster.freeze == old @roster.freeze }
+  claim every method except [set_freeze, advance] { respects_offers(old @roster, @roster) }
+
+// Within a month, no accepted offer or hire is undone, and in a freeze none is added.
+spec fn respects_offers(was: Roster, now: Roster) -> Bool {
+  now.month == was.month
+    and now.posts.size == was.posts.size
+    and now.hires >= was.hires
+    and (now.hires == was.hires or not was.is_frozen())
+    and every at in 0..was.posts.size {
+      if was.posts[at].status is :accepted(_, _) {
+        now.posts[at] == was.posts[at]
+      } else {
+        not (now.posts[at].status is :accepted(_, _) and was.is_frozen())
+      }
+    }
+}
 
 // Says whether the company has just the plan's grades and positions. Its roster then has the plan's
 // minimums.
@@ -103,6 +119,20 @@ pub fn Company.set_freeze(edit self, freeze: plan.Freeze) { @roster.set_freeze(f
 pub fn Company.advance(edit self) -> List<Event> {
   claim @roster.month == old @roster.month + 1
 
+  // The roster's own rules cover its methods. These cover the month, however it's carried out:
+  // every accepted offer stands until its start, and a frozen month has no other offer or hire.
+  claim every at, was in old @roster.posts {
+    if was.status is :accepted(start, _) and start > @roster.month { @roster.posts[at] == was }
+  }
+
+  claim @roster.hires >= old @roster.hires + (old @roster).starts_due(@roster.month)
+  claim if @roster.is_frozen() {
+    @roster.hires == old @roster.hires + (old @roster).starts_due(@roster.month)
+      and every at, post in @roster.posts {
+        if post.status is :accepted(_, _) { (old @roster.posts)[at] == post }
+      }
+  }
+
   // The freeze applies all through the month.
   claim before Roster.offer(roster, _, _) { roster.freeze == old @roster.freeze }
 
@@ -130,10 +160,17 @@ pub fn Company.advance(edit self) -> List<Event> {
 
   var events = List<Event>()
   @roster.next_month()
-  for index in 0..@levels.size { @take_departures(index, edit events) }
+  spec started = @roster
+  for index in 0..@levels.size {
+    invariant respects_offers(started, @roster)
+
+    @take_departures(index, edit events)
+  }
 
   // From the top down, so that a chain with no delays runs its whole length in one month.
   for index in reverse 0..@levels.size {
+    invariant respects_offers(started, @roster)
+
     if index > 0 { @promote_into(index, edit events) }
     @make_offers(index, edit events)
   }
@@ -178,6 +215,8 @@ fn Company.take_departures(edit self, index: Size, edit events: List<Event>) {
   level = @levels[index]
   month = @roster.month
   for at in level.first_post..level.end_post {
+    invariant respects_offers(old @roster, @roster)
+
     luck = @leaving_rng.float()
     :held(person) = @roster.posts[at].status else continue
     if level.leaving.leaves(month - person.hired, luck) {
@@ -206,6 +245,7 @@ fn Company.promote_into(edit self, index: Size, edit events: List<Event>) {
   }
 
   for to in level.first_post..level.end_post {
+    invariant respects_offers(old @roster, @roster)
     invariant are_candidates(@roster, candidates)
 
     if not (@roster.posts[to].status is :open(Search { route: :within, due }, _) and due <= month) {
@@ -230,6 +270,8 @@ fn Company.make_offers(edit self, index: Size, edit events: List<Event>) {
   level = @levels[index]
   month = @roster.month
   for at in level.first_post..level.end_post {
+    invariant respects_offers(old @roster, @roster)
+
     :open(Search { route: :outside, due }, chain) = @roster.posts[at].status else continue
     if due > month { continue }
     notice = @notice(at, due)

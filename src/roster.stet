@@ -57,6 +57,11 @@ pub type Roster {
 
 pub spec fn Roster.headcount(self) -> Int { @posts.count(post => post.status is :held(_)) }
 
+// Counts the accepted offers whose agreed start is this month.
+pub spec fn Roster.starts_due(self, month: Int) -> Int {
+  @posts.count(post => post.status is :accepted(start, _) and start == month)
+}
+
 spec fn is_held_by(post: Post, id: Int) -> Bool { post.status is :held(person) and person.id == id }
 
 spec fn keeps_the_posts(was: Roster, now: Roster) -> Bool {
@@ -199,6 +204,7 @@ pub fn Roster.set_freeze(edit self, freeze: Freeze) { @freeze = freeze }
 // Moves on a month, and starts everyone who agreed to start in it.
 pub fn Roster.next_month(edit self) {
   claim @month == old @month + 1
+  claim @hires == old @hires + (old self).starts_due(@month)
 
   @month += 1
   for at in 0..@posts.size {
