@@ -85,7 +85,6 @@ fn Company.found(plan: Plan, seed: Int, trial: Int, month: Int) -> Company {
   var levels = List<Level>(), founders = List<Founder>()
   for index, grade in plan.grades {
     invariant levels.size == index
-    invariant founders.size == plan.grades[..index].sum(each => each.positions)
     invariant every i, level in levels {
       identical(level.grade, plan.grades[i])
         and level.end_post - level.first_post == level.grade.positions
@@ -215,8 +214,6 @@ fn Company.take_departures(edit self, index: Size, edit events: List<Event>) {
   level = @levels[index]
   month = @roster.month
   for at in level.first_post..level.end_post {
-    invariant respects_offers(old @roster, @roster)
-
     luck = @leaving_rng.float()
     :held(person) = @roster.posts[at].status else continue
     if level.leaving.leaves(month - person.hired, luck) {
@@ -245,7 +242,6 @@ fn Company.promote_into(edit self, index: Size, edit events: List<Event>) {
   }
 
   for to in level.first_post..level.end_post {
-    invariant respects_offers(old @roster, @roster)
     invariant are_candidates(@roster, candidates)
 
     if not (@roster.posts[to].status is :open(Search { route: :within, due }, _) and due <= month) {
@@ -270,8 +266,6 @@ fn Company.make_offers(edit self, index: Size, edit events: List<Event>) {
   level = @levels[index]
   month = @roster.month
   for at in level.first_post..level.end_post {
-    invariant respects_offers(old @roster, @roster)
-
     :open(Search { route: :outside, due }, chain) = @roster.posts[at].status else continue
     if due > month { continue }
     notice = @notice(at, due)

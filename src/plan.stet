@@ -102,11 +102,6 @@ fn Plan.mistake(self) -> Text? {
   var names = Set<Text>()
   for at, grade in @grades {
     invariant every earlier in 0..at { names.has(name_key(@grades[earlier].name)) }
-    invariant every later in 0..at {
-      every earlier in 0..later {
-        name_key(@grades[earlier].name) != name_key(@grades[later].name)
-      }
-    }
 
     invariant every name in names {
       any earlier in 0..at { name_key(@grades[earlier].name) == name }

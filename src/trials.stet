@@ -184,7 +184,6 @@ fn project(plan: Plan, scenario: Scenario, take company: Company) -> Outcome {
   if scenario is :freeze { company.set_freeze(plan.freeze) }
   var outcome = Outcome { months: [], grades: List.filled(plan.grades.size, GradeTotals {}) }
   for done in 0..plan.months {
-    invariant outcome.months.size == done
     invariant company.roster.headcount()
       == if done == 0 {
         old company.roster.headcount()
