@@ -1,7 +1,20 @@
 # Notes
 
 ## Open questions
-None.
+- **Should the invented workforce settle for longer than 20 years?** SPEC.md asks for a "matching"
+  workforce. After 20 years its wages nearly match the plan's rates, but its time to promotion doesn't,
+  since the founders were all hired straight into their grades. These are the example's medians, in
+  months, from 400 trials:
+
+  | Settling | Associate | Specialist | Manager | Director | Time to run |
+  |-|-|-|-|-|-|
+  | 20 years, as now | 101 | 111 | 126 | 122 | 1 |
+  | 40 years | 102 | 107 | 112 | 107 | about 2 times |
+  | 200 years | 102 | 107 | 112 | 110 | about 8 times |
+
+  Forty years is recommended. It would change every plan's figures, and still falls short where few
+  leave: with 3% a year, Associates get 262 months now, 285 after 40 years, and 301 after 200. A field
+  in the plan would let each planner choose. Until the owner decides, it stays at 20.
 
 ## Rules that always hold
 1. Headcount changes by exactly hires minus departures, and those count real people.
@@ -21,7 +34,8 @@ None.
 - A freeze stops only the offer, and not the search. Every offer that was held up is made in the first
   month after the freeze.
 - Promotion is by lot among those in the grade just below who have served its minimum. If nobody has,
-  an outside search begins, so the share filled from within can fall short.
+  an outside search begins in the month when the promotion was due, and takes its whole `months_to_offer`.
+  So the share filled from within can fall short.
 - The budget is every position filled all the time, at its grade's `budget_pay`.
 - Each trial invents its own workforce, by running the plan for 20 years with no freeze. So month 1
   begins with some posts empty and some offers accepted, and ranges include not knowing today's staff.
@@ -38,6 +52,7 @@ None.
 - With an even number of steps, the default `budget_pay` is the lower of the middle two.
 - Time to promotion leaves out people who weren't promoted during the projection, and trials in which
   nobody was. The report says "none" where there's nothing to average.
+- A plan with one grade gets no tables of promotions or chains.
 - A chain counts if its last job's outside offer is made during the projection, or is due by the last
   month and still blocked by the freeze. It counts under the grade whose departure began it, even if
   that was before month 1. One whose search isn't yet due, or that waits for a promotion, doesn't count.

@@ -26,14 +26,19 @@ In the table of vacancy chains, "Months with freeze" includes the chains whose o
 when the projection ends. Each lasts until its outsider will start, after the freeze.
 
 The invented workforce settles for 20 years, which is too short where careers or pay scales are long.
-Its costs then drift even with no freeze. Over ten years, the example's yearly wage cost falls by 0.1%.
+**Time to promotion suffers most.** The example's Managers and Directors get about 12% more months than
+its rates give in the long run, and with only 3% leaving a year, its three lowest grades get about 13%
+fewer. [NOTES.md](NOTES.md) has the figures.
+
+Costs drift too, even with no freeze. Over ten years, the example's yearly wage cost falls by 0.1%.
 With 4% leaving a year and 100% from year 30, it falls by 0.2%, from 660 to 659 million. With hardly
-anyone leaving and 20 years between steps, it rises by 1.7%. To see your own plan's drift, project
-120 months and read down the "No freeze" column.
+anyone leaving and 20 years between steps, it rises by 1.7%. To see your own plan's drift, project 120
+months and read down the "No freeze" column.
 
 On four cores, 200 trials take about 3 seconds for 10,000 positions, and 35 for 100,000. A million
 positions take a minute and 400 MB for 20 trials. The exit code is 1 for a mistake in the plan, 2 for
-a bad command line or a file that can't be read, and 3 if the output couldn't be written.
+a bad command line or a file that can't be read, and 3 if the output couldn't be written. If the
+output's reader goes away, as with `| head`, it's 141.
 
 ## The plan
 A plan is JSON, in a file or on standard input (`-`). Start from [the example](examples/company.json).
@@ -63,7 +68,8 @@ A delay is written `{"min": 1, "max": 3}`, and each whole number of months in it
 
 ## What's proved, and what's tested
 ### Proved
-For every change to the roster of who holds each post:
+For each method of the roster of who holds each post. Nothing else changes a roster today, but only
+review keeps a plain function in its module from doing so.
 - Headcount changes by exactly hires minus departures. Hires are just the people who weren't there
   before, and departures just those who are gone.
 - A position holds at most one person, and nobody holds two.
@@ -76,6 +82,9 @@ For every change to the roster of who holds each post:
 For the run that the command makes, from the plan as it was read to each trial's totals:
 - The minimums are the plan's. Offers are blocked in just the plan's frozen months, and only in the
   scenario with the freeze.
+- Over each whole month, whatever code runs in it, an accepted offer stands until its start. A frozen
+  month has no new offer, and just as many hires as had agreed to start in it.
+- Each grade has the plan's number of positions.
 - A trial's two scenarios begin from the same workforce. Their totals depend only on the plan, the seed
   and the trial's number, and those totals are what the report and the CSV are given.
 - In each trial, a month's headcount is the last month's plus its hires and minus its departures.
@@ -108,7 +117,7 @@ they'd hold if nobody ever left, was promoted or got an offer. Tests cover that 
 - That a seed repeats the printed report, and the exit codes.
 - Drift, on three versions of the example at a tenth of its size. Wages in years 1 and 10 are within
   0.3% with its own rates or with 30% leaving, and within 0.5% with the long careers above. Nothing
-  limits the drift of other plans.
+  limits the drift of other plans, or of any plan's time to promotion.
 
 ### Checked at run time
 A departure is from a held post, and an offer or a promotion is into an open one. Numbers don't

@@ -1,5 +1,6 @@
 // Who holds each post. A roster changes only through the methods here, so the claims on its type
-// cover every trial, whatever the simulation chooses to do.
+// cover every trial, whatever the simulation chooses to do. Make any new change a method too, since
+// `claim every method` doesn't cover a plain function.
 import ./plan { Freeze, Months }
 
 // The projection begins in month 1, and earlier months are the invented past.
