@@ -82,8 +82,8 @@ review keeps a plain function in its module from doing so.
 For the run that the command makes, from the plan as it was read to each trial's totals:
 - The minimums are the plan's. Offers are blocked in just the plan's frozen months, and only in the
   scenario with the freeze.
-- Over each whole month, whatever code runs in it, an accepted offer stands until its start. A frozen
-  month has no new offer, and just as many hires as had agreed to start in it.
+- Across the whole step that runs a month, an accepted offer stands until its start. A frozen month
+  adds no accepted offer, and counts just as many hires as had agreed to start in it.
 - Each grade has the plan's number of positions.
 - A trial's two scenarios begin from the same workforce. Their totals depend only on the plan, the seed
   and the trial's number, and those totals are what the report and the CSV are given.
