@@ -187,6 +187,20 @@ test "promotions and chains, worked by hand" {
   })
 }
 
+// The lead leaves after a month and the clerk then moves up, so each clerk serves just this long.
+fn promotion_every(months: Int) -> Plan {
+  var plan = two_rungs()
+  plan.grades[1].months_to_promote = exactly(months - 1)
+  plan
+}
+
+test "a clerk who is promoted every 251 months waits 251 months" {
+  with_report(Plan { ..promotion_every(251), months: 24 }, report => {
+    expect rows_of(report.time_to_promotion())
+      == ["Clerk 0 251.0 (251.0 to 251.0) 251.0 (251.0 to 251.0)"]
+  })
+}
+
 // Returns the rows on chains, for a projection of this length and a freeze in these months.
 fn chain_rows(plan: Plan, months: Int, frozen_from: Int, frozen_to: Int) -> List<Text> {
   freeze = Freeze { first_month: frozen_from, months: frozen_to - frozen_from + 1 }
