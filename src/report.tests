@@ -201,6 +201,16 @@ test "a clerk who is promoted every 251 months waits 251 months" {
   })
 }
 
+type Career = Int where 1 <= it <= 40 * 12
+
+// However long the founders had served, none of that is left in the figure.
+test "time to promotion is what the plan gives, for any wait of up to 40 years" (months: Career) {
+  with_report(Plan { ..promotion_every(months), months }, report => {
+    expect rows_of(report.time_to_promotion())[0]
+      .starts_with("Clerk 0 {months}.0 ({months}.0 to {months}.0) ")
+  })
+}
+
 // Returns the rows on chains, for a projection of this length and a freeze in these months.
 fn chain_rows(plan: Plan, months: Int, frozen_from: Int, frozen_to: Int) -> List<Text> {
   freeze = Freeze { first_month: frozen_from, months: frozen_to - frozen_from + 1 }
