@@ -1,20 +1,7 @@
 # Notes
 
 ## Open questions
-- **Should the invented workforce settle for longer than 20 years?** SPEC.md asks for a "matching"
-  workforce. After 20 years its wages nearly match the plan's rates, but its time to promotion doesn't,
-  since the founders were all hired straight into their grades. These are the example's medians, in
-  months, from 400 trials:
-
-  | Settling | Associate | Specialist | Manager | Director | Time to run |
-  |-|-|-|-|-|-|
-  | 20 years, as now | 101 | 111 | 126 | 122 | 1 |
-  | 40 years | 102 | 107 | 112 | 107 | about 2 times |
-  | 200 years | 102 | 107 | 112 | 110 | about 8 times |
-
-  Forty years is recommended. It would change every plan's figures, and still falls short where few
-  leave: with 3% a year, Associates get 262 months now, 285 after 40 years, and 301 after 200. A field
-  in the plan would let each planner choose. Until the owner decides, it stays at 20.
+None.
 
 ## Rules that always hold
 1. Headcount changes by exactly hires minus departures, and those count real people.
@@ -27,6 +14,7 @@
 8. No chain is left out of "Months with freeze" because the freeze blocked its offer.
 9. No promotion cuts pay.
 10. A trial's two scenarios differ only in what follows from the blocked offers.
+11. A trial's two scenarios begin from the same workforce, and no freeze applies while it settles.
 
 ## Other rules that a user would notice
 - A freeze turns no outside job into a promotion. Promotions go on at the plan's share, and a post
@@ -37,10 +25,10 @@
   an outside search begins in the month when the promotion was due, and takes its whole `months_to_offer`.
   So the share filled from within can fall short.
 - The budget is every position filled all the time, at its grade's `budget_pay`.
-- Each trial invents its own workforce, by running the plan for 20 years with no freeze. So month 1
+- Each trial invents its own workforce, by running the plan for `settling_years` with no freeze. So month 1
   begins with some posts empty and some offers accepted, and ranges include not knowing today's staff.
-- Those 20 years begin with every post held by someone who was hired straight into it, and has served
-  at most 40 years.
+- Settling begins with every post held by someone who was hired straight into it, and has served at most
+  40 years. With `settling_years` of 0, that's the workforce at the end of month 0.
 - A trial's two scenarios share that workforce, and each post's luck in each month: in who leaves, and
   in how and when it's filled. "Freeze saves" is the range of the differences within trials, so it
   needn't equal the difference of the two medians. It can be below zero, as a freeze changes who is there.

@@ -15,30 +15,45 @@ Part of the example's report:
     Why spending differs from the budget, in millions
     Mean over the whole period              No freeze  With freeze
     Budget, with every post filled           1,945.38     1,945.38
-    Empty: waiting for a promotion             -11.70       -11.60
-    Empty: searching outside                   -30.74       -30.13
-    Empty: offer blocked by the freeze           0.00       -21.64
-    Empty: offer accepted, not yet started     -14.03       -13.79
-    Pay above or below the budgeted rate        32.10        33.17
-    Wage cost                                1,921.01     1,901.39
+    Empty: waiting for a promotion             -11.79       -11.68
+    Empty: searching outside                   -30.67       -30.09
+    Empty: offer blocked by the freeze           0.00       -21.54
+    Empty: offer accepted, not yet started     -14.01       -13.78
+    Pay above or below the budgeted rate        31.60        32.67
+    Wage cost                                1,920.51     1,900.96
 
 In the table of vacancy chains, "Months with freeze" includes the chains whose offers are still blocked
 when the projection ends. Each lasts until its outsider will start, after the freeze.
 
-The invented workforce settles for 20 years, which is too short where careers or pay scales are long.
-**Time to promotion suffers most.** The example's Managers and Directors get about 12% more months than
-its rates give in the long run, and with only 3% leaving a year, its three lowest grades get about 13%
-fewer. [NOTES.md](NOTES.md) has the figures.
+The invented workforce settles for 40 years before month 1, unless the plan gives `settling_years`.
+**Forty years isn't always enough, and time to promotion suffers most.** It's enough for the example.
+But with only 3% leaving a year in every grade, its Associates get about 285 months, against about 302
+after 200 years. These are medians in months, from 400 trials with no freeze:
 
-Costs drift too, even with no freeze. Over ten years, the example's yearly wage cost falls by 0.1%.
-With 4% leaving a year and 100% from year 30, it falls by 0.2%, from 660 to 659 million. With hardly
-anyone leaving and 20 years between steps, it rises by 1.7%. To see your own plan's drift, project 120
-months and read down the "No freeze" column.
+| Leaving | `settling_years` | Associate | Specialist | Manager | Director |
+|-|-|-|-|-|-|
+| The example's | 20 | 101 | 111 | 126 | 122 |
+| | 40 | 102 | 107 | 112 | 107 |
+| | 200 | 102 | 107 | 112 | 110 |
+| 3% a year | 20 | 264 | 277 | 293 | 297 |
+| | 40 | 285 | 303 | 327 | 322 |
+| | 200 | 303 | 324 | 355 | 351 |
 
-On four cores, 200 trials take about 3 seconds for 10,000 positions, and 35 for 100,000. A million
-positions take a minute and 400 MB for 20 trials. The exit code is 1 for a mistake in the plan, 2 for
-a bad command line or a file that can't be read, and 3 if the output couldn't be written. If the
-output's reader goes away, as with `| head`, it's 141.
+**To check your own plan,** run it again with `"settling_years": 200`, and compare the times to
+promotion and the wage costs. If they move by more than they do with another `--seed`, keep raising the
+field until they stop, and use that value. A grade with few promotions needs more `--trials` to tell.
+
+Costs can drift too, even with no freeze. After 40 years of settling, the example's yearly wage cost
+moves by less than 0.05% over ten years, as it does with 4% leaving a year and 100% from year 30. With
+0.1% leaving and 20 years between steps, it rises by 1.6%, from 652 to 663 million. To see your own
+plan's drift, project 120 months and read down the "No freeze" column.
+
+On four cores, 200 trials take about 4 seconds for 10,000 positions, and a minute for 100,000. A million
+positions take nearly two minutes and 400 MB for 20 trials. Most of that is settling, so the example
+takes 2.5 seconds with 20 years of it, 18 with 200 and 83 with 1,000.
+
+The exit code is 1 for a mistake in the plan, 2 for a bad command line or a file that can't be read, and
+3 if the output couldn't be written. If the output's reader goes away, as with `| head`, it's 141.
 
 ## The plan
 A plan is JSON, in a file or on standard input (`-`). Start from [the example](examples/company.json).
@@ -46,6 +61,7 @@ A plan is JSON, in a file or on standard input (`-`). Start from [the example](e
 | Field | Meaning |
 |-|-|
 | `months` | How far to project. The first month is 1. |
+| `settling_years` | How long each trial's workforce runs, with no freeze, before month 1. It's a whole number from 0 to 1,000, and 40 if it's left out. |
 | `freeze` | Its `first_month`, and how many `months` it lasts. |
 | `leaving` | The `percent` who leave in a year, from each `from_year` of service on, beginning at 0. |
 | `grades` | The grades from lowest to highest, each with the fields below. |
@@ -112,12 +128,14 @@ they'd hold if nobody ever left, was promoted or got an offer. Tests cover that 
   posts agree with a plain count. Printed wage costs are tested with pay from a cent to a trillion.
 - Against what chance predicts: leaving rates, delays, promotion by lot, and the share filled from
   within, with and without a freeze.
-- Against cases worked by hand: the 20 years of settling, and the figures in the report and the CSV,
+- Against cases worked by hand: the length of settling, and the figures in the report and the CSV,
   including their percentiles and means.
+- That time to promotion has settled after 40 years: for the example's Managers and Directors, and for
+  a clerk who is promoted at any fixed interval of up to 40 years.
 - That a seed repeats the printed report, and the exit codes.
 - Drift, on three versions of the example at a tenth of its size. Wages in years 1 and 10 are within
   0.3% with its own rates or with 30% leaving, and within 0.5% with the long careers above. Nothing
-  limits the drift of other plans, or of any plan's time to promotion.
+  limits the drift of other plans, or of their time to promotion.
 
 ### Checked at run time
 A departure is from a held post, and an offer or a promotion is into an open one. Numbers don't

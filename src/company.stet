@@ -5,10 +5,6 @@ import ./pay
 import ./plan { Delay, Grade, Months, Plan }
 import ./roster { Chain, Founder, Post, Roster, Search }
 
-// How long an invented workforce runs before month 1, so that its careers, pay steps and open posts
-// come from the plan's own rates.
-const settling_months = 20 * 12
-
 pub type Event =
   | departed(grade: Size)
   | promoted(from_grade: Size, months_in_grade: Int)
@@ -71,6 +67,7 @@ pub fn Company.invent(plan: Plan, seed: Int, trial: Int) -> Company {
   claim result.follows(plan)
   claim result.roster.month == 0 and result.roster.freeze is none
 
+  settling_months = 12 * plan.settling_years
   var company = Company.found(plan, seed, trial, -settling_months)
   for _ in 0..settling_months { _ = company.advance() }
   company

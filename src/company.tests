@@ -173,10 +173,21 @@ test "no two trials, months, posts or choices draw the same random numbers" {
 }
 
 // The founder leaves in the first month, and the search outlasts the invented past.
-test "a workforce settles for 20 years before month 1" {
-  grade = Grade { ..plain_grade("A", 1, 1000), months_to_offer: exactly(1000) }
-  company = Company.invent(plan_of([grade], 100.0), 1, 0)
-  expect company.roster.posts[0].status is :open(_, Chain { began: -239, .. })
+test "a workforce settles for the plan's number of years before month 1" {
+  (settling_years, first_month) = each((1, -11), (20, -239), (40, -479), (1000, -11_999))
+  grade = Grade { ..plain_grade("A", 1, 1000), months_to_offer: exactly(20_000) }
+  company = Company.invent(Plan { ..plan_of([grade], 100.0), settling_years }, 1, 0)
+  expect company.roster.posts[0].status is :open(_, chain) and chain.began == first_month
+}
+
+test "with no settling, every post is held by a founder" (shape: PlanShape, seed: u8) {
+  roster = Company.invent(Plan { ..shape.plan(), settling_years: 0 }, seed, 0).roster
+  expect roster.month == 0
+  for post in roster.posts {
+    expect post.status is :held(person)
+      and person.entered_grade == person.hired
+      and -40 * 12 <= person.hired <= 0
+  }
 }
 
 // Maps each person's id to the person and their grade.

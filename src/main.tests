@@ -1,6 +1,6 @@
 // These tests run the real main on a simulated machine.
 import server/scenarios { CommandResult, run_command, start_command }
-import ./samples { small_json }
+import ./samples { small_json, small_settling }
 
 fn with_tool(scene: fn()) {
   scenarios.run(main, autostart: false, files: [("plan.json", small_json)], scene)
@@ -40,10 +40,11 @@ const golden_report: [u8] = embed "../test/golden/report.txt"
 const golden_monthly: [u8] = embed "../test/golden/monthly.csv"
 
 // The projection ends in the freeze. The golden files are from a build that counts no blocked
-// chains, and the report has everything but the last table's last column.
+// chains, and the report has everything but the last table's last column. That build always settled
+// for 20 years.
 test "blocked chains change no figure but their own months" with scenarios {
   with_tool(() => {
-    input = small_json.replace(`"months": 18`, `"months": 6`)
+    input = small_settling("20").replace(`"months": 18`, `"months": 6`)
     expect run_command("- --trials 20 --monthly", input: input).stdout.bytes == golden_monthly
 
     var lines = run_command("- --trials 20", input: input).stdout.lines().map(line => "{line}")
@@ -59,6 +60,8 @@ test "a bad plan exits with 1, and a bad command line with 2" with scenarios {
   with_tool(() => {
     expect run_command("-", input: small_json.replace(`"first_month": 4`, `"first_month": 99`))
       == CommandResult { exit_code: 1, stderr: "payroll: the freeze begins after the last month\n" }
+    expect run_command("-", input: small_settling("1001"))
+      == CommandResult { exit_code: 1, stderr: "payroll: \"settling_years\": must be 0 to 1000\n" }
     expect run_command("x")
       == CommandResult { exit_code: 2, stderr: "payroll: \"x\": no such file or folder\n" }
     expect run_command("plan.json --trials 0").exit_code == 2

@@ -1,4 +1,5 @@
-import ./samples { cost_of, eleven_trials, plain_grade, plan_of }
+import ./plan { Freeze, Grade }
+import ./samples { cost_of, eleven_trials, exactly, plain_grade, plan_of }
 
 test "each month has a row for each scenario and measure" {
   // Everyone leaves each month, and is replaced at once unless there's a freeze.
@@ -17,6 +18,26 @@ test "each month has a row for each scenario and measure" {
     "4,freeze,empty_posts,3.00,3.00,3.00",
     "4,freeze,hires,0.00,0.00,0.00",
     "4,freeze,departures,3.00,3.00,3.00",
+  ]
+}
+
+test "with no settling, the founder is still there to leave in month 1" {
+  grade = Grade {
+    ..plain_grade("Clerk", 1, 12_000),
+    months_to_offer: exactly(1),
+    months_to_start: exactly(5),
+  }
+
+  freeze = Freeze { first_month: 2, months: 1 }
+  plan = Plan { ..plan_of([grade], 100.0), months: 2, settling_years: 0, freeze }
+  text = as_csv(plan, trials.run(plan, 1, 3))
+  expect text.lines()[1..].filter(line => not line.ends_with(",0.00,0.00,0.00")) == [
+    "1,no_freeze,empty_posts,1.00,1.00,1.00",
+    "1,no_freeze,departures,1.00,1.00,1.00",
+    "1,freeze,empty_posts,1.00,1.00,1.00",
+    "1,freeze,departures,1.00,1.00,1.00",
+    "2,no_freeze,empty_posts,1.00,1.00,1.00",
+    "2,freeze,empty_posts,1.00,1.00,1.00",
   ]
 }
 

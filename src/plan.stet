@@ -42,8 +42,18 @@ pub data Grade {
 
 pub data Freeze { first_month: Count, months: Count }
 
+// How long an invented workforce runs before month 1, so that its careers, pay steps and open posts
+// come from the plan's own rates.
+pub type SettlingYears = Int where 0 <= it <= 1000
+
 // The grades go from lowest to highest.
-pub data Plan { months: Count, freeze: Freeze, leaving: LeavingRates, grades: List<Grade> }
+pub data Plan {
+  months: Count,
+  settling_years: SettlingYears = 40,
+  freeze: Freeze,
+  leaving: LeavingRates,
+  grades: List<Grade>,
+}
 
 Plan is Json
 

@@ -1,4 +1,4 @@
-import ./samples { small, small_json }
+import ./samples { small, small_json, small_settling }
 
 const company: [u8] = embed "../examples/company.json"
 
@@ -43,6 +43,17 @@ test "a bad value is refused with its place" {
   expect refusal_with(`"min": 2`, `"min": 4`) == `"grades[1].months_to_offer": min is above max`
   expect refusal_with("min_months_in_grade", "min_months")
     == `"grades[0]": line 7: the name at column 6 isn't allowed here. Did you mean min_months_in_grade?`
+}
+
+test "settling is for 40 years unless the plan gives a whole number from 0 to 1,000" {
+  expect small().settling_years == 40
+  for years in [0, 20, 1000] {
+    expect parse(small_settling("{years}")).settling_years == years
+  }
+
+  for years in ["-1", "1001", "2.5", "1e30", "null", "true", `"40"`, "[40]"] {
+    expect refusal(small_settling(years)).starts_with(`"settling_years": `)
+  }
 }
 
 test "fields that contradict each other are refused" {

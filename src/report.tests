@@ -41,6 +41,27 @@ test "wage cost and its gap from the budget, worked by hand" {
   })
 }
 
+// Returns the pay that's saved while searching, while blocked and before a start, for one clerk who
+// always leaves after a month. The length of settling decides where month 1 falls in that cycle.
+fn waits_after(settling_years: Int, months: Int, to_offer: Int, to_start: Int) -> List<Text> {
+  grade = Grade {
+    ..plain_grade("Clerk", 1, 12_000),
+    months_to_offer: exactly(to_offer),
+    months_to_start: exactly(to_start),
+  }
+
+  freeze = Freeze { first_month: 2, months: 3 }
+  plan = Plan { ..plan_of([grade], 100.0), months, settling_years, freeze }
+  rows_of(Report { plan, seed: 1, trials: trials.run(plan, 1, 3) }.budget_gap())[2..5]
+    .map(row => row.words().list().last_items(2).join(" "))
+}
+
+test "the projection goes on from where settling ends, worked by hand" {
+  expect waits_after(40, 12, 2, 4) == ["-4,000 -4,000", "0 0", "-6,000 -6,000"]
+  expect waits_after(20, 12, 2, 4) == ["-2,000 -2,000", "0 0", "-8,000 -8,000"]
+  expect waits_after(1000, 5, 4, 6) == ["-4,000 -4,000", "0 0", "0 0"]
+}
+
 test "a part of a year has its own row and budget" {
   with_report(Plan { ..plan_of([plain_grade("A", 1, 1200)], 0.0), months: 13 }, report => {
     expect rows_of(report.wage_cost())[1..] == [

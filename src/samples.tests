@@ -22,6 +22,11 @@ pub fn small() -> Plan {
   plan.parse(small_json) catch e { panic("the sample is valid") }
 }
 
+// Returns the small plan's JSON, with this value for `settling_years`.
+pub fn small_settling(years: Str) -> Text {
+  small_json.replace(`"months": 18,`, `"months": 18, "settling_years": ` + years + ",")
+}
+
 // A whole amount in the plan's currency.
 pub fn cost_of(amount: Int) -> Cost { 1200 * amount }
 
