@@ -273,6 +273,36 @@ test "a minimum that nobody reaches shows as no promotions" {
   })
 }
 
+// The head leaves after a month. Six months later the lead moves up, and the clerk three months
+// after that. So when the head's job is next due, the new lead has served only four months, and it
+// goes to an outsider. The time after that, the lead has served 11.
+test "a lead's minimum runs from their promotion, and not from when its chain began" {
+  lead = Grade {
+    ..plain_grade("Lead", 1, 24_000),
+    min_months_in_grade: 6,
+    percent_from_within: 100.0,
+    months_to_promote: exactly(3),
+  }
+
+  head = Grade {
+    ..plain_grade("Head", 1, 36_000),
+    percent_from_within: 100.0,
+    months_to_promote: exactly(6),
+    leaving: leaving_at(100.0),
+  }
+
+  grades = [plain_grade("Clerk", 1, 12_000), lead, head]
+  freeze = Freeze { first_month: 1, months: 1 }
+  with_report(Plan { ..plan_of(grades, 0.0), months: 14, freeze }, report => {
+    expect rows_of(report.time_to_promotion()) == [
+      "Clerk 0 14.0 (14.0 to 14.0) 14.0 (14.0 to 14.0)",
+      "Lead 6 11.0 (11.0 to 11.0) 11.0 (11.0 to 11.0)",
+    ]
+    expect rows_of(report.filled_from_within())
+      == ["Lead 100.0 100.0 100.0", "Head 100.0 50.0 50.0"]
+  })
+}
+
 // The trials above are all alike. The next tests make up ones that differ, so that a mean, a median
 // and any one trial's figure can be told apart.
 fn with_uneven_report(fill: fn(edit Trial, Int), look: fn(Report)) {
