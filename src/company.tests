@@ -286,6 +286,7 @@ test "a post is filled with the same luck with a freeze as without" (shape: Plan
 
 // This follows people by their ids from one month to the next, and works out for itself what
 // happened. It checks that against the rules, and against the events that the report is made from.
+// Each date is checked in the month when it's set and in every month after, so it can be relied on.
 test "an audit of each month agrees with the rules and the events" (shape: PlanShape, seed: u8) {
   plan = shape.plan()
   var company = Company.invent(plan, seed, 0)
@@ -305,12 +306,22 @@ test "an audit of each month agrees with the rules and the events" (shape: PlanS
         continue
       }
 
-      if new_grade == grade { continue }
-      expect new_grade == grade + 1 and moved.hired == person.hired
+      if new_grade == grade {
+        expect moved == person
+        continue
+      }
+
+      expect new_grade == grade + 1 and moved.hired == person.hired and moved.entered_grade == month
       expect month - person.entered_grade >= plan.grades[grade].min_months_in_grade
       expect pay.current(plan.grades[new_grade], moved, month)
         >= pay.current(plan.grades[grade], person, month)
       expected.push(:promoted(grade, month - person.entered_grade))
+    }
+
+    for id, (person, _) in after {
+      if not before.has(id) {
+        expect person.hired == month and person.entered_grade == month
+      }
     }
 
     // Someone who starts and is promoted on the same day wasn't there before.
