@@ -7,6 +7,8 @@ None.
 1. Headcount changes by exactly hires minus departures, and those count real people.
 2. A position holds at most one person, and nobody holds two.
 3. Nobody is promoted before serving the minimum time in grade, which for an outsider runs from the start.
+   Nobody is given time in the company or in a grade that they haven't served, or loses time that they
+   have, except that a promotion restarts their time in the grade.
 4. No outside offer is made during a freeze.
 5. Whoever has accepted an offer starts in the agreed month, freeze or no freeze.
 6. The reasons given for the gap between budget and spending add up to that gap.

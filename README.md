@@ -84,8 +84,19 @@ A delay is written `{"min": 1, "max": 3}`, and each whole number of months in it
 
 ## What's proved, and what's tested
 ### Proved
-For each method of the roster of who holds each post. Nothing else changes a roster today, but only
-review keeps a plain function in its module from doing so.
+For every function that changes the roster of who holds each post, and again across each whole month,
+in settling as well as in the projection:
+- Nobody gains time in the company or in a grade that they haven't served, or loses time that they have.
+  A newcomer's times run from the month in which they start. A promotion restarts the time in grade from
+  its own month, and keeps the time in the company. Whoever stays in a grade keeps both.
+- Nobody who was there when the month began, or had agreed to start in it, is in a higher grade without
+  having served the minimum of the grade that they left.
+
+Those compare the roster with a snapshot from the month's start. No code that runs a month can get
+around them by taking a new snapshot, but only review keeps code between months from doing so.
+
+For each of the roster's methods. Nothing else changes a roster today, but only review keeps a plain
+function in its module from doing so, within the rules above.
 - Headcount changes by exactly hires minus departures. Hires are just the people who weren't there
   before, and departures just those who are gone.
 - A position holds at most one person, and nobody holds two.

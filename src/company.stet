@@ -3,7 +3,7 @@ import random { Rng }
 import ./leaving { Leaving }
 import ./pay
 import ./plan { Delay, Grade, Months, Plan }
-import ./roster { Chain, Founder, Post, Roster, Search }
+import ./roster { Chain, Founder, Post, Roster, Search, has_true_service }
 
 pub type Event =
   | departed(grade: Size)
@@ -37,6 +37,7 @@ pub type Company {
   claim every method { identical(@levels, old @levels) }
   claim every method { @roster.posts.size == old @roster.posts.size }
   claim every method except [set_freeze] { @roster.freeze == old @roster.freeze }
+  claim every method except [advance] { @roster.month_start == old @roster.month_start }
   claim every method except [set_freeze, advance] { respects_offers(old @roster, @roster) }
 
 // Within a month, no accepted offer or hire is undone, and in a freeze none is added.
@@ -128,6 +129,9 @@ pub fn Company.advance(edit self) -> List<Event> {
         if post.status is :accepted(_, _) { (old @roster.posts)[at] == post }
       }
   }
+
+  // Over the whole month, everyone gains just the time that they served.
+  claim has_true_service((old @roster).snapshot(), @roster)
 
   // The freeze applies all through the month.
   claim before Roster.offer(roster, _, _) { roster.freeze == old @roster.freeze }

@@ -17,6 +17,9 @@ pub data Search { route: Route, due: Int }
 pub type Status = held(Person) | open(Search, Chain) | accepted(start: Int, Chain)
 pub data Post { grade: Size, status: Status }
 
+// Who was where at some point. Anyone who joins later has an id from `next_id` on.
+pub spec data Snapshot { month: Int, next_id: Int, posts: List<Post> }
+
 pub type Roster {
   pub readonly month: Int,
   pub readonly posts: List<Post>,
@@ -25,7 +28,13 @@ pub type Roster {
   pub readonly opening_headcount: Int,
   pub readonly hires: Int = 0,
   pub readonly departures: Int = 0,
+  pub readonly month_start: ProofOnly<Snapshot>,  // only `next_month` may take a new one
 }
+  // Nobody has time that they haven't served, or has lost any that they have. Every function has to
+  // keep this true, even a plain one.
+  claim has_true_service(@month_start, self)
+  claim @month == @month_start.month and @month_start.next_id <= @opening_headcount + @hires
+
   // Headcount changes by exactly hires minus departures.
   claim @posts.count(post => post.status is :held(_)) == @opening_headcount + @hires - @departures
 
@@ -55,6 +64,11 @@ pub type Roster {
   // No change can get around those rules by lifting the freeze or moving the date.
   claim every method except [set_freeze] { @freeze == old @freeze }
   claim every method except [next_month] { @month == old @month }
+  claim every method except [next_month] { @month_start == old @month_start }
+
+pub spec fn Roster.snapshot(self) -> Snapshot {
+  Snapshot { month: @month, next_id: @opening_headcount + @hires, posts: @posts }
+}
 
 pub spec fn Roster.headcount(self) -> Int { @posts.count(post => post.status is :held(_)) }
 
@@ -119,6 +133,34 @@ spec fn promotes_only_after_minimum(was: Roster, now: Roster) -> Bool {
   }
 }
 
+// Says whether everyone's dates are true, given that they were in `was`, and that whatever has
+// happened since happened this month. A newcomer has no time yet, and whoever stayed in a grade is
+// just as they were. Whoever moved up had served the minimum, and keeps only their time in the
+// company.
+pub spec fn has_true_service(was: Snapshot, now: Roster) -> Bool {
+  every to in now.posts {
+    if to.status is :held(after) {
+      if after.id >= was.next_id {
+        after.hired == now.month and after.entered_grade == now.month
+      } else {
+        any from in was.posts {
+          from.status is :held(before)
+            and before.id == after.id
+            and if to.grade == from.grade {
+              after == before
+            } else {
+              to.grade > from.grade
+                and after.hired == before.hired
+                and after.entered_grade == now.month
+                and now.min_months_in_grade.get(from.grade) is some(minimum)
+                and now.month - before.entered_grade >= minimum
+            }
+        }
+      }
+    }
+  }
+}
+
 // In a frozen month, every accepted offer and every newcomer goes back to an earlier offer.
 spec fn makes_no_offer_in_freeze(was: Roster, now: Roster) -> Bool {
   if now.freeze is some(freeze) and 0 <= now.month - freeze.first_month < freeze.months {
@@ -176,7 +218,13 @@ pub fn Roster.new(month: Int, min_months_in_grade: [Months], founders: [Founder]
     posts.push(Post { grade: founder.grade, status: :held(person) })
   }
 
-  Roster { month, posts, min_months_in_grade, opening_headcount: posts.size }
+  Roster {
+    month,
+    posts,
+    min_months_in_grade,
+    opening_headcount: posts.size,
+    month_start: proof_only(Snapshot { month, next_id: posts.size, posts }),
+  }
 }
 
 pub fn Roster.is_frozen(self) -> Bool {
@@ -202,10 +250,11 @@ pub fn Roster.is_eligible(self, at: Size) -> Bool {
 
 pub fn Roster.set_freeze(edit self, freeze: Freeze) { @freeze = freeze }
 
-// Moves on a month, and starts everyone who agreed to start in it.
+// Moves on a month, and starts everyone who agreed to start in it. They're in its snapshot.
 pub fn Roster.next_month(edit self) {
   claim @month == old @month + 1
   claim @hires == old @hires + (old self).starts_due(@month)
+  claim @month_start == @snapshot() and has_true_service((old self).snapshot(), self)
 
   @month += 1
   for at in 0..@posts.size {
@@ -214,6 +263,9 @@ pub fn Roster.next_month(edit self) {
       @hires += 1
     }
   }
+
+  @month_start =
+    proof_only(Snapshot { month: @month, next_id: @opening_headcount + @hires, posts: @posts })
 
   prove every post in old @posts {
     if post.status is :held(person) { @employs(person.id) }
