@@ -112,6 +112,7 @@ For the run that the command makes, from the plan as it was read to each trial's
 - Across the whole step that runs a month, an accepted offer stands until its start. A frozen month
   adds no accepted offer, and counts just as many hires as had agreed to start in it.
 - Each grade has the plan's number of positions.
+- A trial's workforce settles for 12 months for each of the plan's `settling_years`, with no freeze.
 - A trial's two scenarios begin from the same workforce. Their totals depend only on the plan, the seed
   and the trial's number, and those totals are what the report and the CSV are given.
 - In each trial, a month's headcount is the last month's plus its hires and minus its departures.

@@ -68,6 +68,11 @@ pub fn Company.invent(plan: Plan, seed: Int, trial: Int) -> Company {
   claim result.follows(plan)
   claim result.roster.month == 0 and result.roster.freeze is none
 
+  // One workforce runs for just the plan's years, and no freeze applies in any of them.
+  claim Roster.new.calls.size == 1
+  claim Company.advance.calls.size == 12 * plan.settling_years
+  claim before Company.advance(settling) { settling.roster.freeze is none }
+
   settling_months = 12 * plan.settling_years
   var company = Company.found(plan, seed, trial, -settling_months)
   for _ in 0..settling_months { _ = company.advance() }

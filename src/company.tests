@@ -288,7 +288,7 @@ test "a post is filled with the same luck with a freeze as without" (shape: Plan
 // happened. It checks that against the rules, and against the events that the report is made from.
 // Each date is checked in the month when it's set and in every month after, so it can be relied on.
 test "an audit of each month agrees with the rules and the events" (shape: PlanShape, seed: u8) {
-  plan = shape.plan()
+  plan = Plan { ..shape.plan(), settling_years: each(0, 40) }
   var company = Company.invent(plan, seed, 0)
   company.set_freeze(plan.freeze)
   for month in 1..=plan.months {

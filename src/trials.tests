@@ -124,7 +124,7 @@ test "a grade's longest chain stands when a shorter one follows" {
 }
 
 test "the two scenarios are the same until the freeze" (shape: PlanShape, seed: u8) {
-  plan = shape.plan()
+  plan = Plan { ..shape.plan(), settling_years: each(0, 1, 40) }
   trial = run_one(plan, seed, 0)
   before = plan.freeze.first_month - 1
   expect trial.freeze.months[..before] == trial.no_freeze.months[..before]
