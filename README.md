@@ -84,16 +84,15 @@ A delay is written `{"min": 1, "max": 3}`, and each whole number of months in it
 
 ## What's proved, and what's tested
 ### Proved
-For every function that changes the roster of who holds each post, and again across each whole month,
-in settling as well as in the projection:
+For every function that changes the roster of who holds each post, in settling and in the projection:
 - Nobody gains time in the company or in a grade that they haven't served, or loses time that they have.
   A newcomer's times run from the month in which they start. A promotion restarts the time in grade from
   its own month, and keeps the time in the company. Whoever stays in a grade keeps both.
 - Nobody who was there when the month began, or had agreed to start in it, is in a higher grade without
   having served the minimum of the grade that they left.
 
-Those compare the roster with a snapshot from the month's start. No code that runs a month can get
-around them by taking a new snapshot, but only review keeps code between months from doing so.
+Those compare the roster with a snapshot from the month's start, and only review keeps a plain function
+from replacing that. Even if one did, the step that runs a month is proved to end with true dates.
 
 For each of the roster's methods. Nothing else changes a roster today, but only review keeps a plain
 function in its module from doing so, within the rules above.
@@ -147,7 +146,7 @@ they'd hold if nobody ever left, was promoted or got an offer. Tests cover that 
 - That a seed repeats the printed report, and the exit codes.
 - Drift, on three versions of the example at a tenth of its size. Wages in years 1 and 10 are within
   0.3% with its own rates or with 30% leaving, and within 0.5% with the long careers above. Nothing
-  limits the drift of other plans, or of their time to promotion.
+  limits the drift of other plans, or any other time to promotion.
 
 ### Checked at run time
 A departure is from a held post, and an offer or a promotion is into an open one. Numbers don't
