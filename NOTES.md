@@ -13,10 +13,17 @@ None.
 5. Whoever has accepted an offer starts in the agreed month, freeze or no freeze.
 6. The reasons given for the gap between budget and spending add up to that gap.
 7. The same plan, seed and number of trials give the same report.
-8. No chain is left out of "Months with freeze" because the freeze blocked its offer.
+8. No chain is left out of "Months with freeze" because the freeze blocked its offer, unless its
+   post has closed.
 9. No promotion cuts pay.
-10. A trial's two scenarios differ only in what follows from the blocked offers.
+10. A trial's two scenarios differ only in what follows from the blocked offers. A post has the same
+    luck in both, even one that the plan adds.
 11. A trial's two scenarios begin from the same workforce, and no freeze applies while it settles.
+12. A cut never costs anyone their job or their accepted offer.
+13. Each month, a grade's held and empty posts add up to its planned number plus those awaiting closure.
+14. While a grade has posts awaiting closure, it makes no offer and takes nobody by promotion.
+15. For the same seed and trials, the months before a plan's first change go just as they would with no
+    changes.
 
 ## Other rules that a user would notice
 - A freeze turns no outside job into a promotion. Promotions go on at the plan's share, and a post
@@ -26,7 +33,7 @@ None.
 - Promotion is by lot among those in the grade just below who have served its minimum. If nobody has,
   an outside search begins in the month when the promotion was due, and takes its whole `months_to_offer`.
   So the share filled from within can fall short.
-- The budget is every position filled all the time, at its grade's `budget_pay`.
+- The budget is each month's planned posts, all filled, at their grades' `budget_pay`.
 - Each trial invents its own workforce, by running the plan for `settling_years` with no freeze. So month 1
   begins with some posts empty and some offers accepted, and ranges include not knowing today's staff.
 - Settling begins with every post held by someone who was hired straight into it, and has served at most
@@ -34,8 +41,15 @@ None.
 - A trial's two scenarios share that workforce, and each post's luck in each month: in who leaves, and
   in how and when it's filled. "Freeze saves" is the range of the differences within trials, so it
   needn't equal the difference of the two medians. It can be below zero, as a freeze changes who is there.
-- Everything happens on a month's first day: starts, then departures, then promotions and offers from
-  the top grade down. Whoever then holds a post is paid a twelfth of their yearly pay.
+- Everything happens on a month's first day: starts, then departures, then every grade's change of
+  positions, then promotions and offers from the top grade down. Whoever then holds a post is paid a
+  twelfth of their yearly pay.
+- For a cut, a post opened when it was last vacated, or when it was added. That isn't when its chain
+  began, and turning to an outside search doesn't change it.
+- A departure in the month of a rise still closes a post that awaited closure, so the rise adds a new one.
+- A rise never reopens a closed post. It can add more posts in one scenario than in the other, as it may
+  take back fewer. Its first new post is the same post in both, and so is its second, and so on.
+- Any entry in `position_changes` counts as a change for what's shown, even if it repeats the number.
 - Nobody leaves before working a month. Leaving rates go by time in the company, not in the grade.
 - Every offer is accepted, and an outsider starts on the lowest step. Pay scales never change.
 - A promotion is to the lowest step that's a raise, or to the top step if none is.
@@ -44,8 +58,9 @@ None.
   nobody was. The report says "none" where there's nothing to average.
 - A plan with one grade gets no tables of promotions or chains.
 - A chain counts if its last job's outside offer is made during the projection, or is due by the last
-  month and still blocked by the freeze. It counts under the grade whose departure began it, even if
-  that was before month 1. One whose search isn't yet due, or that waits for a promotion, doesn't count.
+  month and still blocked by the freeze. It counts under the grade whose departure or new post began it,
+  even if that was before month 1. One whose search isn't yet due, that waits for a promotion, or whose
+  post has closed, doesn't count.
 - A chain that's still blocked lasts until its outsider will start. The offer goes out in the first
   month after the freeze, even past the projection, and the delay to start is drawn as usual for the
   open post's grade. In every figure but "Months with freeze", a blocked offer is no offer and no hire.
