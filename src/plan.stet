@@ -26,9 +26,17 @@ pub type PaySteps = List<Pay>
 
 pub type Name = Text where not it.is_blank(), "can't be blank"
 
+pub type Positions = Int where 0 <= it <= max_count
+
+// A grade's planned number of posts, from this month on.
+pub data PositionChange { from_month: Count, positions: Positions }
+
+pub type PositionChanges = List<PositionChange> where months_go_up(it), "must go up by from_month"
+
 pub data Grade {
   name: Name,
   positions: Count,
+  position_changes: PositionChanges = [],
   pay_steps: PaySteps,
   months_per_step: Count = 12,
   budget_pay: Pay? = none,
@@ -65,6 +73,10 @@ fn covers_every_tenure(rates: [LeavingRate]) -> Bool {
     and every i in 1..rates.size { rates[i - 1].from_year < rates[i].from_year }
 }
 
+fn months_go_up(changes: [PositionChange]) -> Bool {
+  every i in 1..changes.size { changes[i - 1].from_month < changes[i].from_month }
+}
+
 pub fn Freeze.last_month(self) -> Int { @first_month + @months - 1 }
 
 pub fn Freeze.covers(self, month: Int) -> Bool {
@@ -82,6 +94,21 @@ pub fn Grade.top_pay(self) -> Pay {
 // Without a `budget_pay` this is the middle step, or the lower of the middle two.
 pub fn Grade.budgeted_pay(self) -> Pay { @budget_pay else @pay_steps[(@pay_steps.size - 1) / 2] }
 
+// The planned number of posts in this month.
+pub fn Grade.planned(self, month: Int) -> Positions {
+  claim if @position_changes.all(change => month < change.from_month) { result == @positions }
+  claim every at, change in @position_changes {
+    is_last = at == @position_changes.size - 1
+    if change.from_month <= month and (is_last or month < @position_changes[at + 1].from_month) {
+      result == change.positions
+    }
+  }
+
+  begun = @position_changes.partition_point(change => change.from_month <= month)
+  if begun == 0 { @positions } else { @position_changes[begun - 1].positions }
+}
+
+// All the grades' positions, before any change.
 pub fn Plan.positions(self) -> Int { @grades.sum(grade => grade.positions) }
 
 pub spec fn Plan.top_pay_never_falls(self) -> Bool {
@@ -93,6 +120,7 @@ spec fn Plan.is_consistent(self) -> Bool {
     and not (@grades[0].percent_from_within > 0.0)
     and @freeze.first_month <= @months
     and @top_pay_never_falls()
+    and @grades.all(grade => grade.position_changes.all(change => change.from_month <= @months))
     and every at, grade in @grades {
       every earlier in 0..at { name_key(@grades[earlier].name) != name_key(grade.name) }
     }
@@ -120,6 +148,10 @@ fn Plan.mistake(self) -> Text? {
     key = name_key(grade.name)
     if names.has(key) { return "two grades are named {grade.name}" }
     names.add(key)
+    if grade.position_changes.any(change => change.from_month > @months) {
+      return "{grade.name}'s position_changes go past the last month"
+    }
+
     if at > 0 and grade.top_pay() < @grades[at - 1].top_pay() {
       return "{grade.name}'s top step pays less than {@grades[at - 1].name}'s: "
         + "list the grades from lowest to highest"

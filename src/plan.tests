@@ -1,4 +1,4 @@
-import ./samples { small, small_json, small_settling }
+import ./samples { changes_of, small, small_changing, small_json, small_settling }
 
 const company: [u8] = embed "../examples/company.json"
 
@@ -53,6 +53,46 @@ test "settling is for 40 years unless the plan gives a whole number from 0 to 1,
 
   for years in ["-1", "1001", "2.5", "1e30", "null", "true", `"40"`, "[40]"] {
     expect refusal(small_settling(years)).starts_with(`"settling_years": `)
+  }
+}
+
+test "a grade's planned number is its positions until its first change, and then the latest" {
+  lead = Grade { ..small().grades[1], position_changes: changes_of([(1, 9), (4, 0), (5, 3)]) }
+  expect [-479, 0, 1, 3, 4, 5, 18].map(month => Int(lead.planned(month))) == [8, 8, 9, 9, 0, 3, 3]
+  expect small().grades[1].planned(18) == 8
+}
+
+test "position changes can be in any month of the projection, and from 0 to a billion" {
+  changes = `[{"from_month": 1, "positions": 0}, {"from_month": 18, "positions": 1000000000}]`
+  expect parse(small_changing(changes)).grades[1].position_changes
+    == changes_of([(1, 0), (18, 1_000_000_000)])
+  expect parse(small_changing("[]")) == small()
+}
+
+test "any other position changes are refused by name" {
+  expect refusal(small_changing(`[{"from_month": 19, "positions": 1}]`))
+    == "Lead's position_changes go past the last month"
+
+  for changes in [
+    `[{"from_month": 0, "positions": 1}]`,
+    `[{"from_month": 1.5, "positions": 1}]`,
+    `[{"from_month": 1e30, "positions": 1}]`,
+    `[{"from_month": 4, "positions": 1}, {"from_month": 4, "positions": 2}]`,
+    `[{"from_month": 4, "positions": 1}, {"from_month": 3, "positions": 2}]`,
+    `[{"from_month": 4, "positions": -1}]`,
+    `[{"from_month": 4, "positions": 2.5}]`,
+    `[{"from_month": 4, "positions": "2"}]`,
+    `[{"from_month": 4, "positions": 1000000001}]`,
+    `[{"from_month": 4, "positions": 1, "until": 6}]`,
+    `[{"from_month": 4, "positions": 1, "positions": 2}]`,
+    `[{"from_month": 4}]`,
+    `[{"positions": 1}]`,
+    `{"from_month": 4, "positions": 1}`,
+    "[null]",
+    "[4]",
+    "null",
+  ] {
+    expect refusal(small_changing(changes)).starts_with(`"grades[1].position_changes`)
   }
 }
 

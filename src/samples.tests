@@ -1,5 +1,5 @@
 // Plans and results that several modules' tests share.
-import ./plan { Delay, Freeze, Grade, LeavingRate, LeavingRates, Money, Pay, Plan }
+import ./plan { Delay, Freeze, Grade, LeavingRate, LeavingRates, Money, Pay, Plan, PositionChanges }
 import ./trials { Cost, GradeTotals, MonthTotals, Outcome, Trial }
 
 pub const small_json = `
@@ -25,6 +25,16 @@ pub fn small() -> Plan {
 // Returns the small plan's JSON, with this value for `settling_years`.
 pub fn small_settling(years: Str) -> Text {
   small_json.replace(`"months": 18,`, `"months": 18, "settling_years": ` + years + ",")
+}
+
+// Returns the small plan's JSON, with this value for the leads' `position_changes`.
+pub fn small_changing(changes: Str) -> Text {
+  small_json.replace(`"positions": 8,`, `"positions": 8, "position_changes": ` + changes + ",")
+}
+
+// Each pair is a month, and the planned number from then on.
+pub fn changes_of(pairs: [(Int, Int)]) -> PositionChanges {
+  pairs.map(((from_month, positions)) => plan.PositionChange { from_month, positions })
 }
 
 // A whole amount in the plan's currency.
