@@ -3,7 +3,7 @@ import random { Rng }
 import ./leaving { Leaving }
 import ./pay
 import ./plan { Delay, Grade, Months, Plan }
-import ./roster { Chain, Founder, Post, Roster, Search, has_true_service }
+import ./roster { Chain, Place, Post, Roster, Search, has_true_service }
 
 pub type Event =
   | departed(grade: Size)
@@ -85,28 +85,28 @@ fn Company.found(plan: Plan, seed: Int, trial: Int, month: Int) -> Company {
   claim result.roster.month == month and result.roster.freeze is none
 
   var rng = random.stream(seed, 2 * trial)
-  var levels = List<Level>(), founders = List<Founder>()
+  var levels = List<Level>(), places = List<Place>()
   for index, grade in plan.grades {
     invariant levels.size == index
     invariant every i, level in levels {
       identical(level.grade, plan.grades[i])
         and level.end_post - level.first_post == level.grade.positions
-        and level.end_post <= founders.size
-        and every at in level.first_post..level.end_post { founders[at].grade == i }
+        and level.end_post <= places.size
+        and every at in level.first_post..level.end_post { places[at].grade == i }
     }
 
     leaving = Leaving.new(grade.leaving else plan.leaving)
-    first_post = founders.size
+    first_post = places.size
     for drawn, months_served in leaving.draw_tenures(grade.positions, edit rng) {
-      invariant founders.size == first_post + drawn
+      invariant places.size == first_post + drawn
 
-      founders.push(Founder { grade: index, months_served })
+      places.push(Place { grade: index, months_served })
     }
 
-    levels.push(Level { grade, first_post, end_post: founders.size, leaving })
+    levels.push(Level { grade, first_post, end_post: places.size, leaving })
   }
 
-  roster = Roster.new(month, plan.grades.map(grade => grade.min_months_in_grade), founders)
+  roster = Roster.new(month, plan.grades.map(grade => grade.min_months_in_grade), places)
   Company {
     levels,
     roster,

@@ -254,13 +254,14 @@ test "a post has the same luck with a freeze as without" (shape: PlanShape, seed
 }
 
 // Where a post stands, whoever holds it and whichever chain it's in.
-type Stage = held | searching(Search) | starting(Int)
+type Stage = held | searching(Search) | starting(Int) | closed
 
 fn stages(company: Company) -> List<Stage> {
   company.roster.posts.map(post => match post.status {
     :held(_) => Stage.held
     :open(search, _) => :searching(search)
     :accepted(start, _) => :starting(start)
+    :closed => :closed
   })
 }
 

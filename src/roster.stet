@@ -6,7 +6,7 @@ import ./plan { Freeze, Months }
 // The projection begins in month 1, and earlier months are the invented past.
 pub data Person { id: Int, hired: Int, entered_grade: Int, first_step: Size }
 
-// The departure that a vacancy goes back to, through any number of promotions.
+// The departure or new post that a vacancy goes back to, through any number of promotions.
 pub data Chain { grade: Size, began: Int }
 
 pub type Route = within | outside
@@ -14,7 +14,8 @@ pub type Route = within | outside
 // `due` is the first month in which the promotion or the offer can be made.
 pub data Search { route: Route, due: Int }
 
-pub type Status = held(Person) | open(Search, Chain) | accepted(start: Int, Chain)
+// A closed post isn't empty, and costs nothing. It only leaves room for a new one.
+pub type Status = held(Person) | open(Search, Chain) | accepted(start: Int, Chain) | closed
 pub data Post { grade: Size, status: Status }
 
 // Who was where at some point. Anyone who joins later has an id from `next_id` on.
@@ -24,6 +25,8 @@ pub type Roster {
   pub readonly month: Int,
   pub readonly posts: List<Post>,
   pub readonly min_months_in_grade: List<Months>,
+  pub readonly planned: List<Int>,   // each grade's planned number of posts
+  pub readonly awaiting: List<Int>,  // how many more than that it has, which await closure
   pub readonly freeze: Freeze? = none,
   pub readonly opening_headcount: Int,
   pub readonly hires: Int = 0,
@@ -48,6 +51,21 @@ pub type Roster {
 
   claim every post in @posts { post.grade < @min_months_in_grade.size }
 
+  // A grade's held and empty posts add up to its planned number plus those awaiting closure.
+  claim @planned.size == @min_months_in_grade.size and @awaiting.size == @planned.size
+  claim every grade in 0..@planned.size {
+    @awaiting[grade] >= 0
+      and @posts.count(post => post.grade == grade and post.status is not :closed)
+        == @planned[grade] + @awaiting[grade]
+  }
+
+  claim @posts.count(post => post.status is not :closed) == @planned.sum() + @awaiting.sum()
+
+  // No post awaits closure in a grade that has an open one to close.
+  claim every post in @posts {
+    if post.status is :open(_, _) { @awaiting[post.grade] == 0 }
+  }
+
   // No start date passes without the hire.
   claim every post in @posts {
     if post.status is :accepted(start, _) { start > @month }
@@ -60,6 +78,10 @@ pub type Roster {
   claim every method { promotes_only_after_minimum(old self, self) }
   claim every method { makes_no_offer_in_freeze(old self, self) }
   claim every method { honors_accepted_offers(old self, self) }
+  claim every method { fills_nothing_while_awaiting(old self, self) }
+
+  // Nobody loses their job, except by leaving.
+  claim every method except [depart] { @departures == old @departures }
 
   // No change can get around those rules by lifting the freeze or moving the date.
   claim every method except [set_freeze] { @freeze == old @freeze }
@@ -168,7 +190,7 @@ spec fn makes_no_offer_in_freeze(was: Roster, now: Roster) -> Bool {
       is_from_outside = match post.status {
         :accepted(_, _) => true
         :held(person) => person.id >= was.opening_headcount + was.hires
-        :open(_, _) => false
+        :open(_, _) | :closed => false
       }
 
       not is_from_outside or (was.posts.get(i) is some(before) and before.status is :accepted(_, _))
@@ -193,37 +215,61 @@ spec fn honors_accepted_offers(was: Roster, now: Roster) -> Bool {
   }
 }
 
+// In a grade with posts awaiting closure, each post stays as it was, or closes, or gets whoever had
+// already accepted it.
+spec fn fills_nothing_while_awaiting(was: Roster, now: Roster) -> Bool {
+  every i, before in was.posts {
+    if was.awaiting.get(before.grade) is some(awaiting) and awaiting > 0 {
+      now.posts.get(i) is some(after)
+        and (after == before or after.status is :closed or before.status is :accepted(_, _))
+    }
+  }
+}
+
 fn Person.new(id: Int, hired: Int) -> Person {
   Person { id, hired, entered_grade: hired, first_step: 0 }
 }
 
-// Someone who was hired straight into a grade before the roster began.
-pub data Founder { grade: Size, months_served: Months }
+// A place in a new roster. It has a founder, who was hired straight into the grade and has served
+// this long, or else it's room for a post that's added later.
+pub data Place { grade: Size, months_served: Months? }
 
-// Makes a post for each founder, so none is empty.
-pub fn Roster.new(month: Int, min_months_in_grade: [Months], founders: [Founder]) -> Roster {
-  require founders.all(founder => founder.grade < min_months_in_grade.size)
+// Makes a post for each founder, so none is empty. The other places begin as closed.
+pub fn Roster.new(month: Int, min_months_in_grade: [Months], places: [Place]) -> Roster {
+  require places.all(place => place.grade < min_months_in_grade.size)
 
-  claim result.posts.size == founders.size
-  claim every at, founder in founders {
-    result.posts[at].grade == founder.grade
-      and result.posts[at].status is :held(person)
-      and person.hired == month - founder.months_served
-      and person.entered_grade == person.hired
+  claim result.posts.size == places.size
+  claim every at, place in places {
+    result.posts[at].grade == place.grade
+      and if place.months_served is some(months_served) {
+        result.posts[at].status is :held(person)
+          and person.hired == month - months_served
+          and person.entered_grade == person.hired
+      } else {
+        result.posts[at].status is :closed
+      }
   }
 
-  var posts = List<Post>()
-  for id, founder in founders {
-    person = Person.new(id, month - founder.months_served)
-    posts.push(Post { grade: founder.grade, status: :held(person) })
+  var posts = List<Post>(), planned = List.filled(min_months_in_grade.size, 0), headcount = 0
+  for place in places {
+    if place.months_served is some(months_served) {
+      person = Person.new(headcount, month - months_served)
+      posts.push(Post { grade: place.grade, status: :held(person) })
+      planned[place.grade] += 1
+      headcount += 1
+    } else {
+      posts.push(Post { grade: place.grade, status: :closed })
+    }
   }
 
   Roster {
     month,
     posts,
     min_months_in_grade,
-    opening_headcount: posts.size,
-    month_start: proof_only(Snapshot { month, next_id: posts.size, posts }),
+    planned,
+    awaiting: List.filled(min_months_in_grade.size, 0),
+    opening_headcount: headcount,
+    month_start: proof_only(Snapshot { month, next_id: headcount, posts }),
   }
 }
 
@@ -272,15 +318,25 @@ pub fn Roster.next_month(edit self) {
   }
 }
 
-// The holder leaves the company, which begins a chain.
+// Returns what becomes of a post whose holder has gone. It closes if its grade has any `awaiting`
+// closure, and then there's one fewer.
+fn vacate(edit awaiting: Int, search: Search, chain: Chain) -> Status {
+  if awaiting == 0 { return :open(search, chain) }
+  awaiting -= 1
+  :closed
+}
+
+// The holder leaves the company, which begins a chain unless the post closes.
 pub fn Roster.depart(edit self, at: Size, search: Search) {
   require @posts[at].status is :held(_)
 
-  @posts[at].status = :open(search, Chain { grade: @posts[at].grade, began: @month })
+  grade = @posts[at].grade
+  @posts[at].status = vacate(edit @awaiting[grade], search, Chain { grade, began: @month })
   @departures += 1
 }
 
-// Moves someone up into an open post. The chain moves down to the post that they leave.
+// Moves someone up into an open post. The chain moves down to the post that they leave, unless that
+// closes.
 pub fn Roster.promote(edit self, from: Size, to: Size, first_step: Size, search: Search) {
   proved require @has_served_minimum(from)
   require @posts[to].grade == @posts[from].grade + 1
@@ -290,7 +346,8 @@ pub fn Roster.promote(edit self, from: Size, to: Size, first_step: Size, search:
   :held(person) = @posts[from].status else panic("an eligible post is held")
   :open(_, chain) = @posts[to].status else panic("a promotion is into an open post")
   @posts[to].status = :held(Person { ..person, entered_grade: @month, first_step })
-  @posts[from].status = :open(search, chain)
+  grade = @posts[from].grade
+  @posts[from].status = vacate(edit @awaiting[grade], search, chain)
 }
 
 pub fn Roster.search_again(edit self, at: Size, search: Search) {
@@ -298,11 +355,44 @@ pub fn Roster.search_again(edit self, at: Size, search: Search) {
   @posts[at].status = :open(search, chain)
 }
 
+// Cuts one post by closing it now. It has no holder and no accepted offer.
+pub fn Roster.close(edit self, at: Size) {
+  require @posts[at].status is :open(_, _)
+
+  @posts[at].status = :closed
+  @planned[@posts[at].grade] -= 1
+}
+
+// Cuts this many posts from a grade that has no open one left to close.
+pub fn Roster.await_closure(edit self, grade: Size, count: Size) {
+  require @posts.all(post => post.grade != grade or post.status is not :open(_, _))
+
+  @planned[grade] -= count
+  @awaiting[grade] += count
+}
+
+// Plans for this many of a grade's posts again, which were awaiting closure.
+pub fn Roster.take_back(edit self, grade: Size, count: Size) {
+  require count <= @awaiting[grade]
+
+  @planned[grade] += count
+  @awaiting[grade] -= count
+}
+
+// Opens a new post in a closed one's place, which begins a chain.
+pub fn Roster.add(edit self, at: Size, search: Search) {
+  require @posts[at].status is :closed and @awaiting[@posts[at].grade] == 0
+
+  grade = @posts[at].grade
+  @posts[at].status = :open(search, Chain { grade, began: @month })
+  @planned[grade] += 1
+}
+
 spec fn Post.starts_in(self, month: Int) -> Bool {
   match @status {
     :held(person) => person.hired == month
     :accepted(start, _) => start == month
-    :open(_, _) => false
+    :open(_, _) | :closed => false
   }
 }
 

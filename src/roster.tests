@@ -6,9 +6,9 @@ fn three_posts() -> Roster {
     0,
     [12, 0],
     [
-      Founder { grade: 0, months_served: 11 },
-      Founder { grade: 0, months_served: 12 },
-      Founder { grade: 1, months_served: 50 },
+      Place { grade: 0, months_served: 11 },
+      Place { grade: 0, months_served: 12 },
+      Place { grade: 1, months_served: 50 },
     ],
   )
 }
@@ -63,4 +63,50 @@ test "an outsider's time in grade runs from the start, and not from the offer" {
   expect not roster.is_eligible(0)
   roster.next_month()
   expect roster.is_eligible(0)
+}
+
+test "a cut closes an open post at once" {
+  var roster = three_posts()
+  roster.depart(0, search)
+  roster.close(0)
+  expect roster.posts[0].status is :closed
+  expect roster.planned == [1, 1] and roster.awaiting == [0, 0]
+}
+
+test "posts close as they're vacated, by departure or promotion, until none awaits closure" {
+  var roster = three_posts()
+  roster.await_closure(0, 1)
+  expect roster.planned == [1, 1] and roster.awaiting == [1, 0]
+  roster.depart(2, search)
+  if each(false, true) { roster.depart(1, search) } else { roster.promote(1, 2, 0, search) }
+  expect roster.posts[1].status is :closed and roster.awaiting == [0, 0]
+  roster.depart(0, search)
+  expect roster.posts[0].status is :open(_, _)
+}
+
+test "an accepted offer stands in a grade that's cut to nothing" {
+  var roster = three_posts()
+  roster.depart(2, search)
+  expect roster.offer(2, 1)
+  roster.await_closure(1, 1)
+  roster.next_month()
+  expect roster.posts[2].status == :held(Person.new(3, 1)) and roster.awaiting == [0, 1]
+}
+
+test "a post that's taken back opens as usual" {
+  var roster = three_posts()
+  roster.await_closure(1, 1)
+  roster.take_back(1, 1)
+  roster.depart(2, search)
+  expect roster.posts[2].status is :open(_, _) and roster.planned == [2, 1]
+}
+
+test "a new post begins a chain in its own grade" {
+  places = [Place { grade: 0, months_served: 5 }, Place { grade: 1, months_served: none }]
+  var roster = Roster.new(0, [0, 0], places)
+  expect roster.planned == [1, 0] and roster.opening_headcount == 1
+  roster.next_month()
+  roster.add(1, search)
+  expect roster.posts[1].status == :open(search, Chain { grade: 1, began: 1 })
+  expect roster.planned == [1, 1]
 }

@@ -128,6 +128,7 @@ fn Outcome.count_posts(edit self, plan: Plan, roster: Roster, edit month: MonthT
       }
       :open(search, chain) => (Wait.of(search, roster.month), chain)
       :accepted(_, chain) => (Wait.notice, chain)
+      :closed => continue
     }
 
     month.empty_posts += 1

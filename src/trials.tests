@@ -60,7 +60,7 @@ fn wage_by_hand(grade: Grade, person: Person, month: Int) -> F64 {
 // Says why a post is empty, from the plan's freeze and not from how late the search is.
 fn wait_by_hand(post: Post, month: Int, is_frozen: Bool) -> Wait? {
   match post.status {
-    :held(_) => none
+    :held(_) | :closed => none
     :accepted(_, _) => :notice
     :open(Search { route: :within, .. }, _) => :promotion
     :open(Search { due, .. }, _) => if is_frozen and due <= month { :freeze } else { :search }
