@@ -16,6 +16,9 @@ data Level { grade: Grade, first_post: Size, end_post: Size, leaving: Leaving }
 // What a draw decides about filling a post. Each comes up at most once for a post and a month.
 type Choice = route | months_to_promote | lot | months_to_offer | months_to_start
 
+// The draws that only a plan with changes makes. They're apart, so that they shift no Choice.
+type Chance = closing
+
 // A run with a freeze and one without get the same luck, post by post and month by month. So they
 // differ only in what follows from the blocked offers.
 pub type Company {
@@ -172,6 +175,12 @@ pub fn Company.advance(edit self) -> List<Event> {
     @take_departures(index, edit events)
   }
 
+  for index in 0..@levels.size {
+    invariant respects_offers(started, @roster)
+
+    @change_positions(index)
+  }
+
   // From the top down, so that a chain with no delays runs its whole length in one month.
   for index in reverse 0..@levels.size {
     invariant respects_offers(started, @roster)
@@ -189,6 +198,14 @@ fn Company.luck(self, choice: Choice, at: Size, month: Int) -> Rng {
   random.stream(monthly.next(), at * Choice.all.size + Int(choice))
 }
 
+// Returns this month's draw for the post, from 0 up to 1.
+fn Company.chance(self, chance: Chance, at: Size) -> F64 {
+  var monthly = random.stream(@filling_seed, @roster.month)
+  _ = monthly.next()  // This one seeds the month's choices.
+  var rng = random.stream(monthly.next(), at * Chance.all.size + Int(chance))
+  rng.float()
+}
+
 fn Company.draw(self, delay: Delay, choice: Choice, at: Size, month: Int) -> Months {
   var rng = @luck(choice, at, month)
   rng.between(delay.min, delay.max)
@@ -202,18 +219,18 @@ pub fn Company.notice(self, at: Size, due: Int) -> Months {
   @draw(@grade_of(at).months_to_start, :months_to_start, at, due)
 }
 
-fn Company.outside_search(self, at: Size) -> Search {
+fn Company.outside_search(self, at: Size, opened: Int) -> Search {
   delay = @draw(@grade_of(at).months_to_offer, :months_to_offer, at, @roster.month)
-  Search { route: :outside, due: @roster.month + delay }
+  Search { route: :outside, opened, due: @roster.month + delay }
 }
 
 // Decides how a post that opens this month will be filled.
 fn Company.new_search(self, at: Size) -> Search {
   grade = @grade_of(at)
   var rng = @luck(:route, at, @roster.month)
-  if not rng.chance(grade.percent_from_within / 100.0) { return @outside_search(at) }
+  if not rng.chance(grade.percent_from_within / 100.0) { return @outside_search(at, @roster.month) }
   delay = @draw(grade.months_to_promote, :months_to_promote, at, @roster.month)
-  Search { route: :within, due: @roster.month + delay }
+  Search { route: :within, opened: @roster.month, due: @roster.month + delay }
 }
 
 fn Company.take_departures(edit self, index: Size, edit events: List<Event>) {
@@ -227,6 +244,27 @@ fn Company.take_departures(edit self, index: Size, edit events: List<Event>) {
       events.push(:departed(index))
     }
   }
+}
+
+// Brings the grade to this month's planned number.
+fn Company.change_positions(edit self, index: Size) {
+  change = @levels[index].grade.planned(@roster.month) - @roster.planned[index]
+  if change < 0 { @cut(index, -change) }
+}
+
+// Closes open posts, the most recently opened first and with ties by lot. If there aren't enough,
+// the rest of the cut awaits closure.
+fn Company.cut(edit self, index: Size, count: Size) {
+  level = @levels[index]
+  var open = List<(Size, Int, F64)>()
+  for at in level.first_post..level.end_post {
+    :open(search, _) = @roster.posts[at].status else continue
+    open.push((at, search.opened, @chance(:closing, at)))
+  }
+
+  open.sort_by(((_, opened, lot)) => (-opened, lot))
+  for (at, _, _) in open.first_items(count) { @roster.close(at) }
+  if count > open.size { @roster.await_closure(index, count - open.size) }
 }
 
 // Each of these posts is listed once, and its holder has served the minimum.
@@ -250,12 +288,10 @@ fn Company.promote_into(edit self, index: Size, edit events: List<Event>) {
   for to in level.first_post..level.end_post {
     invariant are_candidates(@roster, candidates)
 
-    if not (@roster.posts[to].status is :open(Search { route: :within, due }, _) and due <= month) {
-      continue
-    }
-
+    :open(Search { route: :within, opened, due }, _) = @roster.posts[to].status else continue
+    if due > month { continue }
     if candidates.is_empty() {
-      @roster.search_again(to, @outside_search(to))
+      @roster.search_again(to, @outside_search(to, opened))
       continue
     }
 
@@ -272,7 +308,7 @@ fn Company.make_offers(edit self, index: Size, edit events: List<Event>) {
   level = @levels[index]
   month = @roster.month
   for at in level.first_post..level.end_post {
-    :open(Search { route: :outside, due }, chain) = @roster.posts[at].status else continue
+    :open(Search { route: :outside, due, .. }, chain) = @roster.posts[at].status else continue
     if due > month { continue }
     notice = @notice(at, due)
     if @roster.offer(at, notice) { events.push(:offered(index, chain, month + notice)) }

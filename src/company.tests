@@ -1,6 +1,6 @@
 import ./plan { Freeze, LeavingRate, PaySteps }
 import ./roster { Person, Post }
-import ./samples { PlanShape, exactly, leaving_at, plain_grade, plan_of, small }
+import ./samples { PlanShape, changes_of, exactly, leaving_at, plain_grade, plan_of, small }
 
 // Five grades of one post each, always filled from within. Only the top one's holder leaves.
 fn ladder(months_to_promote: Int, min_months_in_grade: Int) -> Plan {
@@ -144,6 +144,71 @@ test "in a freeze, promotions go on at the plan's share and the other posts stay
 
   _ = company.advance()
   expect open_grades(company) == []
+}
+
+fn Grade.changing(self, changes: [(Int, Int)]) -> Grade {
+  Grade { ..self, position_changes: changes_of(changes) }
+}
+
+// Returns the company after running this many months, with no settling and no freeze.
+fn after_months(plan: Plan, months: Int, trial: Int = 0) -> Company {
+  var company = Company.found(plan, 1, trial, 0)
+  for _ in 0..months { _ = company.advance() }
+  company
+}
+
+// Everyone leaves in month 1. By month 2, about half of the posts have an accepted offer.
+test "a cut closes the open posts, and the rest await closure until their holders go" {
+  grade = Grade {
+    ..plain_grade("A", 100, 1000).changing([(2, 10)]),
+    months_to_offer: Delay { min: 0, max: 1 },
+    months_to_start: exactly(2),
+  }
+
+  var company = after_months(plan_of([grade], 100.0), 1)
+  accepted = company.roster.starts_in(3)
+  expect 30 < accepted < 70
+  expect company.advance() == [] and company.roster.awaiting == [accepted - 10]
+  expect company.advance() == [] and company.roster.hires == accepted
+  _ = company.advance()
+  expect company.roster.awaiting == [0]
+    and open_grades(company).size == 10 - company.roster.starts_in(6)
+}
+
+fn Roster.starts_in(self, month: Int) -> Int {
+  @posts.count(post => post.status is :accepted(start, _) and start == month)
+}
+
+test "a cut comes after the month's departures, and closes their posts by lot" {
+  grade = Grade { ..plain_grade("A", 4, 1000).changing([(1, 3)]), months_to_offer: exactly(5) }
+  closed = List.filled_by(1000, trial => {
+    posts = after_months(plan_of([grade], 100.0), 1, trial).roster.posts
+    posts.find_where(post => post.status is :closed) else panic("one is cut")
+  })
+
+  expect is_spread_evenly(closed, 0, 3)
+}
+
+// The head's departure in month 1 opens a lead's post in month 4. The other lead leaves in month 2,
+// and that post turns to an outside search in month 5, as the clerk is never eligible.
+test "a cut goes by when a post opened, and not by its chain or its latest search" {
+  clerk = Grade { ..plain_grade("Clerk", 1, 1000), min_months_in_grade: 1000 }
+  lead = Grade {
+    ..plain_grade("Lead", 2, 1000).changing([(6, 1)]),
+    percent_from_within: 100.0,
+    months_to_promote: exactly(3),
+    months_to_offer: exactly(9),
+  }
+
+  head = Grade { ..lead, name: "Head", positions: 1, position_changes: [] }
+  plan = plan_of([clerk, lead, Grade { ..head, leaving: leaving_at(100.0) }], 0.0)
+  var company = after_months(plan, 2)
+  leaver = each(1, 2)
+  company.roster.depart(leaver, company.new_search(leaver))
+  for _ in 3..=6 { _ = company.advance() }
+  expect company.roster.posts[3 - leaver].status is :closed
+  expect company.roster.posts[leaver].status
+    == :open(Search { route: :outside, opened: 2, due: 14 }, Chain { grade: 1, began: 2 })
 }
 
 test "an invented workforce depends on the seed and the trial, and nothing else" {

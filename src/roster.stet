@@ -11,8 +11,9 @@ pub data Chain { grade: Size, began: Int }
 
 pub type Route = within | outside
 
-// `due` is the first month in which the promotion or the offer can be made.
-pub data Search { route: Route, due: Int }
+// The post was vacated or added in the month `opened`, and `due` is the first month in which the
+// promotion or the offer can be made.
+pub data Search { route: Route, opened: Int, due: Int }
 
 // A closed post isn't empty, and costs nothing. It only leaves room for a new one.
 pub type Status = held(Person) | open(Search, Chain) | accepted(start: Int, Chain) | closed

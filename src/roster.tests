@@ -1,4 +1,4 @@
-const search = Search { route: :outside, due: 0 }
+const search = Search { route: :outside, opened: 0, due: 0 }
 
 // In month 0, posts 0 and 1 are in the lower grade, whose minimum is a year, and post 2 is above.
 fn three_posts() -> Roster {

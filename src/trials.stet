@@ -89,7 +89,7 @@ fn Outcome.count_chain(edit self, chain: Chain, last_grade: Size, start: Int) {
 }
 
 spec fn is_overdue(post: Post, origin: Size, month: Int) -> Bool {
-  post.status is :open(Search { route: :outside, due }, chain)
+  post.status is :open(Search { route: :outside, due, .. }, chain)
     and due <= month
     and chain.grade == origin
 }
