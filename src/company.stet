@@ -10,29 +10,33 @@ pub type Event =
   | promoted(from_grade: Size, months_in_grade: Int)
   | offered(grade: Size, chain: Chain, start: Int)
 
-// A grade's posts are `first_post..end_post` in the roster.
-data Level { grade: Grade, first_post: Size, end_post: Size, leaving: Leaving }
+// A grade's posts are `first_post..end_post` in the roster. Those that it began with come first,
+// and from `first_added` on there's room for new ones, which reuse each other's places.
+data Level { grade: Grade, first_post: Size, first_added: Size, end_post: Size, leaving: Leaving }
 
 // What a draw decides about filling a post. Each comes up at most once for a post and a month.
 type Choice = route | months_to_promote | lot | months_to_offer | months_to_start
 
 // The draws that only a plan with changes makes. They're apart, so that they shift no Choice.
-type Chance = closing
+type Chance = closing | leaving_added_post
 
 // A run with a freeze and one without get the same luck, post by post and month by month. So they
 // differ only in what follows from the blocked offers.
 pub type Company {
   levels: List<Level>,
   pub readonly roster: Roster,
-  leaving_rng: Rng,  // gives one draw to each post in each month, held or not
+  leaving_rng: Rng,  // gives one draw in each month to each post that it began with, held or not
   filling_seed: u64,
+  // A post's luck goes by its number. That's the same in both runs, though its place may not be.
+  post_numbers: List<Int>,
+  next_number: Int,
 }
-  // A level has its grade's number of posts, all in that grade. Its minimum is the one that the
-  // roster enforces.
+  // A level begins with its grade's number of posts, and all its places are in that grade. Its
+  // minimum is the one that the roster enforces.
   claim @levels.size == @roster.min_months_in_grade.size
   claim every index, level in @levels {
     level.grade.min_months_in_grade == @roster.min_months_in_grade[index]
-      and level.end_post - level.first_post == level.grade.positions
+      and level.first_added - level.first_post == level.grade.positions
       and level.end_post <= @roster.posts.size
       and every at in level.first_post..level.end_post { @roster.posts[at].grade == index }
   }
@@ -89,11 +93,12 @@ fn Company.found(plan: Plan, seed: Int, trial: Int, month: Int) -> Company {
 
   var rng = random.stream(seed, 2 * trial)
   var levels = List<Level>(), places = List<Place>()
+  var post_numbers = List<Int>(), next_number = 0
   for index, grade in plan.grades {
     invariant levels.size == index
     invariant every i, level in levels {
       identical(level.grade, plan.grades[i])
-        and level.end_post - level.first_post == level.grade.positions
+        and level.first_added - level.first_post == level.grade.positions
         and level.end_post <= places.size
         and every at in level.first_post..level.end_post { places[at].grade == i }
     }
@@ -104,9 +109,14 @@ fn Company.found(plan: Plan, seed: Int, trial: Int, month: Int) -> Company {
       invariant places.size == first_post + drawn
 
       places.push(Place { grade: index, months_served })
+      post_numbers.push(next_number)
+      next_number += 1
     }
 
-    levels.push(Level { grade, first_post, end_post: places.size, leaving })
+    first_added = places.size
+    places.grow_by(grade.most_added(), Place { grade: index, months_served: none })
+    post_numbers.grow_to(places.size, -1)  // A post gets its number when it's added.
+    levels.push(Level { grade, first_post, first_added, end_post: places.size, leaving })
   }
 
   roster = Roster.new(month, plan.grades.map(grade => grade.min_months_in_grade), places)
@@ -115,6 +125,8 @@ fn Company.found(plan: Plan, seed: Int, trial: Int, month: Int) -> Company {
     roster,
     leaving_rng: random.stream(seed, 2 * trial + 1),
     filling_seed: rng.next(),
+    post_numbers,
+    next_number,
   }
 }
 
@@ -195,14 +207,14 @@ pub fn Company.advance(edit self) -> List<Event> {
 // Returns a generator for this one choice, which no other draw can shift.
 fn Company.luck(self, choice: Choice, at: Size, month: Int) -> Rng {
   var monthly = random.stream(@filling_seed, month)
-  random.stream(monthly.next(), at * Choice.all.size + Int(choice))
+  random.stream(monthly.next(), @post_numbers[at] * Choice.all.size + Int(choice))
 }
 
 // Returns this month's draw for the post, from 0 up to 1.
 fn Company.chance(self, chance: Chance, at: Size) -> F64 {
   var monthly = random.stream(@filling_seed, @roster.month)
   _ = monthly.next()  // This one seeds the month's choices.
-  var rng = random.stream(monthly.next(), at * Chance.all.size + Int(chance))
+  var rng = random.stream(monthly.next(), @post_numbers[at] * Chance.all.size + Int(chance))
   rng.float()
 }
 
@@ -237,8 +249,9 @@ fn Company.take_departures(edit self, index: Size, edit events: List<Event>) {
   level = @levels[index]
   month = @roster.month
   for at in level.first_post..level.end_post {
-    luck = @leaving_rng.float()
+    drawn = if at < level.first_added { some(@leaving_rng.float()) } else { none }
     :held(person) = @roster.posts[at].status else continue
+    luck = drawn else @chance(:leaving_added_post, at)
     if level.leaving.leaves(month - person.hired, luck) {
       @roster.depart(at, @new_search(at))
       events.push(:departed(index))
@@ -250,6 +263,7 @@ fn Company.take_departures(edit self, index: Size, edit events: List<Event>) {
 fn Company.change_positions(edit self, index: Size) {
   change = @levels[index].grade.planned(@roster.month) - @roster.planned[index]
   if change < 0 { @cut(index, -change) }
+  if change > 0 { @raise(index, change) }
 }
 
 // Closes open posts, the most recently opened first and with ties by lot. If there aren't enough,
@@ -265,6 +279,24 @@ fn Company.cut(edit self, index: Size, count: Size) {
   open.sort_by(((_, opened, lot)) => (-opened, lot))
   for (at, _, _) in open.first_items(count) { @roster.close(at) }
   if count > open.size { @roster.await_closure(index, count - open.size) }
+}
+
+// Takes back posts that await closure, and adds new ones for the rest.
+fn Company.raise(edit self, index: Size, count: Size) {
+  level = @levels[index]
+  taken_back = min(count, @roster.awaiting[index])
+  @roster.take_back(index, taken_back)
+
+  var at = level.first_added
+  for nth in 0..count - taken_back {
+    at += @roster.posts[at..level.end_post].find_where(post => post.status is :closed)
+      else panic("there's room for all that the plan adds")
+    @post_numbers[at] = @next_number + nth
+    @roster.add(at, @new_search(at))
+  }
+
+  // The other run may take back fewer, so the whole rise uses up numbers in both.
+  @next_number += count
 }
 
 // Each of these posts is listed once, and its holder has served the minimum.

@@ -211,6 +211,44 @@ test "a cut goes by when a post opened, and not by its chain or its latest searc
     == :open(Search { route: :outside, opened: 2, due: 14 }, Chain { grade: 1, began: 2 })
 }
 
+test "a new post begins a chain, and a freeze blocks only its outside offer" {
+  head = Grade { ..plain_grade("B", 1, 1000).changing([(4, 2)]), percent_from_within: 100.0 }
+  plan = plan_of([plain_grade("A", 1, 1000), head], 0.0)
+  var company = after_months(plan, 3)
+  company.set_freeze(plan.freeze)
+  expect company.advance() is [:promoted(0, _)]
+  for _ in 5..=6 { expect company.advance() == [] }
+  expect company.advance() == [:offered(0, Chain { grade: 1, began: 4 }, 7)]
+}
+
+test "a rise takes back posts awaiting closure, and only the rest are new" {
+  plan = plan_of([plain_grade("A", 5, 1000).changing([(1, 1), (2, 3), (3, 7)])], 0.0)
+  for (months, awaiting, hires) in [(1, 4, 0), (2, 2, 0), (3, 0, 2)] {
+    roster = after_months(plan, months).roster
+    expect roster.awaiting == [awaiting] and roster.hires == hires
+  }
+}
+
+test "posts that come and go need no more room than the most there are at once" {
+  changes = List.filled_by(200, at => (at + 1, if at % 2 == 0 { 0 } else { 10 }))
+  roster = after_months(plan_of([plain_grade("A", 3, 1000).changing(changes)], 100.0), 200).roster
+  expect roster.hires == 100 * 10 and roster.posts.size == 3 + 10
+}
+
+test "people leave added posts at the plan's rate, and those are filled by the grade's share" {
+  upper = Grade {
+    ..plain_grade("B", 1, 1000).changing([(1, 4001)]),
+    percent_from_within: 30.0,
+    leaving: leaving_at(50.0),
+  }
+
+  var company = after_months(plan_of([plain_grade("A", 3000, 1000), upper], 0.0), 0)
+  expect 1110 <= company.advance().count(event => event is :promoted(_, _)) <= 1290
+  first = people(company.roster.posts[3000..])
+  for _ in 0..12 { _ = company.advance() }
+  expect 1900 <= people(company.roster.posts).count((id, _) => first.has(id)) <= 2100
+}
+
 test "an invented workforce depends on the seed and the trial, and nothing else" {
   posts = Company.invent(small(), 7, 3).roster.posts
   expect Company.invent(small(), 7, 3).roster.posts == posts
@@ -235,6 +273,28 @@ test "no two trials, months, posts or choices draw the same random numbers" {
   }
 
   expect seen.size == 5 * 20 * 5 * (1 + 2 * Choice.all.size)
+}
+
+// Each grade has all its posts replaced by new ones in every other month.
+test "nor do added posts, even in the same place, or the draws that changes need" {
+  changes = List.filled_by(10, at => (at + 1, at % 2 * 3))
+  grades = ["A", "B"].map(name => plain_grade(name, 2, 1000).changing(changes))
+  var company = after_months(plan_of(grades, 100.0), 0), numbers = Set<Int>(), draws = List<F64>()
+  for month in 1..=10 {
+    _ = company.advance()
+    for at, post in company.roster.posts {
+      if post.status is :closed { continue }
+      numbers.add(company.post_numbers[at])
+      draws += Chance.all.map(chance => company.chance(chance, at))
+      for choice in Choice.all {
+        var rng = company.luck(choice, at, month)
+        draws.push(rng.float())
+      }
+    }
+  }
+
+  expect numbers.size == 5 * 2 * 3 and numbers.all(number => number >= 4)
+  expect Set.of(draws.map(draw => draw.bits())).size == draws.size
 }
 
 // The founder leaves in the first month, and the search outlasts the invented past.

@@ -108,6 +108,19 @@ pub fn Grade.planned(self, month: Int) -> Positions {
   if begun == 0 { @positions } else { @position_changes[begun - 1].positions }
 }
 
+// A bound on how many posts that the plan added this grade can have at once. It's at most all its
+// rises, and at most its largest planned number, since nothing is added while posts await closure.
+pub fn Grade.most_added(self) -> Size {
+  var rises = 0, largest = 0, before: Int = @positions
+  for change in @position_changes {
+    rises += max(change.positions - before, 0)
+    largest = max(largest, change.positions)
+    before = change.positions
+  }
+
+  min(rises, largest)
+}
+
 // All the grades' positions, before any change.
 pub fn Plan.positions(self) -> Int { @grades.sum(grade => grade.positions) }
 
