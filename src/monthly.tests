@@ -1,5 +1,5 @@
 import ./plan { Freeze, Grade }
-import ./samples { cost_of, eleven_trials, exactly, plain_grade, plan_of }
+import ./samples { changes_of, cost_of, eleven_trials, exactly, plain_grade, plan_of }
 
 test "each month has a row for each scenario and measure" {
   // Everyone leaves each month, and is replaced at once unless there's a freeze.
@@ -59,4 +59,74 @@ test "each row has the 10th percentile, the median and the 90th, in that order" 
     "2,freeze,hires,3.00,75.00,243.00",
     "2,freeze,departures,4.00,100.00,324.00",
   ]
+}
+
+// A plan for one grade of clerks on 12,000, with a freeze in its last month.
+fn clerks(positions: Int, changes: [(Int, Int)], months: Int, percent_leaving: F64) -> Plan {
+  grade = Grade { ..plain_grade("Clerk", positions, 12_000), position_changes: changes_of(changes) }
+  freeze = Freeze { first_month: months, months: 1 }
+  Plan { ..plan_of([grade], percent_leaving), months, freeze }
+}
+
+// A month's wage cost, headcount, empty posts, hires, departures and posts awaiting closure.
+type Row = [Int; 6]
+
+// Checks the whole CSV of three trials that are all alike.
+fn expect_csv(plan: Plan, no_freeze: [Row], freeze: [Row]) {
+  names = ["wage_cost", "headcount", "empty_posts", "hires", "departures", "awaiting_closure"]
+  var expected = "month,scenario,measure,p10,median,p90\n"
+  for at in 0..plan.months {
+    for (scenario, row) in [("no_freeze", no_freeze[at]), ("freeze", freeze[at])] {
+      for column, value in row {
+        expected.add("{at + 1},{scenario},{names[column]},{value}.00,{value}.00,{value}.00\n")
+      }
+    }
+  }
+
+  expect as_csv(plan, trials.run(plan, 1, 3)) == expected
+}
+
+test "a rise takes back two posts that await closure, and adds one" {
+  var plan = clerks(3, [(2, 1), (5, 4)], 6, 0.0)
+  plan.grades[0].months_to_offer = exactly(1)
+  both: List<Row> = [
+    [3000, 3, 0, 0, 0, 0],
+    [3000, 3, 0, 0, 0, 2],
+    [3000, 3, 0, 0, 0, 2],
+    [3000, 3, 0, 0, 0, 2],
+    [3000, 3, 1, 0, 0, 0],
+  ]
+  expect_csv(plan, both + [[4000, 4, 0, 1, 0, 0]], both + [[3000, 3, 1, 0, 0, 0]])
+}
+
+test "a cut closes the newer of two open posts, so the older is filled in month 4" {
+  var plan = clerks(1, [(1, 2), (2, 3), (3, 2)], 5, 0.0)
+  plan.grades[0].months_to_offer = exactly(3)
+  both: List<Row> = [
+    [1000, 1, 1, 0, 0, 0],
+    [1000, 1, 2, 0, 0, 0],
+    [1000, 1, 1, 0, 0, 0],
+    [2000, 2, 0, 1, 0, 0],
+    [2000, 2, 0, 0, 0, 0],
+  ]
+  expect_csv(plan, both, both)
+}
+
+test "whoever accepted before a cut still starts, and their post closes when they leave" {
+  var plan = Plan { ..clerks(3, [(2, 1)], 5, 100.0), settling_years: 0 }
+  plan.grades[0].months_to_start = exactly(2)
+  both: List<Row> = [
+    [0, 0, 3, 0, 3, 0],
+    [0, 0, 3, 0, 0, 2],
+    [3000, 3, 0, 3, 0, 2],
+    [0, 0, 1, 0, 3, 0],
+    [0, 0, 1, 0, 0, 0],
+  ]
+  expect_csv(plan, both, both)
+}
+
+test "posts awaiting closure are given for all the grades together" {
+  var plan = clerks(3, [(1, 1)], 1, 0.0)
+  plan.grades.push(Grade { ..plan.grades[0], name: "Lead", positions: 5 })
+  expect_csv(plan, [[8000, 8, 0, 0, 0, 6]], [[8000, 8, 0, 0, 0, 6]])
 }

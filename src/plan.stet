@@ -124,6 +124,12 @@ pub fn Grade.most_added(self) -> Size {
 // All the grades' positions, before any change.
 pub fn Plan.positions(self) -> Int { @grades.sum(grade => grade.positions) }
 
+pub fn Plan.planned(self, month: Int) -> Int { @grades.sum(grade => grade.planned(month)) }
+
+pub fn Grade.has_changes(self) -> Bool { not @position_changes.is_empty() }
+
+pub fn Plan.has_changes(self) -> Bool { @grades.any(grade => grade.has_changes()) }
+
 pub spec fn Plan.top_pay_never_falls(self) -> Bool {
   every at in 1..@grades.size { @grades[at - 1].top_pay() <= @grades[at].top_pay() }
 }

@@ -32,13 +32,21 @@ pub fn monthly(yearly: Pay) -> Cost { yearly.units }
 // Converts a finished total to the plan's currency, for statistics and printing.
 pub fn in_currency(cost: Cost) -> F64 { F64(cost) / 1200.0 }
 
-pub data MonthTotals { wages: Cost = 0, empty_posts: Int = 0, hires: Int, departures: Int }
+pub data MonthTotals {
+  wages: Cost = 0,
+  empty_posts: Int = 0,
+  awaiting_closure: Int = 0,
+  hires: Int,
+  departures: Int,
+}
 
 // One grade's totals over the whole projection.
 pub data GradeTotals {
   empty_months: [Int; 4] = [0; 4],        // by Wait
   empty_months_after_promotion: Int = 0,  // those of them in posts whose holder moved up
   paid_over_budget: Cost = 0,             // to those in post, and negative if they earn less
+  awaiting_months: Int = 0,               // of posts awaiting closure, held or not
+  awaiting_at_end: Int = 0,
   outside_offers: Int = 0,
   promoted_out: Int = 0,
   months_before_promotion: Int = 0,
@@ -137,6 +145,13 @@ fn Outcome.count_posts(edit self, plan: Plan, roster: Roster, edit month: MonthT
   }
 }
 
+fn Outcome.count_awaiting(edit self, roster: Roster) {
+  for index, awaiting in roster.awaiting {
+    @grades[index].awaiting_months += awaiting
+    @grades[index].awaiting_at_end = awaiting
+  }
+}
+
 // Each month's headcount is the last one's, plus its hires and minus its departures.
 spec fn headcount_adds_up(positions: Int, opening: Int, months: [MonthTotals]) -> Bool {
   every at, month in months {
@@ -197,11 +212,13 @@ fn project(plan: Plan, scenario: Scenario, take company: Company) -> Outcome {
     for event in company.advance() { outcome.count_event(event) }
 
     var month = MonthTotals {
+      awaiting_closure: company.roster.awaiting.sum(),
       hires: company.roster.hires - hires_before,
       departures: company.roster.departures - departures_before,
     }
 
     outcome.count_posts(plan, company.roster, edit month)
+    outcome.count_awaiting(company.roster)
     outcome.months.push(month)
   }
 
