@@ -1,6 +1,6 @@
 // These tests run the real main on a simulated machine.
 import server/scenarios { CommandResult, run_command, start_command }
-import ./samples { small_json, small_settling }
+import ./samples { small_changing, small_json, small_settling }
 
 fn with_tool(scene: fn()) {
   scenarios.run(main, autostart: false, files: [("plan.json", small_json)], scene)
@@ -36,6 +36,14 @@ test "--monthly prints only CSV" with scenarios {
   })
 }
 
+test "an empty list of position changes is the same as none" with scenarios {
+  with_tool(() => {
+    command = each("- --trials 3", "- --trials 3 --monthly")
+    expect run_command(command, input: small_changing("[]"))
+      == run_command(command, input: small_json)
+  })
+}
+
 const golden_report: [u8] = embed "../test/golden/report.txt"
 const golden_monthly: [u8] = embed "../test/golden/monthly.csv"
 
@@ -62,6 +70,12 @@ test "a bad plan exits with 1, and a bad command line with 2" with scenarios {
       == CommandResult { exit_code: 1, stderr: "payroll: the freeze begins after the last month\n" }
     expect run_command("-", input: small_settling("1001"))
       == CommandResult { exit_code: 1, stderr: "payroll: \"settling_years\": must be 0 to 1000\n" }
+    late = `[{"from_month": 3, "positions": 1}, {"from_month": 19, "positions": 0}]`
+    expect run_command("-", input: small_changing(late)) == CommandResult {
+      exit_code: 1,
+      stderr: "payroll: Lead's position_changes go past the last month\n",
+    }
+
     expect run_command("x")
       == CommandResult { exit_code: 2, stderr: "payroll: \"x\": no such file or folder\n" }
     expect run_command("plan.json --trials 0").exit_code == 2

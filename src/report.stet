@@ -9,6 +9,7 @@ pub data Report { plan: read Plan, seed: Int, trials: [Trial] }
 
 pub fn Report.text(self) -> Text {
   var sections: List<Text> = [@heading(), @wage_cost(), @budget_gap(), @empty_posts()]
+  if @plan.has_changes() { sections.push(@awaiting_closure()) }
   if @plan.grades.size > 1 {
     sections += [@time_to_promotion(), @filled_from_within(), @chains()]
   }
@@ -58,11 +59,21 @@ fn Report.total(self, scenario: Scenario, measure: fn(Outcome) -> i128) -> i128 
 // Turns a cost over all the trials into their mean. What the division drops is too small to show.
 fn Report.mean_cost(self, total: Cost) -> F64 { in_currency(total / @trials.size) }
 
-fn Report.budget(self, months: Int) -> Cost {
-  @plan.grades.sum(grade => monthly(grade.budgeted_pay()) * grade.positions) * months
+// The budget for the months after `start`, up to and including `end`.
+fn Report.budget(self, start: Size, end: Size) -> Cost {
+  var total: Cost = 0
+  for month in start + 1..=end {
+    total += @plan.grades.sum(grade => monthly(grade.budgeted_pay()) * grade.planned(month))
+  }
+
+  total
 }
 
-fn Report.money(self) -> Scale { Scale.for_money(in_currency(@budget(12))) }
+// The unit goes by a year's budget before any change.
+fn Report.money(self) -> Scale {
+  month = @plan.grades.sum(grade => monthly(grade.budgeted_pay()) * grade.positions)
+  Scale.for_money(in_currency(12 * month))
+}
 
 fn Report.wage_cost(self) -> Text {
   var rows: List<List<Text>> = [["Period", "Budget"] + scenario_titles() + ["Freeze saves"]]
@@ -88,17 +99,17 @@ fn Report.wage_row(self, label: Str, start: Size, end: Size) -> List<Text> {
     )
   })
 
-  var row: List<Text> = [label, money.number(in_currency(@budget(end - start)))]
+  var row: List<Text> = [label, money.number(in_currency(@budget(start, end)))]
   row += @ranges(money, outcome => in_currency(wages_between(outcome, start, end)))
   row.push(money.range(savings))
   row
 }
 
-// What was budgeted for some of the months that posts stood empty, in all the trials.
-fn Report.unspent(self, scenario: Scenario, empty_months: fn(GradeTotals) -> Int) -> Cost {
+// What some of each grade's months of posts come to at its budgeted pay, in all the trials.
+fn Report.at_budget(self, scenario: Scenario, post_months: fn(GradeTotals) -> Int) -> Cost {
   var total: Cost = 0
   for index, grade in @plan.grades {
-    months = @total(scenario, outcome => empty_months(outcome.grades[index]))
+    months = @total(scenario, outcome => post_months(outcome.grades[index]))
     total += months * monthly(grade.budgeted_pay())
   }
 
@@ -110,9 +121,13 @@ fn Report.unspent(self, scenario: Scenario, empty_months: fn(GradeTotals) -> Int
 fn Report.gap_column(self, scenario: Scenario) -> List<i128> {
   claim result.last() is some(total) and result[..result.size - 1].sum() == total
 
-  var amounts: List<Cost> = [@budget(@plan.months) * @trials.size]
+  var amounts: List<Cost> = [@budget(0, @plan.months) * @trials.size]
+  if @plan.has_changes() {
+    amounts.push(@at_budget(scenario, totals => totals.awaiting_months))
+  }
+
   for wait in Wait.all {
-    amounts.push(-@unspent(scenario, totals => totals.empty_months[Int(wait)]))
+    amounts.push(-@at_budget(scenario, totals => totals.empty_months[Int(wait)]))
   }
 
   amounts.push(@total(scenario, outcome => outcome.grades.sum(grade => grade.paid_over_budget)))
@@ -132,6 +147,7 @@ fn Report.gap_column(self, scenario: Scenario) -> List<i128> {
 
 fn Report.budget_gap(self) -> Text {
   var labels: List<Text> = ["Budget, with every post filled"]
+  if @plan.has_changes() { labels.push("Posts awaiting closure") }
   labels += Wait.all.map(wait => "Empty: {wait.title}")
   labels += ["Pay above or below the budgeted rate", "Wage cost"]
 
@@ -142,7 +158,7 @@ fn Report.budget_gap(self) -> Text {
   }
 
   knock_on = Scenario.all.map(scenario => {
-    @money().number(@mean_cost(@unspent(scenario, totals => totals.empty_months_after_promotion)))
+    @money().number(@mean_cost(@at_budget(scenario, totals => totals.empty_months_after_promotion)))
   })
 
   section("Why spending differs from the budget{@money().suffix}", rows)
@@ -164,6 +180,17 @@ fn Report.empty_posts(self) -> Text {
   rows.push(["All grades", positions] + all)
   rows.push(["All, in the worst month", positions] + worst)
   section("Empty posts in an average month", rows)
+}
+
+fn Report.awaiting_closure(self) -> Text {
+  var rows: List<List<Text>> = [["Grade", "Planned"] + scenario_titles()]
+  for index, grade in @plan.grades {
+    if not grade.has_changes() { continue }
+    ranges = @ranges(:tenths, outcome => F64(outcome.grades[index].awaiting_at_end))
+    rows.push([grade.name, grade.planned(@plan.months).with_commas()] + ranges)
+  }
+
+  section("Posts awaiting closure in the last month", rows)
 }
 
 fn ratio(part: i128, whole: i128) -> F64? {
@@ -217,8 +244,9 @@ fn Report.filled_from_within(self) -> Text {
 }
 
 fn Report.chains(self) -> Text {
+  origin = if @plan.has_changes() { "Opening in" } else { "Departure from" }
   var rows: List<List<Text>> = [
-    ["Departure from", "Chains", "Jobs opened", "Most jobs", "Months", "Months with freeze"],
+    [origin, "Chains", "Jobs opened", "Most jobs", "Months", "Months with freeze"],
   ]
   for index, grade in @plan.grades {
     count = F64(@total(:no_freeze, outcome => outcome.grades[index].chains)) / F64(@trials.size)
