@@ -1,6 +1,8 @@
 import ./plan { Freeze, LeavingRate, PaySteps }
 import ./roster { Person, Post }
-import ./samples { PlanShape, changes_of, exactly, leaving_at, plain_grade, plan_of, small }
+import ./samples {
+  PlanShape, changes_of, exactly, leaving_at, plain_grade, plan_of, planned_by_hand, small,
+}
 
 // Five grades of one post each, always filled from within. Only the top one's holder leaves.
 fn ladder(months_to_promote: Int, min_months_in_grade: Int) -> Plan {
@@ -306,9 +308,10 @@ test "a workforce settles for the plan's number of years before month 1" {
 }
 
 test "with no settling, every post is held by a founder" (shape: PlanShape, seed: u8) {
-  roster = Company.invent(Plan { ..shape.plan(), settling_years: 0 }, seed, 0).roster
-  expect roster.month == 0
-  for post in roster.posts {
+  plan = Plan { ..shape.plan(), settling_years: 0 }
+  company = Company.invent(plan, seed, 0)
+  expect company.roster.month == 0 and company.by_number().size == plan.positions()
+  for _, post in company.by_number() {
     expect post.status is :held(person)
       and person.entered_grade == person.hired
       and -40 * 12 <= person.hired <= 0
@@ -327,14 +330,26 @@ fn people(posts: [Post]) -> Map<Int, (Person, Size)> {
   found
 }
 
-// Runs a month. Returns the posts whose holders left the company, as they were before it.
-fn Company.advance_to_leavers(edit self) -> Map<Size, Person> {
-  was = copy @roster.posts
+// Returns the posts that aren't closed.
+fn Company.by_number(self) -> Map<Int, Post> {
+  var found = Map<Int, Post>()
+  for at, post in @roster.posts {
+    if post.status is :closed { continue }
+    expect not found.has(@post_numbers[at])
+    found[@post_numbers[at]] = post
+  }
+
+  found
+}
+
+// Runs a month. Returns whoever left the company, by the number of their post.
+fn Company.advance_to_leavers(edit self) -> Map<Int, Person> {
+  was = @by_number()
   _ = @advance()
   staying = people(@roster.posts)
-  var leavers = Map<Size, Person>()
-  for at, post in was {
-    if post.status is :held(person) and not staying.has(person.id) { leavers[at] = person }
+  var leavers = Map<Int, Person>()
+  for number, post in was {
+    if post.status is :held(person) and not staying.has(person.id) { leavers[number] = person }
   }
 
   leavers
@@ -364,34 +379,36 @@ test "a post has the same luck with a freeze as without" (shape: PlanShape, seed
   var frozen = copy unfrozen
   frozen.set_freeze(plan.freeze)
   for _ in 0..plan.months {
-    var held_in_both = List<Size>()
-    for at, post in frozen.roster.posts {
-      if post.status is :held(_) and unfrozen.roster.posts[at].status is :held(_) {
-        held_in_both.push(at)
-      }
-    }
+    others = stages(unfrozen)
+    held_in_both = stages(frozen).filter_map((number, stage) => {
+      if stage is :held and others.get(number) is some(:held) { number } else { none }
+    })
 
     with_freeze = frozen.advance_to_leavers()
     without = unfrozen.advance_to_leavers()
-    expect held_in_both.filter(at => with_freeze.has(at))
-      == held_in_both.filter(at => without.has(at))
+    expect held_in_both.filter(number => with_freeze.has(number))
+      == held_in_both.filter(number => without.has(number))
   }
 }
 
 // Where a post stands, whoever holds it and whichever chain it's in.
-type Stage = held | searching(Search) | starting(Int) | closed
+type Stage = held | searching(roster.Route, due: Int) | starting(Int)
 
-fn stages(company: Company) -> List<Stage> {
-  company.roster.posts.map(post => match post.status {
-    :held(_) => Stage.held
-    :open(search, _) => :searching(search)
-    :accepted(start, _) => :starting(start)
-    :closed => :closed
-  })
+fn stages(company: Company) -> Map<Int, Stage> {
+  Map.of_pairs(company.by_number().map((number, post) => {
+    stage = match post.status {
+      :held(_) => Stage.held
+      :open(search, _) => :searching(search.route, search.due)
+      :accepted(start, _) => :starting(start)
+      :closed => panic("those are left out")
+    }
+
+    (number, stage)
+  }))
 }
 
-// The scenarios may differ in whether a post is held. But if it stood alike in both, and is now
-// empty in both, only a blocked offer can tell them apart.
+// The scenarios may differ in whether a post is held or closed. But if it stood alike in both, or
+// is new in both, and is now empty in both, only a blocked offer can tell them apart.
 test "a post is filled with the same luck with a freeze as without" (shape: PlanShape, seed: u8) {
   plan = shape.plan()
   var unfrozen = Company.invent(plan, seed, 0)
@@ -402,10 +419,12 @@ test "a post is filled with the same luck with a freeze as without" (shape: Plan
     _ = frozen.advance()
     _ = unfrozen.advance()
     without = stages(unfrozen)
-    for at, stage in stages(frozen) {
-      if was_frozen[at] != was_unfrozen[at] or stage is :held or without[at] is :held { continue }
-      is_blocked = stage is :searching(search) and search.due <= month
-      expect is_blocked or stage == without[at]
+    for number, stage in stages(frozen) {
+      other = without.get(number) else continue
+      if was_frozen.get(number) != was_unfrozen.get(number) { continue }
+      if stage is :held or other is :held { continue }
+      is_blocked = stage is :searching(_, due) and due <= month
+      expect is_blocked or stage == other
     }
   }
 }
@@ -479,5 +498,115 @@ test "an audit of each month agrees with the rules and the events" (shape: PlanS
         expect is_frozen and search.route == :outside
       }
     }
+  }
+}
+
+// Nobody leaves. One run fills three posts that the other can't, as if for a freeze. So month 3's
+// cut closes them only in the other, and month 8's rise adds 17 posts in one and 20 in the other.
+test "a rise's new posts have the same luck, though one scenario has more of them" {
+  slow = Grade { ..plain_grade("A", 1, 1000), months_to_offer: Delay { min: 1, max: 1000 } }
+  lower = slow.changing([(1, 4), (3, 1), (8, 21)])
+  upper = Grade { ..slow.changing([(8, 5), (9, 10)]), name: "B" }
+  plan = plan_of([lower, upper], 0.0)
+  var unfrozen = after_months(plan, 1)
+  var frozen = copy unfrozen
+  for at in 1..4 { expect unfrozen.roster.offer(at, 0) }
+  for _ in 2..=9 {
+    _ = frozen.advance()
+    _ = unfrozen.advance()
+  }
+
+  (with_freeze, without) = (stages(frozen), stages(unfrozen))
+  new_in_both = without.filter_map((number, _) => if number >= 2 + 3 { number } else { none })
+  expect new_in_both.size == 17 + 9 and with_freeze.size == 2 + 20 + 9
+  for number in new_in_both {
+    expect with_freeze.get(number) == without.get(number)
+    expect frozen.chances(number) == unfrozen.chances(number)
+  }
+}
+
+fn Company.chances(self, number: Int) -> List<F64> {
+  at = @post_numbers.find(number) else panic("the post is there")
+  Chance.all.map(chance => @chance(chance, at))
+}
+
+// This works out from README.md's rules how many of each grade's posts close and open, given who
+// left and who was promoted. It follows posts by their numbers to see which ones did.
+test "an audit of each month's posts agrees with the plan's changes" (shape: PlanShape, seed: u8) {
+  plan = Plan { ..shape.plan_with(has_changes: true), settling_years: each(0, 40) }
+  var company = Company.invent(plan, seed, 0)
+  if each(false, true) { company.set_freeze(plan.freeze) }
+  var ever_seen = Set.of(company.by_number().keys())
+  for month in 1..=plan.months {
+    was = company.by_number()
+    events = company.advance()
+    now = company.by_number()
+    staff = people(company.roster.posts)
+    for index, grade in plan.grades {
+      before = was.filter_map((number, post) => if post.grade == index { number } else { none })
+      after = now.filter_map((number, post) => if post.grade == index { number } else { none })
+      leavers = before.filter(n => was[n].status is :held(person) and not staff.has(person.id))
+      was_open = before.filter(n => was[n].status is :open(_, _))
+
+      closed_by_leaving = min(before.size - planned_by_hand(grade, month - 1), leavers.size)
+      planned = planned_by_hand(grade, month)
+      above = max(before.size - closed_by_leaving - planned, 0)
+      awaiting = max(above - (was_open.size + leavers.size - closed_by_leaving), 0)
+      promoted_out = events.count(event => event is :promoted(from, _) and from == index)
+      expect company.roster.awaiting[index] == max(awaiting - promoted_out, 0)
+      expect after.size == planned + company.roster.awaiting[index]
+      expect after.count(n => not ever_seen.has(n)) == after.count(n => not was.has(n))
+      expect after.count(n => not was.has(n)) == max(planned - before.size + closed_by_leaving, 0)
+
+      // A grade that still has too many, once the grade above has taken its people, fills nothing.
+      if awaiting > promoted_out {
+        expect not events.any(event => event is :offered(to, _, _) and to == index)
+        expect not events.any(event => event is :promoted(from, _) and from == index - 1)
+      }
+
+      // No post is cut while one that opened later is kept.
+      for cut in was_open.filter(n => not now.has(n)) {
+        expect not leavers.any(n => now.has(n))
+        expect was_open.all(n => not now.has(n) or opened(was[n]) <= opened(was[cut]))
+      }
+    }
+
+    for number, post in now {
+      ever_seen.add(number)
+      :open(search, _) = post.status else continue
+      expect search.opened
+        == if was.get(number) is some(Post { status: :open(earlier, _), .. }) {
+          earlier.opened
+        } else {
+          month
+        }
+    }
+
+    for number, post in was {
+      :accepted(start, _) = post.status else continue
+      if start > month { expect now.get(number) == post }
+    }
+  }
+}
+
+fn opened(post: Post) -> Int {
+  :open(search, _) = post.status else panic("the post is open")
+  search.opened
+}
+
+test "until its first change, a plan goes as it would with none" (shape: PlanShape, seed: u8) {
+  plan = shape.plan_with(has_changes: true)
+  var changing = Company.invent(plan, seed, 0)
+  var fixed = Company.invent(shape.plan_with(has_changes: false), seed, 0)
+  if each(false, true) {
+    changing.set_freeze(plan.freeze)
+    fixed.set_freeze(plan.freeze)
+  }
+
+  expect changing.by_number() == fixed.by_number()
+  for month in 1..=plan.months {
+    if plan.grades.any(grade => planned_by_hand(grade, month) != grade.positions) { break }
+    expect changing.advance() == fixed.advance()
+    expect changing.by_number() == fixed.by_number()
   }
 }

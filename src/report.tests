@@ -73,9 +73,14 @@ test "a part of a year has its own row and budget" {
   })
 }
 
+// In the budget's gap, a plan with changes has a line more.
+fn wage_cost_row(report: Report) -> Size {
+  if report.plan.has_changes() { 7 } else { 6 }
+}
+
 // Reads a column of the budget's gap as it's printed, counting in its last digit.
 fn printed_gap(report: Report, column: Size) -> List<Int> {
-  rows_of(report.budget_gap())[..7].map(row => {
+  rows_of(report.budget_gap())[..=wage_cost_row(report)].map(row => {
     cell = row.words().list().last_items(2)[column]
     cell.replace(",", "").replace(".", "").to_int() else panic("a cell is a number")
   })
@@ -170,7 +175,7 @@ test "every printed wage cost is what was paid, at any size of pay and budget" (
 
     total = rows_of(report.wage_cost())[2].words().list()[2 + 4 * column]
     expect is_twelfth_of(total, cents_per_digit, paid.sum())
-    below_reasons = rows_of(report.budget_gap())[6].words().list()[2 + column]
+    below_reasons = rows_of(report.budget_gap())[wage_cost_row(report)].words().list()[2 + column]
     expect is_twelfth_of(below_reasons, cents_per_digit, paid.sum())
   }
 }

@@ -37,6 +37,16 @@ pub fn changes_of(pairs: [(Int, Int)]) -> PositionChanges {
   pairs.map(((from_month, positions)) => plan.PositionChange { from_month, positions })
 }
 
+// Works out a grade's planned number by reading down its changes.
+pub fn planned_by_hand(grade: Grade, month: Int) -> Int {
+  var planned: Int = grade.positions
+  for change in grade.position_changes {
+    if change.from_month <= month { planned = change.positions }
+  }
+
+  planned
+}
+
 // A whole amount in the plan's currency.
 pub fn cost_of(amount: Int) -> Cost { 1200 * amount }
 
@@ -67,9 +77,10 @@ pub fn plan_of(grades: [Grade], percent_leaving: F64) -> Plan {
 
 type Few = Int where 0 <= it <= 4
 type Quarters = Int where 0 <= it <= 8  // Enough for a freeze to outlast the projection.
+type Several = Int where 0 <= it <= 12
 type Share = Int where 0 <= it <= 100
 
-// What a test generates to get a small plan, with any mix of delays, rates and shares.
+// What a test generates to get a small plan, with any mix of delays, rates, shares and changes.
 pub data GradeShape {
   positions: Few,
   steps: Few,
@@ -77,6 +88,7 @@ pub data GradeShape {
   within: Share,
   delays: [(Few, Few); 3],
   leaving: (Share, Share)?,
+  changes: [(Few, Several)?; 4],  // the months that each waits, and its number
 }
 
 pub data PlanShape {
@@ -109,9 +121,26 @@ fn GradeShape.grade(self, index: Int) -> Grade {
   }
 }
 
-pub fn PlanShape.plan(self) -> Plan {
-  var grades: List<Grade> = [@lowest.grade(0)]
-  for shape in @higher.filter_map(shape => shape) { grades.push(shape.grade(grades.size)) }
+fn GradeShape.position_changes(self) -> PositionChanges {
+  var pairs = List<(Int, Int)>(), month = 0
+  for (wait, positions) in @changes.filter_map(change => change) {
+    month += 1 + wait
+    pairs.push((month, positions))
+  }
+
+  changes_of(pairs)
+}
+
+// A test that calls this runs twice: without the plan's changes of positions, and with them.
+pub fn PlanShape.plan(self) -> Plan { @plan_with(has_changes: each(false, true)) }
+
+pub fn PlanShape.plan_with(self, has_changes: Bool) -> Plan {
+  var grades = List<Grade>()
+  for index, shape in [@lowest] + @higher.filter_map(shape => shape) {
+    position_changes = if has_changes { shape.position_changes() } else { changes_of([]) }
+    grades.push(Grade { ..shape.grade(index), position_changes })
+  }
+
   Plan {
     months: 20,
     freeze: Freeze { first_month: 1 + @freeze_from, months: 1 + 3 * @freeze_quarters },

@@ -1,6 +1,8 @@
 import ./plan { Delay, Grade, LeavingRate }
 import ./roster { Person }
-import ./samples { PlanShape, cost_of, exactly, leaving_at, plain_grade, plan_of, small }
+import ./samples {
+  PlanShape, cost_of, exactly, leaving_at, plain_grade, plan_of, planned_by_hand, small,
+}
 
 test "where nobody leaves, every post is paid every month" {
   trial = run_one(plan_of([plain_grade("A", 10, 12_000)], 0.0), 1, 0)
@@ -29,18 +31,27 @@ test "a worked example of a freeze" {
   expect trial.freeze.wages() == cost_of(2000)
 }
 
+fn headcount(plan: Plan, outcome: Outcome, month: Int) -> Int {
+  totals = outcome.months[month - 1]
+  plan.grades.sum(grade => planned_by_hand(grade, month))
+    + totals.awaiting_closure
+    - totals.empty_posts
+}
+
 test "headcount and money add up" (shape: PlanShape, seed: u8) {
   plan = shape.plan()
   outcome = run_one(plan, seed, 0).outcome(each(Scenario.all))
   for at in 1..plan.months {
     month = outcome.months[at]
-    expect outcome.months[at - 1].empty_posts - month.empty_posts == month.hires - month.departures
+    expect headcount(plan, outcome, at + 1) - headcount(plan, outcome, at)
+      == month.hires - month.departures
   }
 
   var explained: Cost = 0
   for index, totals in outcome.grades {
     grade = plan.grades[index]
-    held_months = grade.positions * plan.months - totals.empty_months.sum()
+    planned_months = List.filled_by(plan.months, at => planned_by_hand(grade, at + 1)).sum()
+    held_months = planned_months + totals.awaiting_months - totals.empty_months.sum()
     explained += monthly(grade.budgeted_pay()) * held_months + totals.paid_over_budget
   }
 
@@ -74,7 +85,7 @@ test "a projection's totals agree with a count of each month's posts" (shape: Pl
   var company = Company.invent(plan, seed, 0)
   if scenario is :freeze { company.set_freeze(plan.freeze) }
 
-  var events = List<Event>(), waits = List<(Size, Wait)>()
+  var events = List<Event>(), waits = List<(Size, Wait)>(), awaiting = List<List<Int>>()
   for at, totals in outcome.months {
     month = at + 1
     is_frozen = scenario is :freeze and 0 <= month - plan.freeze.first_month < plan.freeze.months
@@ -94,9 +105,18 @@ test "a projection's totals agree with a count of each month's posts" (shape: Pl
     expect totals.empty_posts == empty_posts
     expect totals.departures == happened.count(event => event is :departed(_))
     events += happened
+
+    awaiting.push(List.filled_by(plan.grades.size, index => {
+      company.roster.posts.count(post => post.grade == index and post.status is not :closed)
+        - planned_by_hand(plan.grades[index], month)
+    }))
+
+    expect totals.awaiting_closure == awaiting[at].sum()
   }
 
   for index, totals in outcome.grades {
+    expect totals.awaiting_months == awaiting.sum(by_grade => by_grade[index])
+    expect totals.awaiting_at_end == awaiting[plan.months - 1][index]
     for wait in Wait.all {
       expect totals.empty_months[Int(wait)] == waits.count(each => each == (index, wait))
     }
