@@ -190,7 +190,7 @@ pub fn Company.advance(edit self) -> List<Event> {
   for index in 0..@levels.size {
     invariant respects_offers(started, @roster)
 
-    @change_positions(index)
+    if @levels[index].grade.has_changes() { @change_positions(index) }
   }
 
   // From the top down, so that a chain with no delays runs its whole length in one month.
@@ -248,11 +248,22 @@ fn Company.new_search(self, at: Size) -> Search {
 fn Company.take_departures(edit self, index: Size, edit events: List<Event>) {
   level = @levels[index]
   month = @roster.month
-  for at in level.first_post..level.end_post {
-    drawn = if at < level.first_added { some(@leaving_rng.float()) } else { none }
+  var rng = @leaving_rng  // A local one can stay in registers.
+  for at in level.first_post..level.first_added {
+    luck = rng.float()
     :held(person) = @roster.posts[at].status else continue
-    luck = drawn else @chance(:leaving_added_post, at)
     if level.leaving.leaves(month - person.hired, luck) {
+      @roster.depart(at, @new_search(at))
+      events.push(:departed(index))
+    }
+  }
+
+  @leaving_rng = rng
+
+  // Added posts have their own draws. Choosing between the two in one loop slows every plan.
+  for at in level.first_added..level.end_post {
+    :held(person) = @roster.posts[at].status else continue
+    if level.leaving.leaves(month - person.hired, @chance(:leaving_added_post, at)) {
       @roster.depart(at, @new_search(at))
       events.push(:departed(index))
     }

@@ -366,7 +366,7 @@ pub fn Roster.close(edit self, at: Size) {
 
 // Cuts this many posts from a grade that has no open one left to close.
 pub fn Roster.await_closure(edit self, grade: Size, count: Size) {
-  require @posts.all(post => post.grade != grade or post.status is not :open(_, _))
+  proved require @posts.all(post => post.grade != grade or post.status is not :open(_, _))
 
   @planned[grade] -= count
   @awaiting[grade] += count
