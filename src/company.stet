@@ -3,7 +3,7 @@ import random { Rng }
 import ./leaving { Leaving }
 import ./pay
 import ./plan { Delay, Grade, Months, Plan }
-import ./roster { Chain, Place, Post, Roster, Search, has_true_service }
+import ./roster { Chain, Place, Post, Roster, Search, founders_in, has_true_service }
 
 pub type Event =
   | departed(grade: Size)
@@ -31,14 +31,18 @@ pub type Company {
   post_numbers: List<Int>,
   next_number: Int,
 }
-  // A level begins with its grade's number of posts, and all its places are in that grade. Its
-  // minimum is the one that the roster enforces.
+  // A level begins with its grade's number of posts, and has just the roster's places in that
+  // grade. Its minimum is the one that the roster enforces.
   claim @levels.size == @roster.min_months_in_grade.size
   claim every index, level in @levels {
     level.grade.min_months_in_grade == @roster.min_months_in_grade[index]
       and level.first_added - level.first_post == level.grade.positions
-      and level.end_post <= @roster.posts.size
+      and level.first_added <= level.end_post <= @roster.posts.size
       and every at in level.first_post..level.end_post { @roster.posts[at].grade == index }
+  }
+
+  claim every at, post in @roster.posts {
+    @levels[post.grade].first_post <= at < @levels[post.grade].end_post
   }
 
   claim every method { identical(@levels, old @levels) }
@@ -46,6 +50,9 @@ pub type Company {
   claim every method except [set_freeze] { @roster.freeze == old @roster.freeze }
   claim every method except [advance] { @roster.month_start == old @roster.month_start }
   claim every method except [set_freeze, advance] { respects_offers(old @roster, @roster) }
+  claim every method except [advance, change_positions, cut, raise] {
+    @roster.planned == old @roster.planned
+  }
 
 // Within a month, no accepted offer or hire is undone, and in a freeze none is added.
 spec fn respects_offers(was: Roster, now: Roster) -> Bool {
@@ -62,11 +69,18 @@ spec fn respects_offers(was: Roster, now: Roster) -> Bool {
     }
 }
 
-// Says whether the company has just the plan's grades and positions. Its roster then has the plan's
-// minimums.
+// Says whether the roster goes by each grade's planned number for this month.
+spec fn Company.is_on_plan(self) -> Bool {
+  every index, level in @levels {
+    @roster.planned.get(index) == level.grade.planned(@roster.month)
+  }
+}
+
+// Says whether the company has just the plan's grades and this month's planned numbers. Its roster
+// then has the plan's minimums.
 pub spec fn Company.follows(self, plan: Plan) -> Bool {
   @levels.size == plan.grades.size
-    and @roster.posts.size == plan.grades.sum(grade => grade.positions)
+    and @is_on_plan()
     and every index, grade in plan.grades { identical(@levels[index].grade, grade) }
 }
 
@@ -88,46 +102,63 @@ pub fn Company.invent(plan: Plan, seed: Int, trial: Int) -> Company {
 
 // Returns a company with every post held by someone who was hired straight into it.
 fn Company.found(plan: Plan, seed: Int, trial: Int, month: Int) -> Company {
+  proved require month <= 0
+
   claim result.follows(plan)
   claim result.roster.month == month and result.roster.freeze is none
 
   var rng = random.stream(seed, 2 * trial)
   var levels = List<Level>(), places = List<Place>()
-  var post_numbers = List<Int>(), next_number = 0
   for index, grade in plan.grades {
     invariant levels.size == index
     invariant every i, level in levels {
       identical(level.grade, plan.grades[i])
         and level.first_added - level.first_post == level.grade.positions
-        and level.end_post <= places.size
+        and level.first_added <= level.end_post <= places.size
         and every at in level.first_post..level.end_post { places[at].grade == i }
+    }
+
+    invariant every at, place in places {
+      place.grade < index and levels[place.grade].first_post <= at < levels[place.grade].end_post
+    }
+
+    invariant every i, each in plan.grades {
+      founders_in(places, i) == if i < index { each.positions } else { 0 }
     }
 
     leaving = Leaving.new(grade.leaving else plan.leaving)
     first_post = places.size
-    for drawn, months_served in leaving.draw_tenures(grade.positions, edit rng) {
-      invariant places.size == first_post + drawn
-
-      places.push(Place { grade: index, months_served })
-      post_numbers.push(next_number)
-      next_number += 1
-    }
-
-    first_added = places.size
-    places.grow_by(grade.most_added(), Place { grade: index, months_served: none })
-    post_numbers.grow_to(places.size, -1)  // A post gets its number when it's added.
+    places += places_for(grade, index, leaving, edit rng)
+    first_added = first_post + grade.positions
     levels.push(Level { grade, first_post, first_added, end_post: places.size, leaving })
   }
 
   roster = Roster.new(month, plan.grades.map(grade => grade.min_months_in_grade), places)
+
+  // A first post is numbered as its founder is. The others get their numbers when they're added.
+  post_numbers =
+    roster.posts.map(post => if post.status is :held(founder) { founder.id } else { -1 })
   Company {
     levels,
     roster,
     leaving_rng: random.stream(seed, 2 * trial + 1),
     filling_seed: rng.next(),
     post_numbers,
-    next_number,
+    next_number: roster.opening_headcount,
   }
+}
+
+// Returns a founder for each of the grade's positions, and then room for the posts that it adds.
+fn places_for(grade: Grade, index: Size, leaving: Leaving, edit rng: Rng) -> List<Place> {
+  claim result.size >= grade.positions and result.all(place => place.grade == index)
+  claim every i: Int {
+    founders_in(result, i) == if i == index { grade.positions } else { 0 }
+  }
+
+  tenures = leaving.draw_tenures(grade.positions, edit rng)
+  var places = tenures.map(months_served => Place { grade: index, months_served })
+  places.grow_by(grade.most_added(), Place { grade: index, months_served: none })
+  places
 }
 
 pub fn Company.set_freeze(edit self, freeze: plan.Freeze) { @roster.set_freeze(freeze) }
@@ -135,6 +166,7 @@ pub fn Company.set_freeze(edit self, freeze: plan.Freeze) { @roster.set_freeze(f
 // Runs the next month. Everything happens on its first day, so the roster afterward is who is paid.
 pub fn Company.advance(edit self) -> List<Event> {
   claim @roster.month == old @roster.month + 1
+  claim if (old self).is_on_plan() { @is_on_plan() }
 
   // The roster's own rules cover its methods. These cover the month, however it's carried out:
   // every accepted offer stands until its start, and a frozen month has no other offer or hire.
@@ -155,6 +187,10 @@ pub fn Company.advance(edit self) -> List<Event> {
 
   // The freeze applies all through the month.
   claim before Roster.offer(roster, _, _) { roster.freeze == old @roster.freeze }
+
+  // A grade with posts awaiting closure makes no offer, and takes nobody by promotion.
+  claim before Roster.offer(roster, at, _) { roster.awaiting[roster.posts[at].grade] == 0 }
+  claim before Roster.promote(roster, _, to, _, _) { roster.awaiting[roster.posts[to].grade] == 0 }
 
   // Whether someone leaves goes by their time in the company.
   claim before Roster.depart(roster, at, _) {
@@ -189,6 +225,14 @@ pub fn Company.advance(edit self) -> List<Event> {
 
   for index in 0..@levels.size {
     invariant respects_offers(started, @roster)
+    invariant every i, level in @levels {
+      @roster.planned[i]
+        == if i < index and level.grade.has_changes() {
+          level.grade.planned(@roster.month)
+        } else {
+          started.planned[i]
+        }
+    }
 
     if @levels[index].grade.has_changes() { @change_positions(index) }
   }
@@ -270,36 +314,111 @@ fn Company.take_departures(edit self, index: Size, edit events: List<Event>) {
   }
 }
 
+// Only this grade's planned number has changed, and it cost nobody their job or their accepted
+// offer.
+spec fn replans(was: Roster, now: Roster, grade: Size, planned: Int) -> Bool {
+  (every i, before in was.planned {
+    now.planned.get(i) == if i == grade { planned } else { before }
+  })
+    and every at, post in was.posts {
+      post.status is :open(_, _) | :closed or now.posts.get(at) == post
+    }
+}
+
 // Brings the grade to this month's planned number.
 fn Company.change_positions(edit self, index: Size) {
+  claim replans(old @roster, @roster, index, @levels[index].grade.planned(@roster.month))
+
   change = @levels[index].grade.planned(@roster.month) - @roster.planned[index]
   if change < 0 { @cut(index, -change) }
   if change > 0 { @raise(index, change) }
 }
 
-// Closes open posts, the most recently opened first and with ties by lot. If there aren't enough,
-// the rest of the cut awaits closure.
-fn Company.cut(edit self, index: Size, count: Size) {
-  level = @levels[index]
-  var open = List<(Size, Int, F64)>()
-  for at in level.first_post..level.end_post {
-    :open(search, _) = @roster.posts[at].status else continue
-    open.push((at, search.opened, @chance(:closing, at)))
+data Opening { at: Size, month: Int }
+
+// Returns the grade's open posts, the most recently opened first and with ties by lot.
+fn Company.closing_order(self, index: Size) -> List<Opening> {
+  claim every opening in result {
+    @roster.posts.get(opening.at) is some(Post { grade, status: :open(search, _) })
+      and grade == index
+      and search.opened == opening.month
   }
 
-  open.sort_by(((_, opened, lot)) => (-opened, lot))
-  for (at, _, _) in open.first_items(count) { @roster.close(at) }
+  claim every at, post in @roster.posts {
+    if post.grade == index and post.status is :open(_, _) {
+      result.any(opening => opening.at == at)
+    }
+  }
+
+  claim every i in 0..result.size {
+    every j in i..result.size { result[i].month >= result[j].month }
+  }
+
+  level = @levels[index]
+  var open = List<Opening>()
+  for at in level.first_post..level.end_post {
+    invariant every opening in open {
+      level.first_post <= opening.at < at
+        and @roster.posts[opening.at].status is :open(search, _)
+        and search.opened == opening.month
+    }
+
+    invariant every other in level.first_post..at {
+      @roster.posts[other].status is not :open(_, _) or open.any(opening => opening.at == other)
+    }
+
+    :open(search, _) = @roster.posts[at].status else continue
+    open.push(Opening { at, month: search.opened })
+  }
+
+  open.sort_by(opening => @chance(:closing, opening.at))
+  open.sort_by(opening => -opening.month)  // This is stable, so ties stay in the lot's order.
+  open
+}
+
+// Closes open posts. If there aren't enough, the rest of the cut awaits closure.
+fn Company.cut(edit self, index: Size, count: Size) {
+  claim replans(old @roster, @roster, index, (old @roster).planned[index] - count)
+
+  // No post is closed while one of its grade that opened later is kept.
+  claim every at, was in old @roster.posts {
+    if was.status is :open(closed, _) and @roster.posts[at].status is :closed {
+      every kept in @roster.posts {
+        if kept.grade == was.grade and kept.status is :open(search, _) {
+          search.opened <= closed.opened
+        }
+      }
+    }
+  }
+
+  open = @closing_order(index)
+  for nth in 0..min(count, open.size) {
+    invariant respects_offers(old @roster, @roster)
+    invariant replans(old @roster, @roster, index, (old @roster).planned[index] - nth)
+    invariant every earlier in 0..nth { @roster.posts[open[earlier].at].status is :closed }
+    invariant every at, was in old @roster.posts {
+      @roster.posts[at] == was or any earlier in 0..nth { open[earlier].at == at }
+    }
+
+    @roster.close(open[nth].at)
+  }
+
   if count > open.size { @roster.await_closure(index, count - open.size) }
 }
 
 // Takes back posts that await closure, and adds new ones for the rest.
 fn Company.raise(edit self, index: Size, count: Size) {
+  claim replans(old @roster, @roster, index, (old @roster).planned[index] + count)
+
   level = @levels[index]
   taken_back = min(count, @roster.awaiting[index])
   @roster.take_back(index, taken_back)
 
   var at = level.first_added
   for nth in 0..count - taken_back {
+    invariant level.first_post <= at
+    invariant replans(old @roster, @roster, index, (old @roster).planned[index] + taken_back + nth)
+
     at += @roster.posts[at..level.end_post].find_where(post => post.status is :closed)
       else panic("there's room for all that the plan adds")
     @post_numbers[at] = @next_number + nth

@@ -235,11 +235,16 @@ fn Person.new(id: Int, hired: Int) -> Person {
 // this long, or else it's room for a post that's added later.
 pub data Place { grade: Size, months_served: Months? }
 
+pub spec fn founders_in(places: [Place], grade: Int) -> Int {
+  places.count(place => place.grade == grade and place.months_served is not none)
+}
+
 // Makes a post for each founder, so none is empty. The other places begin as closed.
 pub fn Roster.new(month: Int, min_months_in_grade: [Months], places: [Place]) -> Roster {
   require places.all(place => place.grade < min_months_in_grade.size)
 
   claim result.posts.size == places.size
+  claim every grade, planned in result.planned { planned == founders_in(places, grade) }
   claim every at, place in places {
     result.posts[at].grade == place.grade
       and if place.months_served is some(months_served) {

@@ -121,11 +121,18 @@ fn Outcome.count_blocked_chains(edit self, freeze: Freeze, company: Company) {
 }
 
 fn Outcome.count_posts(edit self, plan: Plan, roster: Roster, edit month: MonthTotals) {
-  claim month.empty_posts == old month.empty_posts + roster.posts.size - roster.headcount()
+  claim month.empty_posts
+    == old month.empty_posts + roster.planned.sum() + roster.awaiting.sum() - roster.headcount()
+  claim month.awaiting_closure == old month.awaiting_closure
   claim month.hires == old month.hires and month.departures == old month.departures
 
   budgets = plan.grades.map(grade => monthly(grade.budgeted_pay()))
-  for post in roster.posts {
+  for at, post in roster.posts {
+    invariant month.empty_posts
+      == old month.empty_posts
+        + roster.posts[..at].count(each => each.status is not :closed)
+        - roster.posts[..at].count(each => each.status is :held(_))
+
     edit totals = @grades[post.grade]
     (wait, chain) = match post.status {
       :held(person) => {
@@ -152,11 +159,16 @@ fn Outcome.count_awaiting(edit self, roster: Roster) {
   }
 }
 
+// The posts that aren't empty, out of those that are planned or await closure.
+spec fn headcount_in(plan: Plan, month: Int, totals: MonthTotals) -> Int {
+  plan.grades.sum(grade => grade.planned(month)) + totals.awaiting_closure - totals.empty_posts
+}
+
 // Each month's headcount is the last one's, plus its hires and minus its departures.
-spec fn headcount_adds_up(positions: Int, opening: Int, months: [MonthTotals]) -> Bool {
+spec fn headcount_adds_up(plan: Plan, opening: Int, months: [MonthTotals]) -> Bool {
   every at, month in months {
-    before = if at == 0 { opening } else { positions - months[at - 1].empty_posts }
-    positions - month.empty_posts == before + month.hires - month.departures
+    before = if at == 0 { opening } else { headcount_in(plan, at, months[at - 1]) }
+    headcount_in(plan, at + 1, month) == before + month.hires - month.departures
   }
 }
 
@@ -187,12 +199,18 @@ fn project(plan: Plan, scenario: Scenario, take company: Company) -> Outcome {
       == (scenario is :freeze and 0 <= roster.month - plan.freeze.first_month < plan.freeze.months)
   }
 
+  // In each month that's counted, a grade's held and empty posts add up to the plan's number for
+  // that month plus those awaiting closure.
+  claim before Outcome.count_posts(_, _, roster, _) {
+    every index, grade in plan.grades {
+      roster.awaiting.get(index) is some(awaiting)
+        and roster.posts.count(post => post.grade == index and post.status is not :closed)
+          == grade.planned(roster.month) + awaiting
+    }
+  }
+
   claim result.months.size == plan.months
-  claim headcount_adds_up(
-    plan.grades.sum(grade => grade.positions),
-    old company.roster.headcount(),
-    result.months,
-  )
+  claim headcount_adds_up(plan, old company.roster.headcount(), result.months)
 
   // Starting a new roster would get around the rules on how one changes.
   claim Roster.new never called
@@ -200,11 +218,12 @@ fn project(plan: Plan, scenario: Scenario, take company: Company) -> Outcome {
   if scenario is :freeze { company.set_freeze(plan.freeze) }
   var outcome = Outcome { months: [], grades: List.filled(plan.grades.size, GradeTotals {}) }
   for done in 0..plan.months {
+    invariant company.follows(plan) and company.roster.month == done
     invariant company.roster.headcount()
       == if done == 0 {
         old company.roster.headcount()
       } else {
-        company.roster.posts.size - outcome.months[done - 1].empty_posts
+        headcount_in(plan, done, outcome.months[done - 1])
       }
 
     hires_before = company.roster.hires
