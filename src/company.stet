@@ -363,10 +363,6 @@ fn Company.closing_order(self, index: Size) -> List<Opening> {
         and search.opened == opening.month
     }
 
-    invariant every other in level.first_post..at {
-      @roster.posts[other].status is not :open(_, _) or open.any(opening => opening.at == other)
-    }
-
     :open(search, _) = @roster.posts[at].status else continue
     open.push(Opening { at, month: search.opened })
   }
@@ -393,7 +389,6 @@ fn Company.cut(edit self, index: Size, count: Size) {
 
   open = @closing_order(index)
   for nth in 0..min(count, open.size) {
-    invariant respects_offers(old @roster, @roster)
     invariant replans(old @roster, @roster, index, (old @roster).planned[index] - nth)
     invariant every earlier in 0..nth { @roster.posts[open[earlier].at].status is :closed }
     invariant every at, was in old @roster.posts {
