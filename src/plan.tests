@@ -1,6 +1,7 @@
 import ./samples { changes_of, small, small_changing, small_json, small_settling }
 
 const company: [u8] = embed "../examples/company.json"
+const reorganization: [u8] = embed "../examples/reorganization.json"
 
 fn refusal(source: Str) -> Text {
   _ = parse(source) catch e { return e.message }
@@ -12,6 +13,8 @@ fn refusal_with(original: Str, changed: Str) -> Text {
 }
 
 test "the example plan is valid" { expect parse(company).positions() == 10_000 }
+
+test "the example with changes is valid" { expect parse(reorganization).planned(36) == 10_100 }
 
 test "the budget is the middle step unless the plan gives one" {
   grades = small().grades
