@@ -49,7 +49,7 @@ moves by less than 0.05% over ten years, as it does with 4% leaving a year and 1
 plan's drift, project 120 months and read down the "No freeze" column.
 
 On four cores, 200 trials take about 4 seconds for 10,000 positions, and a minute for 100,000. A million
-positions take nearly two minutes and 400 MB for 20 trials. Most of that is settling, so the example
+positions take about two minutes and 450 MB for 20 trials. Most of that is settling, so the example
 takes 2.5 seconds with 20 years of it, 18 with 200 and 83 with 1,000.
 
 The exit code is 1 for a mistake in the plan, 2 for a bad command line or a file that can't be read, and
@@ -69,6 +69,7 @@ A plan is JSON, in a file or on standard input (`-`). Start from [the example](e
 | A grade's field | Meaning | Default |
 |-|-|-|
 | `name`, `positions` | Its name, and how many posts it has. | |
+| `position_changes` | Its planned number of `positions`, from each `from_month` on. | No changes |
 | `pay_steps` | Yearly pay at each step, from low to high. | |
 | `months_per_step` | Time in the grade between one step and the next. | 12 |
 | `budget_pay` | What the budget allows each position for a year. | The middle step |
@@ -82,6 +83,47 @@ A plan is JSON, in a file or on standard input (`-`). Start from [the example](e
 A delay is written `{"min": 1, "max": 3}`, and each whole number of months in it is equally likely.
 [NOTES.md](NOTES.md) has the model's other assumptions.
 
+## Adding and cutting positions
+[examples/reorganization.json](examples/reorganization.json) is the example with more Specialists and
+fewer Managers:
+
+    {"name": "Specialist", "positions": 2800,
+     "position_changes": [{"from_month": 4, "positions": 3000}, {"from_month": 16, "positions": 3100}], ...},
+    {"name": "Manager", "positions": 950,
+     "position_changes": [{"from_month": 4, "positions": 750}], ...}
+
+The months must go up, from 1 to the plan's `months`, and the numbers are whole, from 0 to a billion.
+Until its first change, and during settling, a grade's planned number is its `positions`. Changes take
+effect after the month's starts and departures, and before any promotion or offer.
+
+- **A new post** opens in that month, and is filled like any other. A freeze blocks only its outside
+  offer. It begins a chain, which counts under its grade.
+- **A cut** costs nobody their job or their accepted offer. It first closes the posts that have neither,
+  the most recently opened first, with ties by lot.
+- **Posts awaiting closure** are any that are still above the planned number. While a grade has some, it
+  makes no offer and takes nobody by promotion, and each post that's vacated there closes at once. A
+  later rise takes them back before it adds new ones.
+- **A closed post** isn't empty and costs nothing, and the table of chains leaves out its chain.
+
+So a cut saves money only as people go. Each month's budget is that month's planned numbers, and a line
+under it shows what the posts awaiting closure add, at their `budget_pay`:
+
+    Why spending differs from the budget, in millions
+    Mean over the whole period              No freeze  With freeze
+    Budget, with every post filled           1,940.03     1,940.03
+    Posts awaiting closure                      13.41        13.43
+    Empty: waiting for a promotion             -10.86       -10.78
+    ...
+    Wage cost                                1,930.67     1,908.98
+
+A plan with a change also gets a table of "Posts awaiting closure in the last month", and the measure
+`awaiting_closure` in its CSV. Its chains are listed by "Opening in". The heading, the "Positions" column
+and the unit of money still go by `positions`.
+
+Room for the posts that a plan adds is set aside before settling, so they take about as much time and
+memory as if they'd been there all along. A million positions that go from half that to one and a half
+million and back every two months take a minute and 1.2 GB for 4 trials.
+
 ## What's proved, and what's tested
 ### Proved
 For every function that changes the roster of who holds each post, in settling and in the projection:
@@ -90,8 +132,10 @@ For every function that changes the roster of who holds each post, in settling a
   its own month, and keeps the time in the company. Whoever stays in a grade keeps both.
 - Nobody who was there when the month began, or had agreed to start in it, is in a higher grade without
   having served the minimum of the grade that they left.
+- A grade's held and empty posts add up to its planned number plus those awaiting closure, and it has
+  none awaiting closure while it has an open post.
 
-Those compare the roster with a snapshot from the month's start, and only review keeps a plain function
+The first two compare the roster with a snapshot from the month's start, and only review keeps a plain function
 from replacing that. Even if one did, the step that runs a month is proved to end with true dates.
 
 For each of the roster's methods. Nothing else changes a roster today, but only review keeps a plain
@@ -103,14 +147,19 @@ function in its module from doing so, within the rules above.
 - Nobody is promoted before serving the minimum time in grade, or by more than one grade at once.
   A promotion restarts their time in the grade, and not in the company.
 - No outside offer is made during a freeze, and the roster refuses none at any other time.
-- Whoever has accepted an offer starts in the agreed month.
+- Whoever has accepted an offer starts in the agreed month, and nobody goes except by a departure.
+- A grade with posts awaiting closure gets no offer, no promotion into it and no new post.
 
 For the run that the command makes, from the plan as it was read to each trial's totals:
 - The minimums are the plan's. Offers are blocked in just the plan's frozen months, and only in the
   scenario with the freeze.
 - Across the whole step that runs a month, an accepted offer stands until its start. A frozen month
   adds no accepted offer, and counts just as many hires as had agreed to start in it.
-- Each grade has the plan's number of positions.
+- In each month that's counted, a grade's held and empty posts add up to the plan's number for that
+  month plus those awaiting closure. No offer or promotion is into a grade that has any of those.
+- A change of positions leaves every holder and every accepted offer as it was. A cut closes no open post
+  while it keeps one of that grade that opened later. Recording when each opened, and the lot for ties,
+  are only tested.
 - A trial's workforce settles for 12 months for each of the plan's `settling_years`, with no freeze.
 - A trial's two scenarios begin from the same workforce. Their totals depend only on the plan, the seed
   and the trial's number, and those totals are what the report and the CSV are given.
@@ -125,8 +174,8 @@ For the run that the command makes, from the plan as it was read to each trial's
 
 And on either side of the run:
 - A plan that's accepted has a grade, no two grades of one name, no lowest grade that's filled from
-  within, no top step below that of the grade beneath, and a freeze that begins within the projection.
-  Reading the JSON, and that a good plan is accepted, are only tested.
+  within, no top step below that of the grade beneath, and a freeze and changes of positions that begin
+  within the projection. Reading the JSON, and that a good plan is accepted, are only tested.
 - The rounded budget and reasons for the gap add up exactly to the rounded "Wage cost" below them.
   Printing them, and that this total is the wages that were paid, are only tested.
 
@@ -137,6 +186,9 @@ they'd hold if nobody ever left, was promoted or got an offer. Tests cover that 
 - On generated plans: that only a freeze keeps a post open once it's due to be filled, that a post has
   the same luck in both scenarios, in who leaves it and in how it's filled, and that wages and empty
   posts agree with a plain count. Printed wage costs are tested with pay from a cent to a trillion.
+  Each plan is tried with and without changes of positions.
+- On generated plans with changes: how many posts close, are taken back and are added in each month,
+  the counts of those awaiting closure, and that the months before the first change go as with none.
 - Against what chance predicts: leaving rates, delays, promotion by lot, and the share filled from
   within, with and without a freeze.
 - Against cases worked by hand: the length of settling, and the figures in the report and the CSV,
@@ -149,5 +201,6 @@ they'd hold if nobody ever left, was promoted or got an offer. Tests cover that 
   limits the drift of other plans, or any other time to promotion.
 
 ### Checked at run time
-A departure is from a held post, and an offer or a promotion is into an open one. Numbers don't
-overflow, and indexes are in range. If one of these fails, the program stops.
+A departure is from a held post, and an offer or a promotion is into an open one. A cut closes only an
+open post, and a new post has room, in a grade with none awaiting closure. Numbers don't overflow, and
+indexes are in range. If one of these fails, the program stops.
