@@ -1,7 +1,11 @@
 # Notes
 
 ## Open questions
-None.
+- **What should happen when `pay_rises` lift a grade's top step above that of the next grade up?** The
+  ticket allows it, but a promotion could then cut pay, against rule 9, and holding the promotion back
+  would break rule 16. So for now the plan is refused, even if it's for one month, unless the higher
+  grade's `percent_from_within` is 0. The other way is to let whoever is promoted keep their old pay,
+  off the scale. That needs a rule for how long they keep it, and for which rises they get.
 
 ## Rules that always hold
 1. Headcount changes by exactly hires minus departures, and those count real people.
@@ -24,6 +28,8 @@ None.
 14. While a grade has posts awaiting closure, it makes no offer and takes nobody by promotion.
 15. For the same seed and trials, the months before a plan's first change go just as they would with no
     changes.
+16. A pay rise changes only money. For the same seed and trials, who leaves, is hired or is promoted,
+    and when, is just as with no rises. So is every cost before the first rise.
 
 ## Other rules that a user would notice
 - A freeze turns no outside job into a promotion. Promotions go on at the plan's share, and a post
@@ -33,7 +39,7 @@ None.
 - Promotion is by lot among those in the grade just below who have served its minimum. If nobody has,
   an outside search begins in the month when the promotion was due, and takes its whole `months_to_offer`.
   So the share filled from within can fall short.
-- The budget is each month's planned posts, all filled, at their grades' `budget_pay`.
+- The budget is each month's planned posts, all filled, at that month's `budget_pay`.
 - Each trial invents its own workforce, by running the plan for `settling_years` with no freeze. So month 1
   begins with some posts empty and some offers accepted, and ranges include not knowing today's staff.
 - Settling begins with every post held by someone who was hired straight into it, and has served at most
@@ -41,17 +47,20 @@ None.
 - A trial's two scenarios share that workforce, and each post's luck in each month: in who leaves, and
   in how and when it's filled. "Freeze saves" is the range of the differences within trials, so it
   needn't equal the difference of the two medians. It can be below zero, as a freeze changes who is there.
-- Everything happens on a month's first day: starts, then departures, then every grade's change of
-  positions, then promotions and offers from the top grade down. Whoever then holds a post is paid a
-  twelfth of their yearly pay.
+- Everything happens on a month's first day: every grade's pay rise, then starts, then departures, then
+  every grade's change of positions, then promotions and offers from the top grade down. Whoever then
+  holds a post is paid a twelfth of their yearly pay.
 - For a cut, a post opened when it was last vacated, or when it was added. That isn't when its chain
   began, and turning to an outside search doesn't change it.
-- A departure in the month of a rise still closes a post that awaited closure, so the rise adds a new one.
-- A rise never reopens a closed post. It can add more posts in one scenario than in the other, as it may
-  take back fewer. Its first new post is the same post in both, and so is its second, and so on.
+- A departure in the month of a rise in positions still closes a post that awaited closure, so the rise
+  adds a new one.
+- A rise in positions never reopens a closed post. It can add more posts in one scenario than in the
+  other, as it may take back fewer. Its first new post is the same post in both, and so is its second,
+  and so on.
 - Any entry in `position_changes` counts as a change for what's shown, even if it repeats the number.
 - Nobody leaves before working a month. Leaving rates go by time in the company, not in the grade.
-- Every offer is accepted, and an outsider starts on the lowest step. Pay scales never change.
+- Every offer is accepted, and an outsider starts on the lowest step. It pays what it does in the
+  month when they start, and not when they accepted.
 - A promotion is to the lowest step that's a raise, or to the top step if none is.
 - With an even number of steps, the default `budget_pay` is the lower of the middle two.
 - Time to promotion leaves out people who weren't promoted during the projection, and trials in which
@@ -70,3 +79,4 @@ None.
   they differ only in case, in spaces at either end, or in how an accent was typed.
 - Money is added up exactly. A printed amount is right to its last digit, or to 15 digits if it has more.
 - So that arithmetic can't overflow, counts and months go up to a billion, and pay to a trillion.
+  That goes for a `budget_pay` too, and for each amount as it's rounded after a pay rise.
