@@ -105,15 +105,9 @@ fn Report.wage_row(self, label: Str, start: Size, end: Size) -> List<Text> {
   row
 }
 
-// What some of each grade's months of posts come to at its budgeted pay, in all the trials.
-fn Report.at_budget(self, scenario: Scenario, post_months: fn(GradeTotals) -> Int) -> Cost {
-  var total: Cost = 0
-  for index, grade in @plan.grades {
-    months = @total(scenario, outcome => post_months(outcome.grades[index]))
-    total += months * monthly(grade.budgeted_pay())
-  }
-
-  total
+// Adds up a cost over all the grades and all the trials.
+fn Report.total_cost(self, scenario: Scenario, cost: fn(GradeTotals) -> Cost) -> Cost {
+  @total(scenario, outcome => outcome.grades.sum(totals => cost(totals)))
 }
 
 // Returns the budget, each reason's effect, and the sum of those, rounded for printing. They're
@@ -123,14 +117,14 @@ fn Report.gap_column(self, scenario: Scenario) -> List<i128> {
 
   var amounts: List<Cost> = [@budget(0, @plan.months) * @trials.size]
   if @plan.has_changes() {
-    amounts.push(@at_budget(scenario, totals => totals.awaiting_months))
+    amounts.push(@total_cost(scenario, totals => totals.awaiting_budget))
   }
 
   for wait in Wait.all {
-    amounts.push(-@at_budget(scenario, totals => totals.empty_months[Int(wait)]))
+    amounts.push(-@total_cost(scenario, totals => totals.empty_budget[Int(wait)]))
   }
 
-  amounts.push(@total(scenario, outcome => outcome.grades.sum(grade => grade.paid_over_budget)))
+  amounts.push(@total_cost(scenario, totals => totals.paid_over_budget))
 
   // Rounding the running total, and not each line, makes the printed lines add up too.
   var column = List<i128>(), total: Cost = 0, shown: i128 = 0
@@ -158,7 +152,8 @@ fn Report.budget_gap(self) -> Text {
   }
 
   knock_on = Scenario.all.map(scenario => {
-    @money().number(@mean_cost(@at_budget(scenario, totals => totals.empty_months_after_promotion)))
+    total = @total_cost(scenario, totals => totals.empty_budget_after_promotion)
+    @money().number(@mean_cost(total))
   })
 
   section("Why spending differs from the budget{@money().suffix}", rows)

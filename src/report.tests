@@ -338,12 +338,12 @@ test "each year has its own wages, and the freeze's saving is taken within each 
   )
 }
 
-test "the reasons for the gap are means over the trials, at each grade's own budget" {
+test "the reasons for the gap are means over the trials, for all the grades together" {
   with_uneven_report(
     (edit trial, n) => {
-      trial.no_freeze.grades[0].empty_months[Int(Wait.search)] = n * n
-      trial.no_freeze.grades[0].empty_months_after_promotion = n
-      trial.freeze.grades[1].empty_months[Int(Wait.freeze)] = n * n
+      trial.no_freeze.grades[0].empty_budget[Int(Wait.search)] = cost_of(1000 * n * n)
+      trial.no_freeze.grades[0].empty_budget_after_promotion = cost_of(1000 * n)
+      trial.freeze.grades[1].empty_budget[Int(Wait.freeze)] = cost_of(2000 * n * n)
       trial.freeze.grades[1].paid_over_budget = cost_of(n * n)
     },
     report => {
@@ -686,7 +686,7 @@ test "a chain ends uncounted in a post that closes, and an empty grade promotes 
   expect_report(source, expected)
 }
 
-test "posts awaiting closure are a mean at each grade's budget, and a range for each changed grade" {
+test "posts awaiting closure have a mean cost, and a range for each changed grade" {
   grades = [
     plain_grade("A", 10, 12_000),
     Grade { ..plain_grade("B", 2000, 24_000), position_changes: changes_of([(2, 5), (12, 1500)]) },
@@ -694,7 +694,7 @@ test "posts awaiting closure are a mean at each grade's budget, and a range for 
 
   plan = plan_of(grades, 0.0)
   results = eleven_trials(plan, (edit trial, n) => {
-    trial.freeze.grades[1].awaiting_months = n * n
+    trial.freeze.grades[1].awaiting_budget = cost_of(2000 * n * n)
     trial.freeze.grades[1].awaiting_at_end = 2 * n * n
   })
 

@@ -109,7 +109,7 @@ fn GradeShape.grade(self, index: Int) -> Grade {
       step => Money.units(1_200_000 * (5 + index - @steps + step)),
     ),
     months_per_step: 5,
-    budget_pay: 40_000.01,
+    budget_pay: Money.units(4_000_001 + 100_000 * index),
     min_months_in_grade: 3 * @min_quarters,
     percent_from_within: if index == 0 { 0.0 } else { F64(@within) },
     months_to_promote: delays[0],

@@ -40,12 +40,13 @@ pub data MonthTotals {
   departures: Int,
 }
 
-// One grade's totals over the whole projection.
+// One grade's totals over the whole projection. A post's budget is added up month by month.
 pub data GradeTotals {
-  empty_months: [Int; 4] = [0; 4],        // by Wait
-  empty_months_after_promotion: Int = 0,  // those of them in posts whose holder moved up
-  paid_over_budget: Cost = 0,             // to those in post, and negative if they earn less
-  awaiting_months: Int = 0,               // of posts awaiting closure, held or not
+  empty_months: [Int; 4] = [0; 4],         // by Wait
+  empty_budget: [Cost; 4] = [0; 4],        // for those months
+  empty_budget_after_promotion: Cost = 0,  // the part of that for posts whose holder moved up
+  paid_over_budget: Cost = 0,              // to those in post, and negative if they earn less
+  awaiting_budget: Cost = 0,               // for posts awaiting closure, held or not
   awaiting_at_end: Int = 0,
   outside_offers: Int = 0,
   promoted_out: Int = 0,
@@ -148,13 +149,14 @@ fn Outcome.count_posts(edit self, plan: Plan, roster: Roster, edit month: MonthT
 
     month.empty_posts += 1
     totals.empty_months[Int(wait)] += 1
-    if chain.grade > post.grade { totals.empty_months_after_promotion += 1 }
+    totals.empty_budget[Int(wait)] += budgets[post.grade]
+    if chain.grade > post.grade { totals.empty_budget_after_promotion += budgets[post.grade] }
   }
 }
 
-fn Outcome.count_awaiting(edit self, roster: Roster) {
+fn Outcome.count_awaiting(edit self, plan: Plan, roster: Roster) {
   for index, awaiting in roster.awaiting {
-    @grades[index].awaiting_months += awaiting
+    @grades[index].awaiting_budget += monthly(plan.grades[index].budgeted_pay()) * awaiting
     @grades[index].awaiting_at_end = awaiting
   }
 }
@@ -237,7 +239,7 @@ fn project(plan: Plan, scenario: Scenario, take company: Company) -> Outcome {
     }
 
     outcome.count_posts(plan, company.roster, edit month)
-    outcome.count_awaiting(company.roster)
+    outcome.count_awaiting(plan, company.roster)
     outcome.months.push(month)
   }
 

@@ -50,9 +50,11 @@ test "headcount and money add up" (shape: PlanShape, seed: u8) {
   var explained: Cost = 0
   for index, totals in outcome.grades {
     grade = plan.grades[index]
-    planned_months = List.filled_by(plan.months, at => planned_by_hand(grade, at + 1)).sum()
-    held_months = planned_months + totals.awaiting_months - totals.empty_months.sum()
-    explained += monthly(grade.budgeted_pay()) * held_months + totals.paid_over_budget
+    for month in 1..=plan.months {
+      explained += monthly(grade.budgeted_pay()) * planned_by_hand(grade, month)
+    }
+
+    explained += totals.awaiting_budget - totals.empty_budget.sum() + totals.paid_over_budget
   }
 
   expect explained == outcome.wages()
@@ -78,6 +80,9 @@ fn wait_by_hand(post: Post, month: Int, is_frozen: Bool) -> Wait? {
   }
 }
 
+// One month of an empty post.
+data Vacancy { grade: Size, wait: Wait, is_after_promotion: Bool, budget: Cost }
+
 test "a projection's totals agree with a count of each month's posts" (shape: PlanShape, seed: u8) {
   plan = shape.plan()
   scenario = each(Scenario.all)
@@ -85,7 +90,7 @@ test "a projection's totals agree with a count of each month's posts" (shape: Pl
   var company = Company.invent(plan, seed, 0)
   if scenario is :freeze { company.set_freeze(plan.freeze) }
 
-  var events = List<Event>(), waits = List<(Size, Wait)>(), awaiting = List<List<Int>>()
+  var events = List<Event>(), vacancies = List<Vacancy>(), awaiting = List<List<Int>>()
   for at, totals in outcome.months {
     month = at + 1
     is_frozen = scenario is :freeze and 0 <= month - plan.freeze.first_month < plan.freeze.months
@@ -97,7 +102,14 @@ test "a projection's totals agree with a count of each month's posts" (shape: Pl
       }
 
       wait = wait_by_hand(post, month, is_frozen) else continue
-      waits.push((post.grade, wait))
+      (:open(_, chain) | :accepted(_, chain)) = post.status else panic("the post is empty")
+      vacancies.push(Vacancy {
+        grade: post.grade,
+        wait,
+        is_after_promotion: chain.grade != post.grade,
+        budget: monthly(plan.grades[post.grade].budgeted_pay()),
+      })
+
       empty_posts += 1
     }
 
@@ -115,11 +127,18 @@ test "a projection's totals agree with a count of each month's posts" (shape: Pl
   }
 
   for index, totals in outcome.grades {
-    expect totals.awaiting_months == awaiting.sum(by_grade => by_grade[index])
+    budget = monthly(plan.grades[index].budgeted_pay())
+    expect totals.awaiting_budget == awaiting.sum(by_grade => budget * by_grade[index])
     expect totals.awaiting_at_end == awaiting[plan.months - 1][index]
+    in_grade = vacancies.filter(vacancy => vacancy.grade == index)
     for wait in Wait.all {
-      expect totals.empty_months[Int(wait)] == waits.count(each => each == (index, wait))
+      waiting = in_grade.filter(vacancy => vacancy.wait == wait)
+      expect totals.empty_months[Int(wait)] == waiting.size
+      expect totals.empty_budget[Int(wait)] == waiting.sum(vacancy => vacancy.budget)
     }
+
+    expect totals.empty_budget_after_promotion
+      == in_grade.filter(vacancy => vacancy.is_after_promotion).sum(vacancy => vacancy.budget)
 
     months_served = events.filter_map(event => {
       if event is :promoted(from, months) and from == index { months } else { none }
