@@ -1,6 +1,7 @@
 // What a planner enters: the grades, how people leave them, and how their posts are filled.
 import json { Json }
 import unicode { name_key }
+import ./scales { PayScales }
 
 // These two are far above any real payroll's numbers. They only keep arithmetic from overflowing.
 const max_count = 1_000_000_000
@@ -33,6 +34,13 @@ pub data PositionChange { from_month: Count, positions: Positions }
 
 pub type PositionChanges = List<PositionChange> where months_go_up(it), "must go up by from_month"
 
+pub type RisePercent = Decimal(2) where 0 < it <= 100
+
+// A grade's steps and its budget go up by this much, from the start of this month.
+pub data PayRise { from_month: Count, percent: RisePercent }
+
+pub type PayRises = List<PayRise> where rises_are_in_order(it), "must go up by from_month"
+
 pub data Grade {
   name: Name,
   positions: Count,
@@ -40,6 +48,7 @@ pub data Grade {
   pay_steps: PaySteps,
   months_per_step: Count = 12,
   budget_pay: Pay? = none,
+  pay_rises: PayRises = [],
   min_months_in_grade: Months = 0,
   percent_from_within: Percent = 0.0,
   months_to_promote: Delay = Delay { min: 0, max: 0 },
@@ -77,6 +86,10 @@ fn months_go_up(changes: [PositionChange]) -> Bool {
   every i in 1..changes.size { changes[i - 1].from_month < changes[i].from_month }
 }
 
+fn rises_are_in_order(rises: [PayRise]) -> Bool {
+  every i in 1..rises.size { rises[i - 1].from_month < rises[i].from_month }
+}
+
 pub fn Freeze.last_month(self) -> Int { @first_month + @months - 1 }
 
 pub fn Freeze.covers(self, month: Int) -> Bool {
@@ -91,7 +104,7 @@ pub fn Grade.top_pay(self) -> Pay {
   @pay_steps[@pay_steps.size - 1]
 }
 
-// Without a `budget_pay` this is the middle step, or the lower of the middle two.
+// Before any rise. Without a `budget_pay` it's the middle step, or the lower of the middle two.
 pub fn Grade.budgeted_pay(self) -> Pay { @budget_pay else @pay_steps[(@pay_steps.size - 1) / 2] }
 
 // The planned number of posts in this month.
@@ -180,10 +193,23 @@ fn Plan.mistake(self) -> Text? {
   none
 }
 
+// Finds a mistake in the pay rises of a plan that has no other.
+fn Plan.mistake_in_rises(self) -> Text? {
+  for grade in @grades {
+    if grade.pay_rises.any(rise => rise.from_month > @months) {
+      return "{grade.name}'s pay_rises go past the last month"
+    }
+
+    if PayScales.of(grade) is none { return "{grade.name}'s pay_rises take pay above a trillion" }
+  }
+
+  none
+}
+
 pub fn parse(source: [u8]) -> Plan {
   claim if succeeds { result.is_consistent() }
 
   plan = json.decode_strict<Plan>(source) catch e { fail InvalidPlan { message: "{e}" } }
-  if plan.mistake() is some(message) { fail InvalidPlan { message } }
+  if (plan.mistake() else plan.mistake_in_rises()) is some(message) { fail InvalidPlan { message } }
   plan
 }

@@ -1,4 +1,6 @@
-import ./samples { changes_of, small, small_changing, small_json, small_settling }
+import ./samples {
+  changes_of, rises_of, small, small_changing, small_json, small_rising, small_settling,
+}
 
 const company: [u8] = embed "../examples/company.json"
 const reorganization: [u8] = embed "../examples/reorganization.json"
@@ -97,6 +99,57 @@ test "any other position changes are refused by name" {
   ] {
     expect refusal(small_changing(changes)).starts_with(`"grades[1].position_changes`)
   }
+}
+
+test "pay rises can be in any month of the projection, and from 0.01 to 100 percent" {
+  rises = `[{"from_month": 1, "percent": 0.01}, {"from_month": 2, "percent": 2.750}, `
+    + `{"from_month": 18, "percent": 100}]`
+  expect parse(small_rising("[]", rises)).grades[1].pay_rises
+    == rises_of([(1, 0.01), (2, 2.75), (18, 100)])
+  expect parse(small_rising("[]", "[]")) == small()
+
+  // As with pay, the number can be in quotes.
+  expect refusal(small_rising("[]", `[{"from_month": 4, "percent": "3"}]`)) == "accepted"
+}
+
+test "any other pay rises are refused by name" {
+  expect refusal(small_rising("[]", `[{"from_month": 19, "percent": 3}]`))
+    == "Lead's pay_rises go past the last month"
+
+  for rises in [
+    `[{"from_month": 0, "percent": 3}]`,
+    `[{"from_month": 1.5, "percent": 3}]`,
+    `[{"from_month": 1e30, "percent": 3}]`,
+    `[{"from_month": 4, "percent": 3}, {"from_month": 4, "percent": 2}]`,
+    `[{"from_month": 4, "percent": 3}, {"from_month": 3, "percent": 2}]`,
+    `[{"from_month": 4, "percent": 0}]`,
+    `[{"from_month": 4, "percent": -3}]`,
+    `[{"from_month": 4, "percent": 100.01}]`,
+    `[{"from_month": 4, "percent": 2.125}]`,
+    `[{"from_month": 4, "percent": 2.0000000000000000001}]`,
+    `[{"from_month": 4, "percent": 1e-3}]`,
+    `[{"from_month": 4, "percent": 1e30}]`,
+    `[{"from_month": 4, "percent": "3%"}]`,
+    `[{"from_month": 4, "percent": 3, "until": 6}]`,
+    `[{"from_month": 4, "percent": 3, "percent": 2}]`,
+    `[{"from_month": 4}]`,
+    `[{"percent": 3}]`,
+    `{"from_month": 4, "percent": 3}`,
+    "[null]",
+    "[4]",
+    "null",
+  ] {
+    expect refusal(small_rising("[]", rises)).starts_with(`"grades[1].pay_rises`)
+  }
+}
+
+test "a step or a budget may rise to a trillion, and no further" {
+  source =
+    small_rising("[]", `[{"from_month": 4, "percent": 25}, {"from_month": 8, "percent": 60}]`)
+  field = each("AMOUNT]", `48000], "budget_pay": AMOUNT`)
+  expect refusal(source.replace("48000]", field.replace("AMOUNT", "500000000000"))) == "accepted"
+  expect refusal(source.replace("48000]", field.replace("AMOUNT", "500000000000.01")))
+    == "Lead's pay_rises take pay above a trillion"
 }
 
 test "fields that contradict each other are refused" {

@@ -1,5 +1,8 @@
 // Plans and results that several modules' tests share.
-import ./plan { Delay, Freeze, Grade, LeavingRate, LeavingRates, Money, Pay, Plan, PositionChanges }
+import ./plan {
+  Delay, Freeze, Grade, LeavingRate, LeavingRates, Money, Pay, PayRises, Plan, PositionChanges,
+  RisePercent,
+}
 import ./trials { Cost, GradeTotals, MonthTotals, Outcome, Trial }
 
 pub const small_json = `
@@ -45,6 +48,30 @@ pub fn planned_by_hand(grade: Grade, month: Int) -> Int {
   }
 
   planned
+}
+
+// Returns the small plan's JSON, with these values for the clerks' and the leads' `pay_rises`.
+pub fn small_rising(clerks: Str, leads: Str) -> Text {
+  small_json
+    .replace(`"name": "Clerk",`, `"name": "Clerk", "pay_rises": ` + clerks + ",")
+    .replace(`"name": "Lead",`, `"name": "Lead", "pay_rises": ` + leads + ",")
+}
+
+// Each pair is a month, and the percent by which pay rises then.
+pub fn rises_of(pairs: [(Int, RisePercent)]) -> PayRises {
+  pairs.map(((from_month, percent)) => plan.PayRise { from_month, percent })
+}
+
+// Works out what one of a grade's yearly amounts has become, by reading down its rises.
+pub fn pay_by_hand(grade: Grade, amount: Money, month: Int) -> Money {
+  var cents = i128(amount.units)
+  for rise in grade.pay_rises {
+    if rise.from_month > month { continue }
+    extra = cents * rise.percent.units  // in ten-thousandths of a cent
+    cents += extra / 10_000 + if extra % 10_000 >= 5000 { 1 } else { 0 }
+  }
+
+  Money.units(Int(cents))
 }
 
 // A whole amount in the plan's currency.

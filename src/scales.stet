@@ -1,0 +1,32 @@
+// A grade's pay scale, as it rises during the projection.
+import ./plan { Grade, Pay, PayRises, PaySteps, RisePercent }
+
+// Yearly pay at each step, and what the budget allows each post.
+pub data PayScale { steps: PaySteps, budget: Pay }
+
+// The scale before any rise, and then the one that each rise leaves.
+pub type PayScales { rises: PayRises, scales: List<PayScale> }
+
+// Returns none if that's above the most that pay can be.
+fn raise(pay: Pay, percent: RisePercent) -> Pay? {
+  Pay.of(try pay.mul_div(10_000 + percent.units, 10_000, :half_up))
+}
+
+pub fn PayScale.top(self) -> Pay { @steps[@steps.size - 1] }
+
+fn PayScale.raised(self, percent: RisePercent) -> PayScale? {
+  var steps = List<Pay>()
+  for pay in @steps { steps.push(try raise(pay, percent)) }
+  PayScale { steps, budget: try raise(@budget, percent) }
+}
+
+// Returns none if the grade's rises take any of its pay above a trillion.
+pub fn PayScales.of(grade: Grade) -> PayScales? {
+  var scales: List<PayScale> = [PayScale { steps: grade.pay_steps, budget: grade.budgeted_pay() }]
+  for at, rise in grade.pay_rises { scales.push(try scales[at].raised(rise.percent)) }
+  PayScales { rises: grade.pay_rises, scales }
+}
+
+pub fn PayScales.in_month(self, month: Int) -> read PayScale {
+  @scales[@rises.partition_point(rise => rise.from_month <= month)]
+}
