@@ -139,6 +139,8 @@ pub fn Plan.positions(self) -> Int { @grades.sum(grade => grade.positions) }
 
 pub fn Plan.planned(self, month: Int) -> Int { @grades.sum(grade => grade.planned(month)) }
 
+pub fn Grade.fills_from_within(self) -> Bool { @percent_from_within > 0.0 }
+
 pub fn Grade.has_changes(self) -> Bool { not @position_changes.is_empty() }
 
 pub fn Plan.has_changes(self) -> Bool { @grades.any(grade => grade.has_changes()) }
@@ -195,12 +197,22 @@ fn Plan.mistake(self) -> Text? {
 
 // Finds a mistake in the pay rises of a plan that has no other.
 fn Plan.mistake_in_rises(self) -> Text? {
-  for grade in @grades {
+  var scales = List<PayScales>()
+  for at, grade in @grades {
     if grade.pay_rises.any(rise => rise.from_month > @months) {
       return "{grade.name}'s pay_rises go past the last month"
     }
 
-    if PayScales.of(grade) is none { return "{grade.name}'s pay_rises take pay above a trillion" }
+    scales.push(
+      PayScales.of(grade) else return "{grade.name}'s pay_rises take pay above a trillion"
+    )
+
+    if at > 0
+        and grade.fills_from_within()
+        and scales[at - 1].overtakes(scales[at]) is some(month) {
+      return "{@grades[at - 1].name}'s pay_rises take its top step above {grade.name}'s "
+        + "in month {month}, so a promotion could cut pay"
+    }
   }
 
   none

@@ -1,5 +1,6 @@
 import ./samples {
-  changes_of, rises_of, small, small_changing, small_json, small_rising, small_settling,
+  PlanShape, changes_of, could_cut_pay, rises_of, small, small_changing, small_json, small_rising,
+  small_settling,
 }
 
 const company: [u8] = embed "../examples/company.json"
@@ -150,6 +151,36 @@ test "a step or a budget may rise to a trillion, and no further" {
   expect refusal(source.replace("48000]", field.replace("AMOUNT", "500000000000"))) == "accepted"
   expect refusal(source.replace("48000]", field.replace("AMOUNT", "500000000000.01")))
     == "Lead's pay_rises take pay above a trillion"
+}
+
+fn rise(month: Int, percent: Str) -> Text {
+  `[{"from_month": ` + "{month}, \"percent\": {percent}}]"
+}
+
+// The clerks' top step is 36,000, and the leads' is 48,000.
+test "rises are refused if a promotion could cut pay, even for a month" {
+  overtaken =
+    "Clerk's pay_rises take its top step above Lead's in month 7, " + "so a promotion could cut pay"
+  expect refusal(small_rising(rise(7, "33.33"), "[]")) == "accepted"
+  expect refusal(small_rising(rise(7, "33.34"), "[]")) == overtaken
+
+  // They're level.
+  expect refusal(small_rising(rise(7, "60"), rise(each(1, 7), "20"))) == "accepted"
+  expect refusal(small_rising(rise(7, "60"), rise(7, "19.99"))) == overtaken
+  expect refusal(small_rising(rise(7, "60"), rise(8, "100"))) == overtaken
+}
+
+test "a grade that takes nobody by promotion can be overtaken" {
+  source = small_rising(rise(7, "100"), "[]")
+  expect refusal(source.replace(`"percent_from_within": 75`, `"percent_from_within": 0`))
+    == "accepted"
+}
+
+test "rises are refused just if a look at every month shows a possible cut" (shape: PlanShape) {
+  var plan = shape.plan()
+  for at, rises in shape.pay_rises() { plan.grades[at].pay_rises = rises }
+  expect refusal(json.encode(plan)).contains("pay_rises") == could_cut_pay(plan)
+  if not could_cut_pay(plan) { expect parse(json.encode(plan)) == plan }
 }
 
 test "fields that contradict each other are refused" {

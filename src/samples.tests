@@ -106,8 +106,10 @@ type Few = Int where 0 <= it <= 4
 type Quarters = Int where 0 <= it <= 8  // Enough for a freeze to outlast the projection.
 type Several = Int where 0 <= it <= 12
 type Share = Int where 0 <= it <= 100
+pub type Hundredths = Int where 1 <= it <= 10_000
 
-// What a test generates to get a small plan, with any mix of delays, rates, shares and changes.
+// What a test generates to get a small plan, with any mix of delays, rates, shares, changes
+// and rises.
 pub data GradeShape {
   positions: Few,
   steps: Few,
@@ -115,7 +117,8 @@ pub data GradeShape {
   within: Share,
   delays: [(Few, Few); 3],
   leaving: (Share, Share)?,
-  changes: [(Few, Several)?; 4],  // the months that each waits, and its number
+  changes: [(Few, Several)?; 4],   // the months that each waits, and its number
+  rises: [(Few, Hundredths)?; 4],  // the months that each waits, and its percent
 }
 
 pub data PlanShape {
@@ -156,6 +159,33 @@ fn GradeShape.position_changes(self) -> PositionChanges {
   }
 
   changes_of(pairs)
+}
+
+fn GradeShape.pay_rises(self) -> PayRises {
+  var pairs = List<(Int, RisePercent)>(), month = 0
+  for (wait, hundredths) in @rises.filter_map(rise => rise) {
+    month += 1 + wait
+    pairs.push((month, RisePercent.units(hundredths)))
+  }
+
+  rises_of(pairs)
+}
+
+// Each grade's rises, from the lowest grade up. A plan with all of them may be refused.
+pub fn PlanShape.pay_rises(self) -> List<PayRises> {
+  ([@lowest] + @higher.filter_map(shape => shape)).map(shape => shape.pay_rises())
+}
+
+// Says whether, in any month, someone could earn more than every step that they could move up to.
+pub fn could_cut_pay(plan: Plan) -> Bool {
+  any at in 1..plan.grades.size {
+    (below, above) = (plan.grades[at - 1], plan.grades[at])
+    above.percent_from_within > 0.0 and any month in 1..=plan.months {
+      below.pay_steps.any(pay => above.pay_steps.all(step => {
+        pay_by_hand(above, step, month) < pay_by_hand(below, pay, month)
+      }))
+    }
+  }
 }
 
 // A test that calls this runs twice: without the plan's changes of positions, and with them.

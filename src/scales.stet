@@ -30,3 +30,13 @@ pub fn PayScales.of(grade: Grade) -> PayScales? {
 pub fn PayScales.in_month(self, month: Int) -> read PayScale {
   @scales[@rises.partition_point(rise => rise.from_month <= month)]
 }
+
+// Returns the first month in which a rise leaves this top step above the other.
+pub fn PayScales.overtakes(self, other: PayScales) -> Int? {
+  for rise in @rises {
+    month = rise.from_month
+    if @in_month(month).top() > other.in_month(month).top() { return month }
+  }
+
+  none
+}

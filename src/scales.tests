@@ -1,5 +1,5 @@
 import ./plan { Money }
-import ./samples { pay_by_hand, plain_grade, rises_of }
+import ./samples { Hundredths, pay_by_hand, plain_grade, rises_of }
 
 fn scales_of(grade: Grade) -> PayScales { PayScales.of(grade) else panic("the pay is in range") }
 
@@ -29,7 +29,6 @@ test "each rise is rounded to the nearest cent, with a half going up" {
 }
 
 type Cents = Int where 1 <= it <= 100_000_000_000_000
-type Hundredths = Int where 1 <= it <= 10_000
 
 test "scales agree with raising one amount at a time" (
   low: Cents,
