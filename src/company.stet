@@ -4,6 +4,7 @@ import ./leaving { Leaving }
 import ./pay
 import ./plan { Delay, Grade, Months, Plan }
 import ./roster { Chain, Place, Post, Roster, Search, founders_in, has_true_service }
+import ./scales { PayScale, PayScales }
 
 pub type Event =
   | departed(grade: Size)
@@ -12,7 +13,14 @@ pub type Event =
 
 // A grade's posts are `first_post..end_post` in the roster. Those that it began with come first,
 // and from `first_added` on there's room for new ones, which reuse each other's places.
-data Level { grade: Grade, first_post: Size, first_added: Size, end_post: Size, leaving: Leaving }
+data Level {
+  grade: Grade,
+  scales: PayScales,
+  first_post: Size,
+  first_added: Size,
+  end_post: Size,
+  leaving: Leaving,
+}
 
 // What a draw decides about filling a post. Each comes up at most once for a post and a month.
 type Choice = route | months_to_promote | lot | months_to_offer | months_to_start
@@ -130,7 +138,8 @@ fn Company.found(plan: Plan, seed: Int, trial: Int, month: Int) -> Company {
     first_post = places.size
     places += places_for(grade, index, leaving, edit rng)
     first_added = first_post + grade.positions
-    levels.push(Level { grade, first_post, first_added, end_post: places.size, leaving })
+    scales = PayScales.new(grade)
+    levels.push(Level { grade, scales, first_post, first_added, end_post: places.size, leaving })
   }
 
   roster = Roster.new(month, plan.grades.map(grade => grade.min_months_in_grade), places)
@@ -162,6 +171,13 @@ fn places_for(grade: Grade, index: Size, leaving: Leaving, edit rng: Rng) -> Lis
 }
 
 pub fn Company.set_freeze(edit self, freeze: plan.Freeze) { @roster.set_freeze(freeze) }
+
+// Each grade's scale in the roster's month.
+pub fn Company.pay_scales(self) -> List<read PayScale> {
+  var scales = List<read PayScale>()
+  for level in @levels { scales.push(level.scales.in_month(@roster.month)) }
+  scales
+}
 
 // Runs the next month. Everything happens on its first day, so the roster afterward is who is paid.
 pub fn Company.advance(edit self) -> List<Event> {
@@ -199,7 +215,7 @@ pub fn Company.advance(edit self) -> List<Event> {
   }
 
   // A promotion comes after the minimum, and is to the lowest step of the next grade that's a
-  // raise.
+  // raise, by this month's scales.
   claim before Roster.promote(roster, from, to, step, _) {
     roster.posts.get(from) is some(Post { grade, status: :held(person) })
       and roster.posts.get(to) is some(opening)
@@ -208,9 +224,9 @@ pub fn Company.advance(edit self) -> List<Event> {
       and (old @levels).get(grade + 1) is some(level)
       and roster.month - person.entered_grade >= below.grade.min_months_in_grade
       and pay.is_lowest_raise_or_top(
-        level.grade,
+        level.scales.in_month(roster.month),
         step,
-        pay.current(below.grade, person, roster.month),
+        pay.current(below.grade, below.scales.in_month(roster.month), person, roster.month),
       )
   }
 
@@ -455,7 +471,8 @@ fn Company.promote_into(edit self, index: Size, edit events: List<Event>) {
     var lot = @luck(:lot, to, month)
     from = candidates.swap_remove(lot.below(candidates.size))
     :held(person) = @roster.posts[from].status else panic("a candidate holds a post")
-    step = pay.step_on_promotion(level.grade, pay.current(below.grade, person, month))
+    old_pay = pay.current(below.grade, below.scales.in_month(month), person, month)
+    step = pay.step_on_promotion(level.scales.in_month(month), old_pay)
     events.push(:promoted(index - 1, month - person.entered_grade))
     @roster.promote(from, to, step, @new_search(from))
   }

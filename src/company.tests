@@ -1,7 +1,8 @@
 import ./plan { Freeze, LeavingRate, PaySteps }
 import ./roster { Person, Post }
 import ./samples {
-  PlanShape, changes_of, exactly, leaving_at, plain_grade, plan_of, planned_by_hand, small,
+  PlanShape, changes_of, exactly, leaving_at, plain_grade, plan_of, planned_by_hand, rises_of,
+  small, yearly_pay_by_hand,
 }
 
 // Five grades of one post each, always filled from within. Only the top one's holder leaves.
@@ -128,6 +129,22 @@ test "a promotion is to the lowest step that's a raise, or to the top step if no
   upper = Grade { ..plain_grade("B", 1, 1000), pay_steps: steps, percent_from_within: 100.0 }
   var company = Company.found(two_grades(lower, upper), 1, 0, 0)
   expect company.advance() is [:departed(1), :promoted(0, _), _]
+  expect company.roster.posts[1].status is :held(person) and person.first_step == expected
+}
+
+// The promotion is in month 2, from 2,000 before any rise.
+test "a promotion's step goes by that month's pay and that month's steps" {
+  (lower_from, upper_from, expected) = each((3, 3, 1), (2, 3, 2), (3, 2, 0), (1, 2, 1))
+  lower = Grade { ..plain_grade("A", 1, 2000), pay_rises: rises_of([(lower_from, 25)]) }
+  upper = Grade {
+    ..plain_grade("B", 1, 1000),
+    pay_steps: [2000, 2500, 3000],
+    pay_rises: rises_of([(upper_from, 25)]),
+    percent_from_within: 100.0,
+    months_to_promote: exactly(1),
+  }
+
+  company = after_months(two_grades(lower, upper), 2)
   expect company.roster.posts[1].status is :held(person) and person.first_step == expected
 }
 
@@ -458,8 +475,8 @@ test "an audit of each month agrees with the rules and the events" (shape: PlanS
 
       expect new_grade == grade + 1 and moved.hired == person.hired and moved.entered_grade == month
       expect month - person.entered_grade >= plan.grades[grade].min_months_in_grade
-      expect pay.current(plan.grades[new_grade], moved, month)
-        >= pay.current(plan.grades[grade], person, month)
+      old_pay = yearly_pay_by_hand(plan.grades[grade], person, month)
+      expect yearly_pay_by_hand(plan.grades[new_grade], moved, month) >= old_pay
       expected.push(:promoted(grade, month - person.entered_grade))
     }
 

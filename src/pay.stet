@@ -1,36 +1,45 @@
 // What people are paid, and how they move along their grade's steps.
 import ./plan { Grade, Pay }
 import ./roster { Person }
+import ./scales { PayScale }
 
-// Yearly pay in this month. People go up a step for each `months_per_step` in the grade.
-pub fn current(grade: Grade, person: Person, month: Int) -> Pay {
-  claim result <= grade.top_pay()
-  claim every step, pay in grade.pay_steps {
+// People go up a step for each `months_per_step` in the grade. No pay rise comes into it.
+pub fn current_step(grade: Grade, person: Person, month: Int) -> Size {
+  claim result < grade.pay_steps.size
+  claim every step in 0..grade.pay_steps.size {
     served = month - person.entered_grade
     reached_after = (step - person.first_step) * grade.months_per_step
     is_top = step == grade.pay_steps.size - 1
     if served >= 0
         and served >= reached_after
         and (is_top or served < reached_after + grade.months_per_step) {
-      result == pay
+      result == step
     }
   }
 
   steps_gained = (month - person.entered_grade) / grade.months_per_step
-  grade.pay_steps[min(person.first_step + steps_gained, grade.pay_steps.size - 1)]
+  min(person.first_step + steps_gained, grade.pay_steps.size - 1)
 }
 
-pub spec fn is_lowest_raise_or_top(new_grade: Grade, step: Int, pay: Pay) -> Bool {
-  new_grade.pay_steps.get(step) is some(new_pay)
-    and (new_pay > pay or step == new_grade.pay_steps.size - 1)
-    and every lower in 0..step { new_grade.pay_steps[lower] <= pay }
+// Yearly pay in this month, given the month's scale.
+pub fn current(grade: Grade, scale: PayScale, person: Person, month: Int) -> Pay {
+  claim result <= scale.top()
+  claim scale.steps.get(current_step(grade, person, month)) == result
+
+  scale.steps[current_step(grade, person, month)]
+}
+
+pub spec fn is_lowest_raise_or_top(new_scale: PayScale, step: Int, pay: Pay) -> Bool {
+  new_scale.steps.get(step) is some(new_pay)
+    and (new_pay > pay or step == new_scale.steps.size - 1)
+    and every lower in 0..step { new_scale.steps[lower] <= pay }
 }
 
 // Returns the lowest step that is a raise, or the top step if none is.
-pub fn step_on_promotion(new_grade: Grade, pay: Pay) -> Size {
-  // A promotion doesn't cut anyone's pay. A plan's top steps never fall from grade to grade.
-  claim if pay <= new_grade.top_pay() { new_grade.pay_steps[result] >= pay }
-  claim is_lowest_raise_or_top(new_grade, result, pay)
+pub fn step_on_promotion(new_scale: PayScale, pay: Pay) -> Size {
+  // A promotion doesn't cut anyone's pay. A plan's promotions never lead to a lower top step.
+  claim if pay <= new_scale.top() { new_scale.steps[result] >= pay }
+  claim is_lowest_raise_or_top(new_scale, result, pay)
 
-  new_grade.pay_steps.find_where(step => step > pay) else (new_grade.pay_steps.size - 1)
+  new_scale.steps.find_where(step => step > pay) else (new_scale.steps.size - 1)
 }

@@ -2,6 +2,7 @@
 import unicode
 import ./figures { Scale }
 import ./plan { Plan }
+import ./scales { PayScales }
 import ./trials { Cost, GradeTotals, Outcome, Scenario, Trial, Wait, in_currency, monthly }
 
 // There is at least one trial.
@@ -59,17 +60,20 @@ fn Report.total(self, scenario: Scenario, measure: fn(Outcome) -> i128) -> i128 
 // Turns a cost over all the trials into their mean. What the division drops is too small to show.
 fn Report.mean_cost(self, total: Cost) -> F64 { in_currency(total / @trials.size) }
 
-// The budget for the months after `start`, up to and including `end`.
-fn Report.budget(self, start: Size, end: Size) -> Cost {
-  var total: Cost = 0
-  for month in start + 1..=end {
-    total += @plan.grades.sum(grade => monthly(grade.budgeted_pay()) * grade.planned(month))
+// Each month's budget, from month 1 on.
+fn Report.budgets(self) -> List<Cost> {
+  var budgets = List.filled(@plan.months, Cost(0))
+  for grade in @plan.grades {
+    scales = PayScales.new(grade)
+    for month in 1..=@plan.months {
+      budgets[month - 1] += monthly(scales.in_month(month).budget) * grade.planned(month)
+    }
   }
 
-  total
+  budgets
 }
 
-// The unit goes by a year's budget before any change.
+// The unit goes by a year's budget before any change or rise.
 fn Report.money(self) -> Scale {
   month = @plan.grades.sum(grade => monthly(grade.budgeted_pay()) * grade.positions)
   Scale.for_money(in_currency(12 * month))
@@ -77,13 +81,14 @@ fn Report.money(self) -> Scale {
 
 fn Report.wage_cost(self) -> Text {
   var rows: List<List<Text>> = [["Period", "Budget"] + scenario_titles() + ["Freeze saves"]]
+  budgets = @budgets()
   for start in 0..@plan.months by 12 {
     end = min(start + 12, @plan.months)
     part = if end - start < 12 { " ({counted(end - start, "month")})" } else { "" }
-    rows.push(@wage_row("Year {start / 12 + 1}{part}", start, end))
+    rows.push(@wage_row("Year {start / 12 + 1}{part}", budgets, start, end))
   }
 
-  if @plan.months > 12 { rows.push(@wage_row("Total", 0, @plan.months)) }
+  if @plan.months > 12 { rows.push(@wage_row("Total", budgets, 0, @plan.months)) }
   section("Wage cost{@money().suffix}", rows)
 }
 
@@ -91,7 +96,7 @@ fn wages_between(outcome: Outcome, start: Size, end: Size) -> Cost {
   outcome.months[start..end].sum(month => month.wages)
 }
 
-fn Report.wage_row(self, label: Str, start: Size, end: Size) -> List<Text> {
+fn Report.wage_row(self, label: Str, budgets: [Cost], start: Size, end: Size) -> List<Text> {
   money = @money()
   savings = @trials.map(trial => {
     in_currency(
@@ -99,7 +104,7 @@ fn Report.wage_row(self, label: Str, start: Size, end: Size) -> List<Text> {
     )
   })
 
-  var row: List<Text> = [label, money.number(in_currency(@budget(start, end)))]
+  var row: List<Text> = [label, money.number(in_currency(budgets[start..end].sum()))]
   row += @ranges(money, outcome => in_currency(wages_between(outcome, start, end)))
   row.push(money.range(savings))
   row
@@ -115,7 +120,7 @@ fn Report.total_cost(self, scenario: Scenario, cost: fn(GradeTotals) -> Cost) ->
 fn Report.gap_column(self, scenario: Scenario) -> List<i128> {
   claim result.last() is some(total) and result[..result.size - 1].sum() == total
 
-  var amounts: List<Cost> = [@budget(0, @plan.months) * @trials.size]
+  var amounts: List<Cost> = [@budgets().sum() * @trials.size]
   if @plan.has_changes() {
     amounts.push(@total_cost(scenario, totals => totals.awaiting_budget))
   }

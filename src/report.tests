@@ -3,7 +3,8 @@ import ./monthly { as_csv }
 import ./pay
 import ./plan { Freeze, Grade, Money }
 import ./samples {
-  PlanShape, changes_of, cost_of, eleven_trials, exactly, leaving_at, plain_grade, plan_of,
+  PlanShape, changes_of, cost_of, eleven_trials, exactly, leaving_at, pay_by_hand, plain_grade,
+  plan_of, rises_of,
 }
 
 // The one post's holder always leaves after a month, so nothing is left to chance. It's held in
@@ -131,7 +132,10 @@ fn payrolls(plan: Plan, scenario: Scenario) -> List<i128> {
     _ = company.advance()
     company.roster.posts.sum(post => {
       :held(person) = post.status else return i128(0)
-      i128(pay.current(plan.grades[post.grade], person, at + 1).units)
+      grade = plan.grades[post.grade]
+      i128(
+        pay_by_hand(grade, grade.pay_steps[pay.current_step(grade, person, at + 1)], at + 1).units
+      )
     })
   })
 }
@@ -710,4 +714,114 @@ test "the unit of money goes by the positions before any change" {
     expect rows_of(report.budget_gap())[0]
       == "Budget, with every post filled 120,000,000 120,000,000"
   })
+}
+
+test "wages and the budget both go by each month's scale" {
+  source = `
+    {"months": 24, "freeze": {"first_month": 3, "months": 2},
+     "leaving": [{"from_year": 0, "percent": 0}],
+     "grades": [
+       {"name": "Clerk", "positions": 20, "pay_steps": [48000], "budget_pay": 49200,
+        "months_to_offer": {"min": 1, "max": 1}, "months_to_start": {"min": 0, "max": 0},
+        "pay_rises": [{"from_month": 7, "percent": 10}, {"from_month": 13, "percent": 2.5}]}]}
+    `
+  expected = """
+    20 positions over 24 months, with a freeze in months 3 to 4.
+    From 3 trials with seed 1. A range is the median (10th to 90th percentile).
+
+    Wage cost
+    Period     Budget                           No freeze                         With freeze  Freeze saves
+    Year 1  1,033,200  1,008,000 (1,008,000 to 1,008,000)  1,008,000 (1,008,000 to 1,008,000)    0 (0 to 0)
+    Year 2  1,109,460  1,082,400 (1,082,400 to 1,082,400)  1,082,400 (1,082,400 to 1,082,400)    0 (0 to 0)
+    Total   2,142,660  2,090,400 (2,090,400 to 2,090,400)  2,090,400 (2,090,400 to 2,090,400)    0 (0 to 0)
+
+    Why spending differs from the budget
+    Mean over the whole period              No freeze  With freeze
+    Budget, with every post filled          2,142,660    2,142,660
+    Empty: waiting for a promotion                  0            0
+    Empty: searching outside                        0            0
+    Empty: offer blocked by the freeze              0            0
+    Empty: offer accepted, not yet started          0            0
+    Pay above or below the budgeted rate      -52,260      -52,260
+    Wage cost                               2,090,400    2,090,400
+    Jobs opened by promotions make up 0 of the empty posts' pay, or 0 with the freeze.
+
+    Empty posts in an average month
+    Grade                    Positions         No freeze       With freeze
+    Clerk                           20  0.0 (0.0 to 0.0)  0.0 (0.0 to 0.0)
+    All grades                      20  0.0 (0.0 to 0.0)  0.0 (0.0 to 0.0)
+    All, in the worst month         20  0.0 (0.0 to 0.0)  0.0 (0.0 to 0.0)
+
+    """
+  expect_report(source, expected)
+}
+
+test "empty posts and those awaiting closure go by each month's budget" {
+  source = `
+    {"months": 6, "freeze": {"first_month": 2, "months": 3},
+     "leaving": [{"from_year": 0, "percent": 0}],
+     "grades": [
+       {"name": "Trainee", "positions": 1, "pay_steps": [12000],
+        "months_to_offer": {"min": 1, "max": 1}, "months_to_start": {"min": 0, "max": 0},
+        "pay_rises": []},
+       {"name": "Clerk", "positions": 1, "pay_steps": [24000],
+        "months_to_offer": {"min": 2, "max": 2}, "months_to_start": {"min": 1, "max": 1},
+        "position_changes": [{"from_month": 1, "positions": 2}],
+        "pay_rises": [{"from_month": 2, "percent": 10}, {"from_month": 4, "percent": 25}]},
+       {"name": "Lead", "positions": 3, "pay_steps": [36000],
+        "months_to_offer": {"min": 1, "max": 1}, "months_to_start": {"min": 0, "max": 0},
+        "position_changes": [{"from_month": 2, "positions": 1}],
+        "pay_rises": [{"from_month": 1, "percent": 5}, {"from_month": 4, "percent": 10}]}]}
+    `
+  expected = """
+    5 positions over 6 months, with a freeze in months 2 to 4.
+    From 3 trials with seed 1. A range is the median (10th to 90th percentile).
+
+    Wage cost
+    Period             Budget                  No freeze                With freeze            Freeze saves
+    Year 1 (6 months)  61,445  88,435 (88,435 to 88,435)  82,935 (82,935 to 82,935)  5,500 (5,500 to 5,500)
+
+    Why spending differs from the budget
+    Mean over the whole period              No freeze  With freeze
+    Budget, with every post filled             61,445       61,445
+    Posts awaiting closure                     33,390       33,390
+    Empty: waiting for a promotion                  0            0
+    Empty: searching outside                   -4,200       -4,200
+    Empty: offer blocked by the freeze              0       -4,950
+    Empty: offer accepted, not yet started     -2,200       -2,750
+    Pay above or below the budgeted rate            0            0
+    Wage cost                                  88,435       82,935
+    Jobs opened by promotions make up 0 of the empty posts' pay, or 0 with the freeze.
+
+    Empty posts in an average month
+    Grade                    Positions         No freeze       With freeze
+    Trainee                          1  0.0 (0.0 to 0.0)  0.0 (0.0 to 0.0)
+    Clerk                            1  0.5 (0.5 to 0.5)  0.8 (0.8 to 0.8)
+    Lead                             3  0.0 (0.0 to 0.0)  0.0 (0.0 to 0.0)
+    All grades                       5  0.5 (0.5 to 0.5)  0.8 (0.8 to 0.8)
+    All, in the worst month          5  1.0 (1.0 to 1.0)  1.0 (1.0 to 1.0)
+
+    Posts awaiting closure in the last month
+    Grade  Planned         No freeze       With freeze
+    Clerk        2  0.0 (0.0 to 0.0)  0.0 (0.0 to 0.0)
+    Lead         1  2.0 (2.0 to 2.0)  2.0 (2.0 to 2.0)
+
+    Time to promotion: average months in grade, among those promoted
+    From     Minimum  No freeze  With freeze
+    Trainee        0       none         none
+    Clerk          0       none         none
+
+    Percent of jobs filled from within
+    Grade  Planned  No freeze  With freeze
+    Clerk      0.0        0.0          0.0
+    Lead       0.0       none         none
+
+    Vacancy chains, until an outsider starts (means, with no freeze unless it says so)
+    Opening in  Chains  Jobs opened  Most jobs  Months  Months with freeze
+    Trainee        0.0         none          0    none                none
+    Clerk          1.0          1.0          1     3.0                 5.0
+    Lead           0.0         none          0    none                none
+
+    """
+  expect_report(source, expected)
 }

@@ -3,6 +3,7 @@ import ./plan {
   Delay, Freeze, Grade, LeavingRate, LeavingRates, Money, Pay, PayRises, Plan, PositionChanges,
   RisePercent,
 }
+import ./roster { Person }
 import ./trials { Cost, GradeTotals, MonthTotals, Outcome, Trial }
 
 pub const small_json = `
@@ -72,6 +73,16 @@ pub fn pay_by_hand(grade: Grade, amount: Money, month: Int) -> Money {
   }
 
   Money.units(Int(cents))
+}
+
+// Works out someone's pay from the plan alone, a step at a time.
+pub fn yearly_pay_by_hand(grade: Grade, person: Person, month: Int) -> Money {
+  var step = person.first_step
+  for served in 1..=month - person.entered_grade {
+    if served % grade.months_per_step == 0 and step + 1 < grade.pay_steps.size { step += 1 }
+  }
+
+  pay_by_hand(grade, grade.pay_steps[step], month)
 }
 
 // A whole amount in the plan's currency.

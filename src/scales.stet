@@ -1,11 +1,26 @@
 // A grade's pay scale, as it rises during the projection.
-import ./plan { Grade, Pay, PayRises, PaySteps, RisePercent }
+import ./plan { Grade, Pay, PayRise, PayRises, PaySteps, RisePercent }
 
 // Yearly pay at each step, and what the budget allows each post.
 pub data PayScale { steps: PaySteps, budget: Pay }
 
 // The scale before any rise, and then the one that each rise leaves.
 pub type PayScales { rises: PayRises, scales: List<PayScale> }
+
+// What a yearly amount comes to after the first `count` rises, each rounded with a half going up.
+spec fn cents_after(pay: Pay, rises: [PayRise], count: Int) -> Int {
+  if not (0 < count <= rises.size) { return pay.units }
+  (cents_after(pay, rises, count - 1) * (10_000 + rises[count - 1].percent.units) + 5000) / 10_000
+}
+
+spec fn begun_by(rises: [PayRise], month: Int) -> Int {
+  rises.count(rise => rise.from_month <= month)
+}
+
+// What one of the grade's yearly amounts comes to in this month.
+pub spec fn cents_in(grade: Grade, pay: Pay, month: Int) -> Int {
+  cents_after(pay, grade.pay_rises, begun_by(grade.pay_rises, month))
+}
 
 // Returns none if that's above the most that pay can be.
 fn raise(pay: Pay, percent: RisePercent) -> Pay? {
@@ -25,6 +40,11 @@ pub fn PayScales.of(grade: Grade) -> PayScales? {
   var scales: List<PayScale> = [PayScale { steps: grade.pay_steps, budget: grade.budgeted_pay() }]
   for at, rise in grade.pay_rises { scales.push(try scales[at].raised(rise.percent)) }
   PayScales { rises: grade.pay_rises, scales }
+}
+
+// This is for a grade of a plan that was accepted.
+pub fn PayScales.new(grade: Grade) -> PayScales {
+  PayScales.of(grade) else panic("a plan keeps its pay within a trillion")
 }
 
 pub fn PayScales.in_month(self, month: Int) -> read PayScale {

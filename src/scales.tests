@@ -1,10 +1,8 @@
 import ./plan { Money }
 import ./samples { Hundredths, pay_by_hand, plain_grade, rises_of }
 
-fn scales_of(grade: Grade) -> PayScales { PayScales.of(grade) else panic("the pay is in range") }
-
 test "a rise applies to each step and the budget from its month on, and rises compound" {
-  scales = scales_of(Grade {
+  scales = PayScales.new(Grade {
     ..plain_grade("A", 1, 1000),
     pay_steps: [40_000, 48_000],
     budget_pay: 49_200,
@@ -24,8 +22,10 @@ test "each rise is rounded to the nearest cent, with a half going up" {
     pay_rises: rises_of([(2, 5), (3, 50)]),
   }
 
-  expect scales_of(grade).in_month(2) == PayScale { steps: [0.01, 0.09, 12_600.11], budget: 0.09 }
-  expect scales_of(grade).in_month(3) == PayScale { steps: [0.02, 0.14, 18_900.17], budget: 0.14 }
+  expect PayScales.new(grade).in_month(2)
+    == PayScale { steps: [0.01, 0.09, 12_600.11], budget: 0.09 }
+  expect PayScales.new(grade).in_month(3)
+    == PayScale { steps: [0.02, 0.14, 18_900.17], budget: 0.14 }
 }
 
 type Cents = Int where 1 <= it <= 100_000_000_000_000

@@ -4,6 +4,7 @@ import ./company { Company, Event }
 import ./pay
 import ./plan { Count, Freeze, Pay, Plan }
 import ./roster { Chain, Post, Roster, Search }
+import ./scales { PayScale, cents_in }
 
 pub table Scenario | title: Str {
   no_freeze        | "No freeze"
@@ -121,13 +122,18 @@ fn Outcome.count_blocked_chains(edit self, freeze: Freeze, company: Company) {
   }
 }
 
-fn Outcome.count_posts(edit self, plan: Plan, roster: Roster, edit month: MonthTotals) {
+fn Outcome.count_posts(
+  edit self,
+  plan: Plan,
+  scales: [read PayScale],
+  roster: Roster,
+  edit month: MonthTotals,
+) {
   claim month.empty_posts
     == old month.empty_posts + roster.planned.sum() + roster.awaiting.sum() - roster.headcount()
   claim month.awaiting_closure == old month.awaiting_closure
   claim month.hires == old month.hires and month.departures == old month.departures
 
-  budgets = plan.grades.map(grade => monthly(grade.budgeted_pay()))
   for at, post in roster.posts {
     invariant month.empty_posts
       == old month.empty_posts
@@ -135,11 +141,13 @@ fn Outcome.count_posts(edit self, plan: Plan, roster: Roster, edit month: MonthT
         - roster.posts[..at].count(each => each.status is :held(_))
 
     edit totals = @grades[post.grade]
+    scale = scales[post.grade]
+    budget = monthly(scale.budget)
     (wait, chain) = match post.status {
       :held(person) => {
-        wage = monthly(pay.current(plan.grades[post.grade], person, roster.month))
+        wage = monthly(pay.current(plan.grades[post.grade], scale, person, roster.month))
         month.wages += wage
-        totals.paid_over_budget += wage - budgets[post.grade]
+        totals.paid_over_budget += wage - budget
         continue
       }
       :open(search, chain) => (Wait.of(search, roster.month), chain)
@@ -149,14 +157,14 @@ fn Outcome.count_posts(edit self, plan: Plan, roster: Roster, edit month: MonthT
 
     month.empty_posts += 1
     totals.empty_months[Int(wait)] += 1
-    totals.empty_budget[Int(wait)] += budgets[post.grade]
-    if chain.grade > post.grade { totals.empty_budget_after_promotion += budgets[post.grade] }
+    totals.empty_budget[Int(wait)] += budget
+    if chain.grade > post.grade { totals.empty_budget_after_promotion += budget }
   }
 }
 
-fn Outcome.count_awaiting(edit self, plan: Plan, roster: Roster) {
+fn Outcome.count_awaiting(edit self, scales: [read PayScale], roster: Roster) {
   for index, awaiting in roster.awaiting {
-    @grades[index].awaiting_budget += monthly(plan.grades[index].budgeted_pay()) * awaiting
+    @grades[index].awaiting_budget += monthly(scales[index].budget) * awaiting
     @grades[index].awaiting_at_end = awaiting
   }
 }
@@ -186,13 +194,14 @@ fn project(plan: Plan, scenario: Scenario, take company: Company) -> Outcome {
       and roster.month - person.entered_grade >= grade.min_months_in_grade
   }
 
-  // No promotion cuts pay.
+  // No promotion cuts pay, with each grade's rises up to that month.
   claim before Roster.promote(roster, from, _, step, _) {
     roster.posts.get(from) is some(Post { grade, status: :held(person) })
       and plan.grades.get(grade) is some(below)
       and plan.grades.get(grade + 1) is some(above)
       and above.pay_steps.get(step) is some(new_pay)
-      and new_pay >= pay.current(below, person, roster.month)
+      and below.pay_steps.get(pay.current_step(below, person, roster.month)) is some(old_pay)
+      and cents_in(above, new_pay, roster.month) >= cents_in(below, old_pay, roster.month)
   }
 
   // Offers are blocked in just the plan's frozen months, and only in the scenario with the freeze.
@@ -203,7 +212,7 @@ fn project(plan: Plan, scenario: Scenario, take company: Company) -> Outcome {
 
   // In each month that's counted, a grade's held and empty posts add up to the plan's number for
   // that month plus those awaiting closure.
-  claim before Outcome.count_posts(_, _, roster, _) {
+  claim before Outcome.count_posts(_, _, _, roster, _) {
     every index, grade in plan.grades {
       roster.awaiting.get(index) is some(awaiting)
         and roster.posts.count(post => post.grade == index and post.status is not :closed)
@@ -238,8 +247,9 @@ fn project(plan: Plan, scenario: Scenario, take company: Company) -> Outcome {
       departures: company.roster.departures - departures_before,
     }
 
-    outcome.count_posts(plan, company.roster, edit month)
-    outcome.count_awaiting(plan, company.roster)
+    scales = company.pay_scales()
+    outcome.count_posts(plan, scales, company.roster, edit month)
+    outcome.count_awaiting(scales, company.roster)
     outcome.months.push(month)
   }
 

@@ -1,7 +1,7 @@
 import ./plan { Delay, Grade, LeavingRate }
-import ./roster { Person }
 import ./samples {
   PlanShape, cost_of, exactly, leaving_at, plain_grade, plan_of, planned_by_hand, small,
+  yearly_pay_by_hand,
 }
 
 test "where nobody leaves, every post is paid every month" {
@@ -60,16 +60,6 @@ test "headcount and money add up" (shape: PlanShape, seed: u8) {
   expect explained == outcome.wages()
 }
 
-// Works out a month's pay from the plan alone, a step at a time.
-fn wage_by_hand(grade: Grade, person: Person, month: Int) -> F64 {
-  var step = person.first_step
-  for served in 1..=month - person.entered_grade {
-    if served % grade.months_per_step == 0 and step + 1 < grade.pay_steps.size { step += 1 }
-  }
-
-  F64(grade.pay_steps[step].units) / 100.0 / 12.0
-}
-
 // Says why a post is empty, from the plan's freeze and not from how late the search is.
 fn wait_by_hand(post: Post, month: Int, is_frozen: Bool) -> Wait? {
   match post.status {
@@ -95,10 +85,10 @@ test "a projection's totals agree with a count of each month's posts" (shape: Pl
     month = at + 1
     is_frozen = scenario is :freeze and 0 <= month - plan.freeze.first_month < plan.freeze.months
     happened = company.advance()
-    var wages = 0.0, empty_posts = 0
+    var wages: Cost = 0, empty_posts = 0
     for post in company.roster.posts {
       if post.status is :held(person) {
-        wages += wage_by_hand(plan.grades[post.grade], person, month)
+        wages += yearly_pay_by_hand(plan.grades[post.grade], person, month).units
       }
 
       wait = wait_by_hand(post, month, is_frozen) else continue
@@ -113,7 +103,7 @@ test "a projection's totals agree with a count of each month's posts" (shape: Pl
       empty_posts += 1
     }
 
-    expect (in_currency(totals.wages) - wages).abs() < 0.001
+    expect totals.wages == wages
     expect totals.empty_posts == empty_posts
     expect totals.departures == happened.count(event => event is :departed(_))
     events += happened
