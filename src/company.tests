@@ -1,8 +1,8 @@
 import ./plan { Freeze, LeavingRate, PaySteps }
 import ./roster { Person, Post }
 import ./samples {
-  PlanShape, changes_of, exactly, leaving_at, plain_grade, plan_of, planned_by_hand, rises_of,
-  small, yearly_pay_by_hand,
+  PlanShape, changes_of, exactly, leaving_at, pay_by_hand, plain_grade, plan_of, planned_by_hand,
+  rises_of, small, yearly_pay_by_hand,
 }
 
 // Five grades of one post each, always filled from within. Only the top one's holder leaves.
@@ -450,7 +450,7 @@ test "a post is filled with the same luck with a freeze as without" (shape: Plan
 // happened. It checks that against the rules, and against the events that the report is made from.
 // Each date is checked in the month when it's set and in every month after, so it can be relied on.
 test "an audit of each month agrees with the rules and the events" (shape: PlanShape, seed: u8) {
-  plan = Plan { ..shape.plan(), settling_years: each(0, 40) }
+  plan = shape.maybe_rising(Plan { ..shape.plan(), settling_years: each(0, 40) })
   var company = Company.invent(plan, seed, 0)
   company.set_freeze(plan.freeze)
   for month in 1..=plan.months {
@@ -477,6 +477,9 @@ test "an audit of each month agrees with the rules and the events" (shape: PlanS
       expect month - person.entered_grade >= plan.grades[grade].min_months_in_grade
       old_pay = yearly_pay_by_hand(plan.grades[grade], person, month)
       expect yearly_pay_by_hand(plan.grades[new_grade], moved, month) >= old_pay
+      steps =
+        plan.grades[new_grade].pay_steps.map(pay => pay_by_hand(plan.grades[new_grade], pay, month))
+      expect moved.first_step == min(steps.count(pay => pay <= old_pay), steps.size - 1)
       expected.push(:promoted(grade, month - person.entered_grade))
     }
 
@@ -625,5 +628,29 @@ test "until its first change, a plan goes as it would with none" (shape: PlanSha
     if plan.grades.any(grade => planned_by_hand(grade, month) != grade.positions) { break }
     expect changing.advance() == fixed.advance()
     expect changing.by_number() == fixed.by_number()
+  }
+}
+
+// A promotion's step is money, so it may differ.
+fn posts_without_steps(company: Company) -> List<Post> {
+  company.roster.posts.map(post => {
+    :held(person) = post.status else return post
+    Post { ..post, status: :held(Person { ..person, first_step: 0 }) }
+  })
+}
+
+test "the same people come, go and move up with rises as without" (shape: PlanShape, seed: u8) {
+  plan = shape.plan()
+  var rising = Company.invent(shape.with_rises(plan), seed, 0)
+  var flat = Company.invent(plan, seed, 0)
+  expect rising.roster.posts == flat.roster.posts
+  if each(false, true) {
+    rising.set_freeze(plan.freeze)
+    flat.set_freeze(plan.freeze)
+  }
+
+  for _ in 1..=plan.months {
+    expect rising.advance() == flat.advance()
+    expect posts_without_steps(rising) == posts_without_steps(flat)
   }
 }

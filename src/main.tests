@@ -1,6 +1,6 @@
 // These tests run the real main on a simulated machine.
 import server/scenarios { CommandResult, run_command, start_command }
-import ./samples { small_changing, small_json, small_settling }
+import ./samples { small_changing, small_json, small_rising, small_settling }
 
 fn with_tool(scene: fn()) {
   scenarios.run(main, autostart: false, files: [("plan.json", small_json)], scene)
@@ -41,6 +41,26 @@ test "an empty list of position changes is the same as none" with scenarios {
     command = each("- --trials 3", "- --trials 3 --monthly")
     expect run_command(command, input: small_changing("[]"))
       == run_command(command, input: small_json)
+  })
+}
+
+test "an empty list of pay rises is the same as none" with scenarios {
+  with_tool(() => {
+    command = each("- --trials 3", "- --trials 3 --monthly")
+    expect run_command(command, input: small_rising("[]", "[]"))
+      == run_command(command, input: small_json)
+  })
+}
+
+test "a mistake in pay rises exits with 1, and is named" with scenarios {
+  with_tool(() => {
+    rises = each(
+      `[{"from_month": 19, "percent": 3}]`,
+      `[{"from_month": 4, "percent": 2.125}]`,
+      `[{"from_month": 4, "percent": 50}, {"from_month": 8, "percent": 50}]`,
+    )
+    result = run_command("-", input: small_rising("[]", rises).replace("48000", "600000000000"))
+    expect result.exit_code == 1 and result.stdout == "" and result.stderr.contains("pay_rises")
   })
 }
 

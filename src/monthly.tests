@@ -1,5 +1,5 @@
 import ./plan { Freeze, Grade }
-import ./samples { changes_of, cost_of, eleven_trials, exactly, plain_grade, plan_of }
+import ./samples { changes_of, cost_of, eleven_trials, exactly, plain_grade, plan_of, rises_of }
 
 test "each month has a row for each scenario and measure" {
   // Everyone leaves each month, and is replaced at once unless there's a freeze.
@@ -129,4 +129,72 @@ test "posts awaiting closure are given for all the grades together" {
   var plan = clerks(3, [(1, 1)], 1, 0.0)
   plan.grades.push(Grade { ..plan.grades[0], name: "Lead", positions: 5 })
   expect_csv(plan, [[8000, 8, 0, 0, 0, 6]], [[8000, 8, 0, 0, 0, 6]])
+}
+
+test "yearly pay is rounded to a cent after each rise" {
+  grade = Grade { ..plain_grade("Clerk", 1200, 12_000.10), pay_rises: rises_of([(2, 5), (3, 50)]) }
+  freeze = Freeze { first_month: 1, months: 1 }
+  plan = Plan { ..plan_of([grade], 0.0), months: 3, settling_years: 0, freeze }
+  text = as_csv(plan, trials.run(plan, 1, 3))
+  expect text.lines().size == 1 + 3 * 10
+  for at, cost in [1_200_010, 1_260_011, 1_890_017] {
+    expect text.contains(
+      "\n{at + 1},{each(Scenario.all).name},wage_cost,{cost}.00,{cost}.00,{cost}.00\n"
+    )
+  }
+}
+
+test "an outsider starts on the risen scale, and a rise doesn't move their next step" {
+  var plan = Plan { ..clerks(1, [(1, 2)], 5, 0.0), freeze: Freeze { first_month: 1, months: 2 } }
+  plan.grades[0].pay_steps = [12_000, 24_000]
+  plan.grades[0].months_per_step = 2
+  plan.grades[0].pay_rises = rises_of([(2, 10)])
+  no_freeze: List<Row> = [
+    [3000, 2, 0, 1, 0, 0],
+    [3300, 2, 0, 0, 0, 0],
+    [4400, 2, 0, 0, 0, 0],
+    [4400, 2, 0, 0, 0, 0],
+    [4400, 2, 0, 0, 0, 0],
+  ]
+  freeze: List<Row> = [
+    [2000, 1, 1, 0, 0, 0],
+    [2200, 1, 1, 0, 0, 0],
+    [3300, 2, 0, 1, 0, 0],
+    [3300, 2, 0, 0, 0, 0],
+    [4400, 2, 0, 0, 0, 0],
+  ]
+  expect_csv(plan, no_freeze, freeze)
+}
+
+// The clerk's 24,000 becomes 30,000 in month 3, which is above the leads' lowest step.
+test "a promotion in the month of a rise goes by the risen pay" {
+  clerk = Grade {
+    ..plain_grade("Clerk", 1, 24_000),
+    months_to_offer: exactly(1),
+    months_to_start: exactly(1),
+    pay_rises: rises_of([(3, 25)]),
+  }
+
+  lead = Grade {
+    ..plain_grade("Lead", 1, 28_800),
+    pay_steps: [28_800, 36_000, 48_000],
+    months_to_offer: exactly(1),
+    percent_from_within: 100.0,
+    months_to_promote: exactly(1),
+    position_changes: changes_of([(2, 2)]),
+    pay_rises: rises_of([(6, 10)]),
+  }
+
+  freeze = Freeze { first_month: 4, months: 2 }
+  both: List<Row> = [
+    [6000, 2, 0, 0, 0, 0],
+    [6000, 2, 1, 0, 0, 0],
+    [7000, 2, 1, 0, 0, 0],
+    [7000, 2, 1, 0, 0, 0],
+  ]
+  expect_csv(
+    Plan { ..plan_of([clerk, lead], 0.0), months: 6, freeze },
+    both + [[9500, 3, 0, 1, 0, 0], [10_200, 3, 0, 0, 0, 0]],
+    both + [[7000, 2, 1, 0, 0, 0], [7700, 2, 1, 0, 0, 0]],
+  )
 }

@@ -90,7 +90,7 @@ fn printed_gap(report: Report, column: Size) -> List<Int> {
 test "the printed reasons add up to the wages that were paid" (shape: PlanShape) {
   var plan = shape.plan()
   if each(false, true) { plan.grades[0].budget_pay = 123_456_789.01 }  // This is shown in millions.
-  with_report(plan, report => {
+  with_report(shape.maybe_rising(plan), report => {
     money = report.money()
     for at, scenario in Scenario.all {
       printed = printed_gap(report, at)
@@ -160,6 +160,7 @@ test "every printed wage cost is what was paid, at any size of pay and budget" (
     grade.pay_steps = [Money.units(10.pow(pay_digits).ceil_div(9 - index))]
   }
 
+  plan = shape.maybe_rising(plan)
   report = Report { plan, seed: 1, trials: trials.run(plan, 1, 1) }
   cents_per_digit = if report.money() is :whole {
     100
@@ -824,4 +825,11 @@ test "empty posts and those awaiting closure go by each month's budget" {
 
     """
   expect_report(source, expected)
+}
+
+test "the unit of money goes by the budget before any rise" {
+  grade = Grade { ..plain_grade("A", 1, 600_000), pay_rises: rises_of([(1, 100)]) }
+  with_report(plan_of([grade], 0.0), report => {
+    expect rows_of(report.budget_gap())[0] == "Budget, with every post filled 1,200,000 1,200,000"
+  })
 }

@@ -75,6 +75,11 @@ pub fn pay_by_hand(grade: Grade, amount: Money, month: Int) -> Money {
   Money.units(Int(cents))
 }
 
+// What the budget allows one of the grade's posts in this month.
+pub fn budget_by_hand(grade: Grade, month: Int) -> Cost {
+  pay_by_hand(grade, grade.budgeted_pay(), month).units
+}
+
 // Works out someone's pay from the plan alone, a step at a time.
 pub fn yearly_pay_by_hand(grade: Grade, person: Person, month: Int) -> Money {
   var step = person.first_step
@@ -197,6 +202,26 @@ pub fn could_cut_pay(plan: Plan) -> Bool {
       }))
     }
   }
+}
+
+// Gives the plan those of the shape's rises that it would be accepted with.
+pub fn PlanShape.with_rises(self, take plan: Plan) -> Plan {
+  for at, rises in reverse @pay_rises() {
+    for rise in rises {
+      var tried = copy plan
+      tried.grades[at].pay_rises += [rise]
+      grade = tried.grades[at]
+      highest = pay_by_hand(grade, max(grade.top_pay(), grade.budgeted_pay()), plan.months)
+      if highest <= 1_000_000_000_000 and not could_cut_pay(tried) { plan = tried }
+    }
+  }
+
+  plan
+}
+
+// A test that calls this runs twice: with the plan as it is, and with rises.
+pub fn PlanShape.maybe_rising(self, take plan: Plan) -> Plan {
+  if each(false, true) { @with_rises(plan) } else { plan }
 }
 
 // A test that calls this runs twice: without the plan's changes of positions, and with them.

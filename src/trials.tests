@@ -1,7 +1,7 @@
 import ./plan { Delay, Grade, LeavingRate }
 import ./samples {
-  PlanShape, cost_of, exactly, leaving_at, plain_grade, plan_of, planned_by_hand, small,
-  yearly_pay_by_hand,
+  PlanShape, budget_by_hand, cost_of, exactly, leaving_at, plain_grade, plan_of, planned_by_hand,
+  small, yearly_pay_by_hand,
 }
 
 test "where nobody leaves, every post is paid every month" {
@@ -39,7 +39,7 @@ fn headcount(plan: Plan, outcome: Outcome, month: Int) -> Int {
 }
 
 test "headcount and money add up" (shape: PlanShape, seed: u8) {
-  plan = shape.plan()
+  plan = shape.maybe_rising(shape.plan())
   outcome = run_one(plan, seed, 0).outcome(each(Scenario.all))
   for at in 1..plan.months {
     month = outcome.months[at]
@@ -51,7 +51,7 @@ test "headcount and money add up" (shape: PlanShape, seed: u8) {
   for index, totals in outcome.grades {
     grade = plan.grades[index]
     for month in 1..=plan.months {
-      explained += monthly(grade.budgeted_pay()) * planned_by_hand(grade, month)
+      explained += budget_by_hand(grade, month) * planned_by_hand(grade, month)
     }
 
     explained += totals.awaiting_budget - totals.empty_budget.sum() + totals.paid_over_budget
@@ -74,7 +74,7 @@ fn wait_by_hand(post: Post, month: Int, is_frozen: Bool) -> Wait? {
 data Vacancy { grade: Size, wait: Wait, is_after_promotion: Bool, budget: Cost }
 
 test "a projection's totals agree with a count of each month's posts" (shape: PlanShape, seed: u8) {
-  plan = shape.plan()
+  plan = shape.maybe_rising(shape.plan())
   scenario = each(Scenario.all)
   outcome = run_one(plan, seed, 0).outcome(scenario)
   var company = Company.invent(plan, seed, 0)
@@ -97,7 +97,7 @@ test "a projection's totals agree with a count of each month's posts" (shape: Pl
         grade: post.grade,
         wait,
         is_after_promotion: chain.grade != post.grade,
-        budget: monthly(plan.grades[post.grade].budgeted_pay()),
+        budget: budget_by_hand(plan.grades[post.grade], month),
       })
 
       empty_posts += 1
@@ -117,8 +117,11 @@ test "a projection's totals agree with a count of each month's posts" (shape: Pl
   }
 
   for index, totals in outcome.grades {
-    budget = monthly(plan.grades[index].budgeted_pay())
-    expect totals.awaiting_budget == awaiting.sum(by_grade => budget * by_grade[index])
+    awaiting_budgets = List.filled_by(plan.months, at => {
+      budget_by_hand(plan.grades[index], at + 1) * awaiting[at][index]
+    })
+
+    expect totals.awaiting_budget == awaiting_budgets.sum()
     expect totals.awaiting_at_end == awaiting[plan.months - 1][index]
     in_grade = vacancies.filter(vacancy => vacancy.grade == index)
     for wait in Wait.all {
@@ -158,6 +161,36 @@ test "the two scenarios are the same until the freeze" (shape: PlanShape, seed: 
   before = plan.freeze.first_month - 1
   expect trial.freeze.months[..before] == trial.no_freeze.months[..before]
   expect trial.no_freeze.grades.all(grade => grade.empty_months[Int(Wait.freeze)] == 0)
+}
+
+fn without_money(take outcome: Outcome) -> Outcome {
+  for edit month in outcome.months { month.wages = 0 }
+  for edit totals in outcome.grades {
+    totals.empty_budget = [0; 4]
+    totals.empty_budget_after_promotion = 0
+    totals.paid_over_budget = 0
+    totals.awaiting_budget = 0
+  }
+
+  outcome
+}
+
+test "rises change only money, and none of it before the first" (shape: PlanShape, seed: u8) {
+  flat = shape.plan()
+  rising = shape.with_rises(flat)
+  first = rising.grades.flat_map(grade => grade.pay_rises.map(rise => rise.from_month)).min()
+  before = (first else (flat.months + 1)) - 1
+  scenario = each(Scenario.all)
+  with_rises = run_one(rising, seed, 0).outcome(scenario)
+  without = run_one(flat, seed, 0).outcome(scenario)
+  expect without_money(with_rises) == without_money(without)
+  expect with_rises.months[..before] == without.months[..before]
+
+  // Stopping before the first rise shows the reasons for the gap up to then.
+  if before > 0 {
+    expect run_one(Plan { ..rising, months: before }, seed, 0)
+      == run_one(Plan { ..flat, months: before }, seed, 0)
+  }
 }
 
 // With no delays, every post is held again in month 7. With one step and one rate, it doesn't
