@@ -3,7 +3,7 @@ import random { Rng }
 import ./leaving { Leaving }
 import ./pay
 import ./plan { Delay, Grade, Months, Plan }
-import ./roster { Chain, Place, Post, Roster, Search, founders_in, has_true_service }
+import ./roster { Chain, Person, Place, Post, Roster, Search, founders_in, has_true_service }
 import ./scales { PayScale, PayScales }
 
 pub type Event =
@@ -13,7 +13,7 @@ pub type Event =
 
 // A grade's posts are `first_post..end_post` in the roster. Those that it began with come first,
 // and from `first_added` on there's room for new ones, which reuse each other's places.
-data Level {
+type Level {
   grade: Grade,
   scales: PayScales,
   first_post: Size,
@@ -21,6 +21,7 @@ data Level {
   end_post: Size,
   leaving: Leaving,
 }
+  claim @scales.belong_to(@grade)
 
 // What a draw decides about filling a post. Each comes up at most once for a post and a month.
 type Choice = route | months_to_promote | lot | months_to_offer | months_to_start
@@ -174,6 +175,9 @@ pub fn Company.set_freeze(edit self, freeze: plan.Freeze) { @roster.set_freeze(f
 
 // Each grade's scale in the roster's month.
 pub fn Company.pay_scales(self) -> List<read PayScale> {
+  claim result.size == @levels.size
+  claim every index, scale in result { scale.is_that_of(@levels[index].grade, @roster.month) }
+
   var scales = List<read PayScale>()
   for level in @levels { scales.push(level.scales.in_month(@roster.month)) }
   scales
@@ -215,7 +219,7 @@ pub fn Company.advance(edit self) -> List<Event> {
   }
 
   // A promotion comes after the minimum, and is to the lowest step of the next grade that's a
-  // raise, by this month's scales.
+  // raise, by this month's scales. It cuts no pay if the plan's top steps allow that.
   claim before Roster.promote(roster, from, to, step, _) {
     roster.posts.get(from) is some(Post { grade, status: :held(person) })
       and roster.posts.get(to) is some(opening)
@@ -228,6 +232,9 @@ pub fn Company.advance(edit self) -> List<Event> {
         step,
         pay.current(below.grade, below.scales.in_month(roster.month), person, roster.month),
       )
+      and if level.grade.can_match(below.grade) {
+        pay.is_no_cut(below.grade, level.grade, person, step, roster.month)
+      }
   }
 
   var events = List<Event>()
@@ -257,7 +264,7 @@ pub fn Company.advance(edit self) -> List<Event> {
   for index in reverse 0..@levels.size {
     invariant respects_offers(started, @roster)
 
-    if index > 0 { @promote_into(index, edit events) }
+    if index > 0 and @levels[index].grade.fills_from_within() { @promote_into(index, edit events) }
     @make_offers(index, edit events)
   }
 
@@ -447,6 +454,21 @@ spec fn are_candidates(roster: Roster, posts: [Size]) -> Bool {
   }
 }
 
+// Returns the step for someone who moves up to this level in this month.
+fn Level.step_for(self, below: Level, person: Person, month: Int) -> Size {
+  claim pay.is_lowest_raise_or_top(
+    @scales.in_month(month),
+    result,
+    pay.current(below.grade, below.scales.in_month(month), person, month),
+  )
+  claim if @grade.fills_from_within() and @grade.can_match(below.grade) {
+    pay.is_no_cut(below.grade, @grade, person, result, month)
+  }
+
+  old_pay = pay.current(below.grade, below.scales.in_month(month), person, month)
+  pay.step_on_promotion(@scales.in_month(month), old_pay)
+}
+
 fn Company.promote_into(edit self, index: Size, edit events: List<Event>) {
   level = @levels[index]
   below = @levels[index - 1]
@@ -470,9 +492,10 @@ fn Company.promote_into(edit self, index: Size, edit events: List<Event>) {
 
     var lot = @luck(:lot, to, month)
     from = candidates.swap_remove(lot.below(candidates.size))
+    prove are_candidates(@roster, candidates) and candidates.all(at => at != from and at != to)
+
     :held(person) = @roster.posts[from].status else panic("a candidate holds a post")
-    old_pay = pay.current(below.grade, below.scales.in_month(month), person, month)
-    step = pay.step_on_promotion(level.scales.in_month(month), old_pay)
+    step = level.step_for(below, person, month)
     events.push(:promoted(index - 1, month - person.entered_grade))
     @roster.promote(from, to, step, @new_search(from))
   }

@@ -1,5 +1,5 @@
 import ./plan { Freeze, LeavingRate, PaySteps }
-import ./roster { Person, Post }
+import ./roster { Post }
 import ./samples {
   PlanShape, changes_of, exactly, leaving_at, pay_by_hand, plain_grade, plan_of, planned_by_hand,
   rises_of, small, yearly_pay_by_hand,

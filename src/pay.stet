@@ -1,7 +1,7 @@
 // What people are paid, and how they move along their grade's steps.
 import ./plan { Grade, Pay }
 import ./roster { Person }
-import ./scales { PayScale }
+import ./scales { PayScale, cents_in }
 
 // People go up a step for each `months_per_step` in the grade. No pay rise comes into it.
 pub fn current_step(grade: Grade, person: Person, month: Int) -> Size {
@@ -33,6 +33,14 @@ pub spec fn is_lowest_raise_or_top(new_scale: PayScale, step: Int, pay: Pay) -> 
   new_scale.steps.get(step) is some(new_pay)
     and (new_pay > pay or step == new_scale.steps.size - 1)
     and every lower in 0..step { new_scale.steps[lower] <= pay }
+}
+
+// Says whether someone who moves up to this step is paid at least as much, with each grade's rises
+// up to this month.
+pub spec fn is_no_cut(below: Grade, above: Grade, person: Person, step: Int, month: Int) -> Bool {
+  below.pay_steps.get(current_step(below, person, month)) is some(old_pay)
+    and above.pay_steps.get(step) is some(new_pay)
+    and cents_in(above, new_pay, month) >= cents_in(below, old_pay, month)
 }
 
 // Returns the lowest step that is a raise, or the top step if none is.

@@ -1,7 +1,7 @@
 // What a planner enters: the grades, how people leave them, and how their posts are filled.
 import json { Json }
 import unicode { name_key }
-import ./scales { PayScales }
+import ./scales { PayScales, cents_in, stays_within_a_trillion }
 
 // These two are far above any real payroll's numbers. They only keep arithmetic from overflowing.
 const max_count = 1_000_000_000
@@ -145,7 +145,7 @@ pub fn Grade.has_changes(self) -> Bool { not @position_changes.is_empty() }
 
 pub fn Plan.has_changes(self) -> Bool { @grades.any(grade => grade.has_changes()) }
 
-pub spec fn Plan.top_pay_never_falls(self) -> Bool {
+spec fn Plan.top_pay_never_falls(self) -> Bool {
   every at in 1..@grades.size { @grades[at - 1].top_pay() <= @grades[at].top_pay() }
 }
 
@@ -195,10 +195,35 @@ fn Plan.mistake(self) -> Text? {
   none
 }
 
+// Says whether, in every month, whoever could be promoted to this grade can have as much pay there.
+pub spec fn Grade.can_match(self, below: Grade) -> Bool {
+  not @fills_from_within() or every month: Int {
+    cents_in(below, below.top_pay(), month) <= cents_in(self, @top_pay(), month)
+  }
+}
+
+pub spec fn Plan.promotions_can_keep_pay(self) -> Bool {
+  every at in 1..@grades.size { @grades[at].can_match(@grades[at - 1]) }
+}
+
+spec fn Plan.has_sound_rises(self) -> Bool {
+  @promotions_can_keep_pay() and every grade in @grades {
+    stays_within_a_trillion(grade) and grade.pay_rises.all(rise => rise.from_month <= @months)
+  }
+}
+
 // Finds a mistake in the pay rises of a plan that has no other.
 fn Plan.mistake_in_rises(self) -> Text? {
+  claim if @top_pay_never_falls() { (result is none) == @has_sound_rises() }
+
   var scales = List<PayScales>()
   for at, grade in @grades {
+    invariant scales.size == at
+    invariant every i, made in scales { made.belong_to(@grades[i]) }
+    invariant if @top_pay_never_falls() {
+      every i in 1..at { @grades[i].can_match(@grades[i - 1]) }
+    }
+
     if grade.pay_rises.any(rise => rise.from_month > @months) {
       return "{grade.name}'s pay_rises go past the last month"
     }
@@ -219,7 +244,7 @@ fn Plan.mistake_in_rises(self) -> Text? {
 }
 
 pub fn parse(source: [u8]) -> Plan {
-  claim if succeeds { result.is_consistent() }
+  claim if succeeds { result.is_consistent() and result.has_sound_rises() }
 
   plan = json.decode_strict<Plan>(source) catch e { fail InvalidPlan { message: "{e}" } }
   if (plan.mistake() else plan.mistake_in_rises()) is some(message) { fail InvalidPlan { message } }

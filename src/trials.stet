@@ -4,7 +4,7 @@ import ./company { Company, Event }
 import ./pay
 import ./plan { Count, Freeze, Pay, Plan }
 import ./roster { Chain, Post, Roster, Search }
-import ./scales { PayScale, cents_in }
+import ./scales { PayScale }
 
 pub table Scenario | title: Str {
   no_freeze        | "No freeze"
@@ -184,7 +184,7 @@ spec fn headcount_adds_up(plan: Plan, opening: Int, months: [MonthTotals]) -> Bo
 
 // Runs one scenario, from a workforce that was invented for this plan.
 fn project(plan: Plan, scenario: Scenario, take company: Company) -> Outcome {
-  proved require plan.top_pay_never_falls() and company.follows(plan)
+  proved require plan.promotions_can_keep_pay() and company.follows(plan)
   proved require company.roster.month == 0 and company.roster.freeze is none
 
   // Nobody is promoted before serving the plan's minimum for the grade that they leave.
@@ -194,14 +194,12 @@ fn project(plan: Plan, scenario: Scenario, take company: Company) -> Outcome {
       and roster.month - person.entered_grade >= grade.min_months_in_grade
   }
 
-  // No promotion cuts pay, with each grade's rises up to that month.
+  // No promotion cuts pay.
   claim before Roster.promote(roster, from, _, step, _) {
     roster.posts.get(from) is some(Post { grade, status: :held(person) })
       and plan.grades.get(grade) is some(below)
       and plan.grades.get(grade + 1) is some(above)
-      and above.pay_steps.get(step) is some(new_pay)
-      and below.pay_steps.get(pay.current_step(below, person, roster.month)) is some(old_pay)
-      and cents_in(above, new_pay, roster.month) >= cents_in(below, old_pay, roster.month)
+      and pay.is_no_cut(below, above, person, step, roster.month)
   }
 
   // Offers are blocked in just the plan's frozen months, and only in the scenario with the freeze.
@@ -217,6 +215,13 @@ fn project(plan: Plan, scenario: Scenario, take company: Company) -> Outcome {
       roster.awaiting.get(index) is some(awaiting)
         and roster.posts.count(post => post.grade == index and post.status is not :closed)
           == grade.planned(roster.month) + awaiting
+    }
+  }
+
+  // Wages and budgets are counted at the scales that the plan's rises give for that month.
+  claim before Outcome.count_posts(_, _, scales, roster, _) {
+    every index, grade in plan.grades {
+      scales.get(index) is some(scale) and scale.is_that_of(grade, roster.month)
     }
   }
 
@@ -258,14 +263,14 @@ fn project(plan: Plan, scenario: Scenario, take company: Company) -> Outcome {
 }
 
 fn run_one(plan: Plan, seed: Int, index: Int) -> Trial {
-  proved require plan.top_pay_never_falls()
+  proved require plan.promotions_can_keep_pay()
 
   company = Company.invent(plan, seed, index)
   Trial { no_freeze: project(plan, :no_freeze, company), freeze: project(plan, :freeze, company) }
 }
 
 pub fn run(plan: Plan, seed: Int, count: Count) -> List<Trial> {
-  proved require plan.top_pay_never_falls()
+  proved require plan.promotions_can_keep_pay()
 
   // A trial's scenarios begin from one workforce. They depend on the plan, the seed and the trial's
   // number, and on nothing else.
