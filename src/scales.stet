@@ -106,7 +106,6 @@ pub fn PayScales.of(grade: Grade) -> PayScales? {
   var scales: List<PayScale> = [PayScale { steps: grade.pay_steps, budget: grade.budgeted_pay() }]
   for at, rise in grade.pay_rises {
     invariant scales.size == at + 1
-    invariant scales[0].steps == grade.pay_steps and scales[0].budget == grade.budgeted_pay()
     invariant every count, scale in scales { scale.follows(scales[0], grade.pay_rises, count) }
 
     spec rises = grade.pay_rises
@@ -154,13 +153,9 @@ proof fn stays_below(lower: PayScales, upper: PayScales, month: Int) {
   claim lower.top_cents(month) <= upper.top_cents(month)
 
   begun_rises_come_first(lower.rises, month)
-  begun_rises_come_first(upper.rises, month)
   begun = begun_by(lower.rises, month)
   if begun > 0 {
     latest = lower.rises[begun - 1].from_month
-    begun_rises_come_first(lower.rises, latest)
-    begun_rises_come_first(upper.rises, latest)
-    prove begun_by(lower.rises, latest) == begun
     never_falls(
       upper.scales[0].top(),
       upper.rises,
