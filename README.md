@@ -73,6 +73,7 @@ A plan is JSON, in a file or on standard input (`-`). Start from [the example](e
 | `pay_steps` | Yearly pay at each step, from low to high. | |
 | `months_per_step` | Time in the grade between one step and the next. | 12 |
 | `budget_pay` | What the budget allows each position for a year. | The middle step |
+| `pay_rises` | The `percent` by which its steps and its `budget_pay` go up, at each `from_month`. | No rises |
 | `min_months_in_grade` | The time to serve here before a promotion. | 0 |
 | `percent_from_within` | The share of its openings that go to the grade below. | 0 |
 | `months_to_promote` | The delay from an opening until that promotion. | No delay |
@@ -102,7 +103,7 @@ effect after the month's starts and departures, and before any promotion or offe
   the most recently opened first, with ties by lot.
 - **Posts awaiting closure** are any that are still above the planned number. While a grade has some, it
   makes no offer and takes nobody by promotion, and each post that's vacated there closes at once. A
-  later rise takes them back before it adds new ones.
+  later rise in positions takes them back before it adds new ones.
 - **A closed post** isn't empty and costs nothing, and the table of chains leaves out its chain.
 
 So a cut saves money only as people go. Each month's budget is that month's planned numbers, and a line
@@ -123,6 +124,33 @@ and the unit of money still go by `positions`.
 Room for the posts that a plan adds is set aside before settling, so they take about as much time and
 memory as if they'd been there all along. A million positions that go from half that to one and a half
 million and back every two months take a minute and 1.2 GB for 4 trials.
+
+## Pay rises
+Each grade can have its own pay awards:
+
+    {"name": "Associate", "pay_steps": [48000, 50000, 52000, 54000, 56000],
+     "pay_rises": [{"from_month": 13, "percent": 3}, {"from_month": 25, "percent": 2.75}], ...}
+
+A rise raises each of the grade's steps, and its `budget_pay`, from the start of its month and before
+anything else happens. Rises compound, and after each one every yearly amount is rounded to the nearest
+cent, with a half going up. So the lowest step here pays 49,440 from month 13, and 50,799.60 from month
+25. Settling has no rises.
+
+- **Everyone in the grade gets it at once.** They keep their step, and the date of their next one.
+- **A promotion** is to the lowest step that's a raise, going by that month's pay and that month's steps.
+  So a rise in just one of the two grades can change the step.
+- **The budget,** and each reason why spending differs from it, go by each month's `budget_pay`. The
+  unit of money goes by the budget before any rise.
+- **Only money changes.** With the same seed and trials, the same people leave, are hired and are
+  promoted in the same months. If every grade of the example gets 3% in months 13 and 25, year 3's
+  wage cost goes up by 39 million.
+
+The months must go up, from 1 to the plan's `months`. A percent is above 0 and at most 100, with at most
+two decimal places, and no step or `budget_pay` may rise above a trillion. An empty list means no rises.
+
+**No promotion may cut pay.** So a plan is also refused if, in any month, rises leave a grade's top step
+above that of the next grade up, unless that grade's `percent_from_within` is 0. The message gives the
+grades and the month. To mend it, raise the higher grade by then too, or give it a higher top step.
 
 ## What's proved, and what's tested
 ### Proved
@@ -164,9 +192,12 @@ For the run that the command makes, from the plan as it was read to each trial's
 - A trial's two scenarios begin from the same workforce. Their totals depend only on the plan, the seed
   and the trial's number, and those totals are what the report and the CSV are given.
 - In each trial, a month's headcount is the last month's plus its hires and minus its departures.
-- A promotion is to the lowest step that's a raise, or to the top step if none is, and never cuts pay.
-  From there, pay goes up a step for each `months_per_step`, as far as the top. Adding it up into wage
-  cost is only tested.
+- The steps and the `budget_pay` that each month's posts are counted with are the plan's, after just the
+  pay rises up to that month, compounded and each rounded to a cent with a half going up.
+- A promotion is to the lowest step that's a raise, or to the top step if none is, by that month's
+  scales. It never cuts pay, whatever rises the two grades have had. From there, people go up a step for
+  each `months_per_step`, as far as the top, and no rise moves those dates. Adding up pay into wage cost,
+  and `budget_pay` into the budget and the reasons for the gap, is only tested.
 - Nobody leaves unless a draw at their time in the company says so. The chance of that is only tested.
 - The count of blocked chains at the end takes in every post whose outside offer is due and not made,
   and no other, once each and under the grade that began its chain. Carrying that count into "Months
@@ -175,7 +206,9 @@ For the run that the command makes, from the plan as it was read to each trial's
 And on either side of the run:
 - A plan that's accepted has a grade, no two grades of one name, no lowest grade that's filled from
   within, no top step below that of the grade beneath, and a freeze and changes of positions that begin
-  within the projection. Reading the JSON, and that a good plan is accepted, are only tested.
+  within the projection. So do its pay rises, which take no pay above a trillion, and in no month leave
+  a grade that's filled from within with a top step below that of the grade beneath. Reading the JSON,
+  and that a good plan is accepted, are only tested.
 - The rounded budget and reasons for the gap add up exactly to the rounded "Wage cost" below them.
   Printing them, and that this total is the wages that were paid, are only tested.
 
@@ -189,6 +222,8 @@ they'd hold if nobody ever left, was promoted or got an offer. Tests cover that 
   Each plan is tried with and without changes of positions.
 - On generated plans with changes: how many posts close, are taken back and are added in each month,
   the counts of those awaiting closure, and that the months before the first change go as with none.
+- On generated plans with pay rises: that who leaves, is hired or is promoted, and when, is as with none,
+  and so is every cost before the first. Wages and each reason for the gap agree with a plain count.
 - Against what chance predicts: leaving rates, delays, promotion by lot, and the share filled from
   within, with and without a freeze.
 - Against cases worked by hand: the length of settling, and the figures in the report and the CSV,
