@@ -154,66 +154,68 @@ grades and the month. To mend it, raise the higher grade by then too, or give it
 
 ## What's proved, and what's tested
 ### Proved
-For every function that changes the roster of who holds each post, in settling and in the projection:
-- Nobody gains time in the company or in a grade that they haven't served, or loses time that they have.
-  A newcomer's times run from the month in which they start. A promotion restarts the time in grade from
-  its own month, and keeps the time in the company. Whoever stays in a grade keeps both.
-- Nobody who was there when the month began, or had agreed to start in it, is in a higher grade without
-  having served the minimum of the grade that they left.
-- A grade's held and empty posts add up to its planned number plus those awaiting closure, and it has
-  none awaiting closure while it has an open post.
-
-The first two compare the roster with a snapshot from the month's start, and only review keeps a plain function
-from replacing that. Even if one did, the step that runs a month is proved to end with true dates.
-
-For each of the roster's methods. Nothing else changes a roster today, but only review keeps a plain
-function in its module from doing so, within the rules above.
+**People and posts,** in settling and in the projection:
 - Headcount changes by exactly hires minus departures. Hires are just the people who weren't there
   before, and departures just those who are gone.
 - A position holds at most one person, and nobody holds two.
-- An outsider begins on the lowest step, and their time in the company and the grade runs from then.
-- Nobody is promoted before serving the minimum time in grade, or by more than one grade at once.
-  A promotion restarts their time in the grade, and not in the company.
-- No outside offer is made during a freeze, and the roster refuses none at any other time.
-- Whoever has accepted an offer starts in the agreed month, and nobody goes except by a departure.
-- A grade with posts awaiting closure gets no offer, no promotion into it and no new post.
+- Nobody gains time in the company or in a grade that they haven't served, or loses time that they have,
+  except that a promotion restarts their time in the grade.
+- An outsider begins on the lowest step, and their time runs from the month in which they start.
+- Nobody is promoted before serving the plan's minimum time in grade, and a promotion is by one grade.
+- Nobody leaves except by a random draw that goes by their time in the company. That the draw uses the
+  right leaving rate is only tested.
 
-For the run that the command makes, from the plan as it was read to each trial's totals:
-- The minimums are the plan's. Offers are blocked in just the plan's frozen months, and only in the
-  scenario with the freeze.
-- Across the whole step that runs a month, an accepted offer stands until its start. A frozen month
-  adds no accepted offer, and counts just as many hires as had agreed to start in it.
-- In each month that's counted, a grade's held and empty posts add up to the plan's number for that
-  month plus those awaiting closure. No offer or promotion is into a grade that has any of those.
-- A change of positions leaves every holder and every accepted offer as it was. A cut closes no open post
-  while it keeps one of that grade that opened later. Recording when each opened, and the lot for ties,
+**The freeze:**
+- No outside offer is made during a freeze. Offers are blocked in just the plan's frozen months, and
+  only in the scenario with the freeze.
+- Whoever has accepted an offer starts in the agreed month. A frozen month has no other hires.
+- The count of chains that are still blocked at the end has one for each post whose outside offer is due
+  and not made. Tracing each back to the grade that began it, and its part in "Months with freeze", are
+  only tested.
+
+**Adding and cutting positions:**
+- Each month, a grade's held and empty posts add up to the plan's number for that month plus those
+  awaiting closure.
+- A change of positions costs nobody their job or their accepted offer.
+- A grade has posts awaiting closure only if each of its posts has a holder or an accepted offer. While
+  it has any, it gets no offer, no promotion into it and no new post.
+- A cut closes the most recently opened posts first. Recording when each opened, and the lot for ties,
   are only tested.
-- A trial's workforce settles for 12 months for each of the plan's `settling_years`, with no freeze.
-- A trial's two scenarios begin from the same workforce. Their totals depend only on the plan, the seed
-  and the trial's number, and those totals are what the report and the CSV are given.
-- In each trial, a month's headcount is the last month's plus its hires and minus its departures.
-- The steps and the `budget_pay` that each month's posts are counted with are the plan's, after just the
-  pay rises up to that month, compounded and each rounded to a cent with a half going up.
-- A promotion is to the lowest step that's a raise, or to the top step if none is, by that month's
-  scales. It never cuts pay, whatever rises the two grades have had. From there, people go up a step for
-  each `months_per_step`, as far as the top, and no rise moves those dates. Adding up pay into wage cost,
-  and `budget_pay` into the budget and the reasons for the gap, is only tested.
-- Nobody leaves unless a draw at their time in the company says so. The chance of that is only tested.
-- The count of blocked chains at the end takes in every post whose outside offer is due and not made,
-  and no other, once each and under the grade that began its chain. Carrying that count into "Months
-  with freeze" is only tested, as are those chains' lengths, and that they change no other figure.
 
-And on either side of the run:
-- A plan that's accepted has a grade, no two grades of one name, no lowest grade that's filled from
-  within, no top step below that of the grade beneath, and a freeze and changes of positions that begin
-  within the projection. So do its pay rises, which take no pay above a trillion, and in no month leave
-  a grade that's filled from within with a top step below that of the grade beneath. Reading the JSON,
-  and that a good plan is accepted, are only tested.
-- The rounded budget and reasons for the gap add up exactly to the rounded "Wage cost" below them.
-  Printing them, and that this total is the wages that were paid, are only tested.
+**Pay:**
+- Each month's pay steps are the plan's, after just the rises up to that month. Rises compound, and each
+  is rounded to a cent with a half going up.
+- A grade's budgeted pay rises in the same way. That it starts from your `budget_pay`, or else from the
+  middle step, is only tested.
+- A promotion never cuts pay, whatever rises the two grades have had. It's to the lowest step that's a
+  raise in that month, or to the top step if none is.
+- People go up a step for each `months_per_step`, as far as the top, and no rise moves those dates.
 
-The proofs assume that parallel trials give a plain loop's results. They don't rule out a crash, and
-they'd hold if nobody ever left, was promoted or got an offer. Tests cover that those things happen.
+**Trials:**
+- A trial's workforce settles for the plan's `settling_years`, with no freeze, and both scenarios begin
+  from that workforce.
+- A trial's results depend only on the plan, the seed and the trial's number, and the report and the CSV
+  are made from those results. That `--seed` and `--trials` are obeyed is only tested.
+
+**A plan that's accepted** has none of these mistakes. Reading the JSON, and that a good plan is
+accepted, are only tested.
+- It has no grades, two grades of one name, or a lowest grade that's filled from within.
+- A grade's top step is below that of the grade beneath, before any rise. Or, in a grade that's filled
+  from within, it's below it in any month.
+- The freeze, a change of positions or a pay rise begins after the last month.
+- A rise takes pay above a trillion.
+
+**The report:** the budget and the reasons for the gap, once rounded, add up exactly to the "Wage cost"
+below them. To make that so, a reason may be rounded the other way in its last digit.
+
+**Where the proofs stop:**
+- No printed figure is proved to be right. Adding up wages, the budget and each reason for the gap,
+  following and timing chains, the CSV's headcount, and all ranges and printing are only tested.
+- The proofs would hold if nobody ever left, was promoted or got an offer. Tests cover that those things
+  happen, and after the plan's delays.
+- They don't rule out a crash, and they assume that running trials in parallel changes no result.
+- Some cover only the ways in which the workforce is changed today. New code in src/roster.stet could get
+  around them if it isn't a method of `Roster`, so that needs review.
 
 ### Only tested
 - On generated plans: that only a freeze keeps a post open once it's due to be filled, that a post has
