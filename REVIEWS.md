@@ -47,3 +47,48 @@ In a scratch copy I made five slips at once, and all 126 claims were still prove
 `budget_pay`, a grade's own `leaving` and `--seed`, a chain forgot its first grade at each promotion, and
 the CSV's headcount left out posts awaiting closure. The committed code has none of these slips.
 README.md now says that those jobs are only tested.
+
+## 2027-01-07, second review, of commit 8245942
+**No bug found.** There are two more things for the owner to decide, below. The five above still stand.
+
+### What I tried
+- The figures that the first review's model didn't compare, against a new model in Python: time to
+  promotion, empty posts by grade and in the worst month, posts awaiting closure, "Most jobs", the pay of
+  jobs opened by promotions, and each month of the CSV. On 200 random plans with freezes, cuts and new
+  posts, and 400 seeds each, all 40,001 means agreed within chance. Three slips that I put in the model
+  were each noticed. In every run, the report's total empty posts and those awaiting closure matched the CSV's.
+- The release build, with its limit on what it may read: options before the plan, odd file names, a named
+  pipe, `/dev/stdin`, a folder, and closed input and output.
+- About 60 odd plans: UTF-16, Latin-1, CRLF, comments, thousands separators, NaN, nulls, numbers as
+  strings, a repeated field and deep nesting. Each was read as meant, or refused with a message.
+- Fixed-term contracts, a middle grade cut to 0, a grade halved, growth from 5 posts to 10,000, and
+  growth in the last months.
+- Time: 100,000 trials of 50 or so posts took 17 seconds and 614 MB. The example took 42 seconds over 50
+  years with a change and a rise in every month. With a leaving rate for each of 46 years, it took 5
+  seconds as usual, but 16 if the last rate is 100%.
+
+### For the owner to decide
+6. **With fixed-term contracts, "Freeze saves" can be five times too low, and README.md's check of
+   settling passes.** These are 1,000 fellows who all leave after three years:
+
+       {"months": 12, "freeze": {"first_month": 1, "months": 3},
+        "leaving": [{"from_year": 0, "percent": 0}, {"from_year": 3, "percent": 100}],
+        "grades": [{"name": "Fellow", "positions": 1000, "pay_steps": [60000],
+                    "months_to_offer": {"min": 2, "max": 2}, "months_to_start": {"min": 1, "max": 1}}]}
+
+   A post turns over every 40 months, so 25 offers are due in a month. The freeze holds up three months'
+   offers by 3, 2 and 1 months, at 5,000 a month, which saves about 750 thousand. The report says
+   135 (100 to 165). It's the same to the byte with `settling_years` of 0, 40, 200 and 1,000, so a
+   planner who checks as README.md says would trust it. With 39 it says 800, and with 41 it says 818.
+
+   Every trial begins with no post empty, and that moment comes round again every 40 months, in all the
+   trials at once. So month 0 has no empty post or accepted offer, though NOTES.md says that it has some.
+   Some spread doesn't cure it. With `months_to_offer` of 2 to 3 and a freeze in months 4 to 9, it says
+   1,605 (1,355 to 1,826) against about 2,600. With 1% leaving early it says 330, and with 5% it says 698.
+   I don't count it as a bug, because the owner's rule for `settling_years` fixes how settling begins and
+   how long it lasts. Either that rule could change, or README.md could say to try 41 years as well.
+7. **A cut in one grade shrinks the chains of the grades above it, and the report doesn't say why.** Cut
+   the example's Associates to 3,000 from month 1. Specialists' chains go from 873.4 to 349.5, Managers'
+   from 306.9 to 177.8, and Directors' from 74.9 to 51.4, though those grades' posts and leaving rates are
+   the same. A chain that ends in a closed post is left out, as the owner asked and README.md says. But
+   someone who sees only the report could read it as 60% fewer openings for Specialists.
