@@ -1,11 +1,7 @@
 # Notes
 
 ## Open questions
-- **What should happen when `pay_rises` lift a grade's top step above that of the next grade up?** The
-  ticket allows it, but a promotion could then cut pay, against rule 9, and holding the promotion back
-  would break rule 16. So for now the plan is refused, even if it's for one month, unless the higher
-  grade's `percent_from_within` is 0. The other way is to let whoever is promoted keep their old pay,
-  off the scale. That needs a rule for how long they keep it, and for which rises they get.
+None.
 
 ## Rules that always hold
 1. Headcount changes by exactly hires minus departures, and those count real people.
@@ -62,6 +58,8 @@
 - Every offer is accepted, and an outsider starts on the lowest step. It pays what it does in the
   month when they start, and not when they accepted.
 - A promotion is to the lowest step that's a raise, or to the top step if none is.
+- Nobody is paid off the scale. So a plan is refused if `pay_rises` lift a grade's top step above that of
+  the next grade up, even for one month, unless the higher grade's `percent_from_within` is 0.
 - With an even number of steps, the default `budget_pay` is the lower of the middle two.
 - Time to promotion leaves out people who weren't promoted during the projection, and trials in which
   nobody was. The report says "none" where there's nothing to average.
@@ -78,5 +76,6 @@
   from within, or a grade whose top step pays less than that of the grade below. Names are the same if
   they differ only in case, in spaces at either end, or in how an accent was typed.
 - Money is added up exactly. A printed amount is right to its last digit, or to 15 digits if it has more.
+  The exception is a reason for the gap, which may be rounded the other way so that its column adds up.
 - So that arithmetic can't overflow, counts and months go up to a billion, and pay to a trillion.
   That goes for a `budget_pay` too, and for each amount as it's rounded after a pay rise.
