@@ -285,6 +285,47 @@ test "a minimum that nobody reaches shows as no promotions" {
   })
 }
 
+// The head leaves after a month, and five months later the clerk moves up if they've served six.
+// That's in month 6. In month 12 the new clerk hasn't, and the offer to an outsider is due in 13.
+fn clerk_and_head(months: Int, freeze: Freeze) -> Plan {
+  clerk = Grade {
+    ..plain_grade("Clerk", 1, 24_000),
+    min_months_in_grade: 6,
+    months_to_offer: exactly(1),
+    months_to_start: exactly(1),
+  }
+
+  head = Grade {
+    ..plain_grade("Head", 1, 48_000),
+    percent_from_within: 100.0,
+    months_to_promote: exactly(5),
+    months_to_offer: exactly(1),
+    months_to_start: exactly(1),
+    leaving: leaving_at(100.0),
+  }
+
+  Plan { ..plan_of([clerk, head], 0.0), months, settling_years: 7, freeze }
+}
+
+test "an offer that's still blocked is an outside job, unless its post has closed" {
+  var plan = clerk_and_head(14, Freeze { first_month: 13, months: 2 })
+  with_report(plan, report => {
+    expect rows_of(report.filled_from_within()) == ["Head 100.0 50.0 50.0"]
+  })
+
+  plan.grades[1].position_changes = changes_of([(14, 0)])
+  with_report(plan, report => {
+    expect rows_of(report.filled_from_within()) == ["Head 100.0 50.0 100.0"]
+  })
+}
+
+// In month 12 the head's post is empty, and its outside offer isn't blocked until it's due.
+test "a post that isn't due for an outside offer is no outside job" {
+  with_report(clerk_and_head(12, Freeze { first_month: 12, months: 3 }), report => {
+    expect rows_of(report.filled_from_within()) == ["Head 100.0 100.0 100.0"]
+  })
+}
+
 // The head leaves after a month. Six months later the lead moves up, and the clerk three months
 // after that. So when the head's job is next due, the new lead has served only four months, and it
 // goes to an outsider. The time after that, the lead has served 11.

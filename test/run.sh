@@ -22,6 +22,9 @@ sed -e 's/"months": 36/"months": 12/' -e 's/"first_month": 7/"first_month": 4/' 
 "$PROGRAM" year.json --trials 20 > year
 grep -Eq '^Associate .* 2\.0 +5\.8$' year
 
+# That freeze turns no outside job into a promotion, so 60% of Specialists still come from within.
+grep -Eq '^Specialist +60\.0 +(59|60)\.[0-9] +(59|60)\.[0-9]$' year
+
 sed -E 's/("positions": [0-9]+)/\100/' "$example" > million.json
 "$PROGRAM" million.json --trials 1 > large
 grep -q '^1,000,000 positions' large
