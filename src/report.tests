@@ -1,10 +1,10 @@
-import ./company { Company }
+import ./company { Company, Event }
 import ./monthly { as_csv }
 import ./pay
 import ./plan { Freeze, Grade, Money }
 import ./samples {
-  PlanShape, changes_of, cost_of, eleven_trials, exactly, leaving_at, pay_by_hand, plain_grade,
-  plan_of, rises_of,
+  PlanShape, changes_of, cost_of, eleven_trials, exactly, leaving_at, offers_if_thawed, pay_by_hand,
+  plain_grade, plan_of, rises_of,
 }
 
 // The one post's holder always leaves after a month, so nothing is left to chance. It's held in
@@ -324,6 +324,26 @@ test "a post that isn't due for an outside offer is no outside job" {
   with_report(clerk_and_head(12, Freeze { first_month: 12, months: 3 }), report => {
     expect rows_of(report.filled_from_within()) == ["Head 100.0 100.0 100.0"]
   })
+}
+
+// This lifts the freeze in the last month to see which jobs were meant for outsiders. It tries each
+// month as the last, so the freeze ends before, with and after it.
+test "a freeze hides no outside job from the share filled from within" (shape: PlanShape) {
+  plan = Plan { ..shape.plan(), settling_years: 2 }
+  var company = Company.invent(plan, 1, 0), happened = List<Event>()
+  company.set_freeze(plan.freeze)
+  for month in 1..=plan.months {
+    blocked = if plan.freeze.covers(month) { offers_if_thawed(copy company) } else { [] }
+    happened += company.advance()
+
+    shorter = Plan { ..plan, months: month }
+    report = Report { plan: shorter, seed: 1, trials: trials.run(shorter, 1, 1) }
+    for below, row in rows_of(report.filled_from_within()) {
+      within = happened.count(event => event is :promoted(from, _) and from == below)
+      outside = (happened + blocked).count(event => event is :offered(to, _, _) and to == below + 1)
+      expect row.ends_with(" {tenths_or_none(ratio(100 * within, within + outside))}")
+    }
+  }
 }
 
 // The head leaves after a month. Six months later the lead moves up, and the clerk three months

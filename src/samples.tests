@@ -1,4 +1,5 @@
 // Plans and results that several modules' tests share.
+import ./company { Company, Event }
 import ./plan {
   Delay, Freeze, Grade, LeavingRate, LeavingRates, Money, Pay, PayRises, Plan, PositionChanges,
   RisePercent,
@@ -240,6 +241,12 @@ pub fn PlanShape.plan_with(self, has_changes: Bool) -> Plan {
     leaving: leaving_at(F64(@leaving)),
     grades,
   }
+}
+
+// Returns the offers that would go out next month if there were no freeze by then.
+pub fn offers_if_thawed(take company: Company) -> List<Event> {
+  company.set_freeze(Freeze { first_month: company.roster.month + 2, months: 1 })
+  company.advance().filter(event => event is :offered(_, _, _))
 }
 
 // Returns trials numbered 0 to 10, out of order, whose totals are zero until `fill` sets them. Of

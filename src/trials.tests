@@ -1,7 +1,7 @@
 import ./plan { Delay, Grade, LeavingRate }
 import ./samples {
-  PlanShape, budget_by_hand, cost_of, exactly, leaving_at, plain_grade, plan_of, planned_by_hand,
-  small, yearly_pay_by_hand,
+  PlanShape, budget_by_hand, cost_of, exactly, leaving_at, offers_if_thawed, plain_grade, plan_of,
+  planned_by_hand, small, yearly_pay_by_hand,
 }
 
 test "where nobody leaves, every post is paid every month" {
@@ -228,12 +228,6 @@ test "a freeze changes nothing in the grades that it doesn't reach" {
   for trial in unreached {
     expect trial.freeze.grades[1..] == trial.no_freeze.grades[1..]
   }
-}
-
-// Returns the offers that would go out next month if there were no freeze by then.
-fn offers_if_thawed(take company: Company) -> List<Event> {
-  company.set_freeze(Freeze { first_month: company.roster.month + 2, months: 1 })
-  company.advance().filter(event => event is :offered(_, _, _))
 }
 
 // This doesn't ask which posts are blocked. It lifts the freeze in the last month, and sees which
