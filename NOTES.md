@@ -70,7 +70,11 @@ None.
   post has closed, doesn't count.
 - A chain that's still blocked lasts until its outsider will start. The offer goes out in the first
   month after the freeze, even past the projection, and the delay to start is drawn as usual for the
-  open post's grade. In every figure but "Months with freeze", a blocked offer is no offer and no hire.
+  open post's grade.
+- "Percent of jobs filled from within" counts as an outside job each post whose offer is due by the last
+  month and still blocked, under the post's own grade. A post that has closed, isn't yet due or waits for
+  a promotion doesn't count. In every figure but that and "Months with freeze", a blocked offer is no
+  offer and no hire.
 - A freeze has to begin within the projection, and may run past its end.
 - A plan is refused if it has an unknown field, two grades of one name, a lowest grade that's filled
   from within, or a grade whose top step pays less than that of the grade below. Names are the same if

@@ -23,7 +23,8 @@ Part of the example's report:
     Wage cost                                1,920.51     1,900.96
 
 In the table of vacancy chains, "Months with freeze" includes the chains whose offers are still blocked
-when the projection ends. Each lasts until its outsider will start, after the freeze.
+when the projection ends. Each lasts until its outsider will start, after the freeze. "Percent of jobs
+filled from within" counts each of those offers as an outside job, in the grade of its post.
 
 The invented workforce settles for 40 years before month 1, unless the plan gives `settling_years`.
 **Forty years isn't always enough, and time to promotion suffers most.** It's enough for the example.
@@ -221,6 +222,7 @@ below them. To make that so, a reason may be rounded the other way in its last d
 - On generated plans: that only a freeze keeps a post open once it's due to be filled, that a post has
   the same luck in both scenarios, in who leaves it and in how it's filled, and that wages and empty
   posts agree with a plain count. Printed wage costs are tested with pay from a cent to a trillion.
+  The share filled from within counts just the offers that were made, or that lifting the freeze lets out.
   Each plan is tried with and without changes of positions.
 - On generated plans with changes: how many posts close, are taken back and are added in each month,
   the counts of those awaiting closure, and that the months before the first change go as with none.

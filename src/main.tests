@@ -69,8 +69,8 @@ const golden_monthly: [u8] = embed "../test/golden/monthly.csv"
 
 // The projection ends in the freeze. The golden files are from a build that counts no blocked
 // chains, and the report has everything but the last table's last column. That build always settled
-// for 20 years.
-test "blocked chains change no figure but their own months" with scenarios {
+// for 20 years. Its share filled from within is mended by hand, to be the same with the freeze.
+test "blocked offers change no figure but their chains' months and the share" with scenarios {
   with_tool(() => {
     input = small_settling("20").replace(`"months": 18`, `"months": 6`)
     expect run_command("- --trials 20 --monthly", input: input).stdout.bytes == golden_monthly

@@ -223,7 +223,8 @@ fn Report.pooled(
 
 fn tenths_or_none(value: F64?) -> Text { Scale.tenths.number(value else return "none") }
 
-// This shows where a grade falls short of its share because nobody below it is eligible.
+// This shows where a grade falls short of its share because nobody below it is eligible. A job
+// whose offer is still blocked will go to an outsider, so it counts as one that has.
 fn Report.filled_from_within(self) -> Text {
   var rows: List<List<Text>> = [["Grade", "Planned"] + scenario_titles()]
   for index in 1..@plan.grades.size {
@@ -232,7 +233,10 @@ fn Report.filled_from_within(self) -> Text {
       share = @pooled(
         scenario,
         outcome => 100 * outcome.grades[index - 1].promoted_out,
-        outcome => outcome.grades[index - 1].promoted_out + outcome.grades[index].outside_offers,
+        outcome => {
+          totals = outcome.grades[index]
+          outcome.grades[index - 1].promoted_out + totals.outside_offers + totals.blocked_at_end
+        },
       )
       tenths_or_none(share)
     })

@@ -50,6 +50,7 @@ pub data GradeTotals {
   awaiting_budget: Cost = 0,               // for posts awaiting closure, held or not
   awaiting_at_end: Int = 0,
   outside_offers: Int = 0,
+  blocked_at_end: Int = 0,  // outside offers that are due by the last month, and not made
   promoted_out: Int = 0,
   months_before_promotion: Int = 0,
   // These count the chains that began in this grade, and whose last offer was either accepted or
@@ -104,8 +105,8 @@ spec fn is_overdue(post: Post, origin: Size, month: Int) -> Bool {
     and chain.grade == origin
 }
 
-// Counts each chain whose offer is still blocked, and will go out in the month after the freeze.
-fn Outcome.count_blocked_chains(edit self, freeze: Freeze, company: Company) {
+// Counts each offer that's still blocked, and its chain. It goes out in the month after the freeze.
+fn Outcome.count_blocked(edit self, freeze: Freeze, company: Company) {
   // Each grade gains just the chains that it began, and whose outside offer is due but not made.
   claim @grades.size == old @grades.size
   claim every origin, was in old @grades {
@@ -117,6 +118,7 @@ fn Outcome.count_blocked_chains(edit self, freeze: Freeze, company: Company) {
   for at, post in company.roster.posts {
     :open(search, chain) = post.status else continue
     if Wait.of(search, company.roster.month) is :freeze {
+      @grades[post.grade].blocked_at_end += 1
       @count_chain(chain, post.grade, freeze.last_month() + 1 + company.notice(at, search.due))
     }
   }
@@ -258,7 +260,7 @@ fn project(plan: Plan, scenario: Scenario, take company: Company) -> Outcome {
     outcome.months.push(month)
   }
 
-  outcome.count_blocked_chains(plan.freeze, company)
+  outcome.count_blocked(plan.freeze, company)
   outcome
 }
 

@@ -29,7 +29,7 @@ Clerk       12  49.0 (31.4 to 281.4)  49.0 (31.4 to 281.4)
 
 Percent of jobs filled from within
 Grade  Planned  No freeze  With freeze
-Lead      75.0       64.3         90.0
+Lead      75.0       64.3         64.3
 
 Vacancy chains, until an outsider starts (means, with no freeze unless it says so)
 Departure from  Chains  Jobs opened  Most jobs  Months
