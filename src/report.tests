@@ -684,6 +684,7 @@ test "a new post that's filled from within begins a chain under its own grade" {
     Opening in  Chains  Jobs opened  Most jobs  Months  Months with freeze
     Clerk          2.0          1.0          1     2.0                 2.0
     Head           1.0          2.0          2     3.0                 5.0
+    Chains that end in a closed post are left out.
 
     """
   expect_report(source, expected)
@@ -747,6 +748,7 @@ test "a chain ends uncounted in a post that closes, and an empty grade promotes 
     Opening in  Chains  Jobs opened  Most jobs  Months  Months with freeze
     Clerk          1.0          1.0          1     1.0                 1.0
     Head           1.0          1.0          1     2.0                 4.0
+    Chains that end in a closed post are left out.
 
     """
   expect_report(source, expected)
@@ -883,6 +885,7 @@ test "empty posts and those awaiting closure go by each month's budget" {
     Trainee        0.0         none          0    none                none
     Clerk          1.0          1.0          1     3.0                 5.0
     Lead           0.0         none          0    none                none
+    Chains that end in a closed post are left out.
 
     """
   expect_report(source, expected)
