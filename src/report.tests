@@ -754,6 +754,20 @@ test "a chain ends uncounted in a post that closes, and an empty grade promotes 
   expect_report(source, expected)
 }
 
+test "the table of chains says what it leaves out just if a post could close" (shape: PlanShape) {
+  plan = shape.plan()
+  with_report(plan, report => {
+    lines = report.text().lines().map(line => "{line}")
+    note_at = lines.find("Chains that end in a closed post are left out.")
+    title_at = lines.find_where(line => line.starts_with("Vacancy chains"))
+    if plan.grades.any(grade => grade.position_changes.size > 0) {
+      expect note_at == title_at.map(at => at + 2 + plan.grades.size)
+    } else {
+      expect note_at is none
+    }
+  })
+}
+
 test "posts awaiting closure have a mean cost, and a range for each changed grade" {
   grades = [
     plain_grade("A", 10, 12_000),
