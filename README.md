@@ -119,8 +119,9 @@ under it shows what the posts awaiting closure add, at their `budget_pay`:
     Wage cost                                1,930.67     1,908.98
 
 A plan with a change also gets a table of "Posts awaiting closure in the last month", and the measure
-`awaiting_closure` in its CSV. Its chains are listed by "Opening in". The heading, the "Positions" column
-and the unit of money still go by `positions`.
+`awaiting_closure` in its CSV. Its chains are listed by "Opening in", and a line under that table says
+"Chains that end in a closed post are left out." So a cut in one grade lowers the counts of the grades
+above it too. The heading, the "Positions" column and the unit of money still go by `positions`.
 
 Room for the posts that a plan adds is set aside before settling, so they take about as much time and
 memory as if they'd been there all along. A million positions that go from half that to one and a half

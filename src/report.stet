@@ -262,10 +262,9 @@ fn Report.chains(self) -> Text {
     rows.push([grade.name, Scale.tenths.number(count), jobs, "{longest}"] + months)
   }
 
-  section(
-    "Vacancy chains, until an outsider starts (means, with no freeze unless it says so)",
-    rows,
-  )
+  title = "Vacancy chains, until an outsider starts (means, with no freeze unless it says so)"
+  note = if @plan.has_changes() { "Chains that end in a closed post are left out.\n" } else { "" }
+  section(title, rows) + note
 }
 
 fn Report.per_chain(self, scenario: Scenario, grade: Size, total: fn(GradeTotals) -> Int) -> Text {
