@@ -102,6 +102,28 @@ test "any other position changes are refused by name" {
   }
 }
 
+test "a grade of a billion positions is refused, with the limit" {
+  expect refusal_with(`"positions": 8`, `"positions": 1000000000`)
+    == `"grades[1].positions": must be 1 to 10000000`
+  expect refusal(small_changing(`[{"from_month": 4, "positions": 1000000000}]`))
+    == `"grades[1].position_changes[0].positions": must be 0 to 10000000`
+}
+
+// The clerks are cut before the leads are added, so no one month has too many.
+test "the grades' largest numbers may add up to ten million, and no more" {
+  source = small_changing(
+    `[{"from_month": 3, "positions": LEADS}, {"from_month": 4, "positions": 1}]`
+  )
+    .replace(
+      `"positions": 30,`,
+      `"positions": 6000000, "position_changes": [{"from_month": 2, "positions": 1}],`,
+    )
+
+  expect refusal(source.replace("LEADS", "4000000")) == "accepted"
+  expect refusal(source.replace("LEADS", "4000001"))
+    == "the grades' largest numbers of positions add up to 10,000,001, and the limit is 10,000,000"
+}
+
 test "pay rises can be in any month of the projection, and from 0.01 to 100 percent" {
   rises = `[{"from_month": 1, "percent": 0.01}, {"from_month": 2, "percent": 2.750}, `
     + `{"from_month": 18, "percent": 100}]`
