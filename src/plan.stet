@@ -121,6 +121,16 @@ pub fn Grade.planned(self, month: Int) -> Positions {
   if begun == 0 { @positions } else { @position_changes[begun - 1].positions }
 }
 
+// The grade's largest planned number.
+fn Grade.most_planned(self) -> Positions {
+  claim every month: Int { @planned(month) <= result }
+  claim result == @positions or @position_changes.any(change => change.positions == result)
+
+  var most: Positions = @positions
+  for change in @position_changes { most = max(most, change.positions) }
+  most
+}
+
 // A bound on how many posts that the plan added this grade can have at once. It's at most all its
 // rises, and at most its largest planned number, since nothing is added while posts await closure.
 pub fn Grade.most_added(self) -> Size {
@@ -153,6 +163,7 @@ spec fn Plan.is_consistent(self) -> Bool {
   @grades.size > 0
     and not (@grades[0].percent_from_within > 0.0)
     and @freeze.first_month <= @months
+    and @grades.sum(grade => grade.most_planned()) <= 10_000_000
     and @top_pay_never_falls()
     and @grades.all(grade => grade.position_changes.all(change => change.from_month <= @months))
     and every at, grade in @grades {
