@@ -81,5 +81,5 @@ None.
   they differ only in case, in spaces at either end, or in how an accent was typed.
 - Money is added up exactly. A printed amount is right to its last digit, or to 15 digits if it has more.
   The exception is a reason for the gap, which may be rounded the other way so that its column adds up.
-- So that arithmetic can't overflow, counts and months go up to a billion, and pay to a trillion.
+- So that arithmetic can't overflow, months, years and trials go up to a billion, and pay to a trillion.
   That goes for a `budget_pay` too, and for each amount as it's rounded after a pay rise.

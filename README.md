@@ -53,6 +53,11 @@ On four cores, 200 trials take about 4 seconds for 10,000 positions, and a minut
 positions take about two minutes and 450 MB for 20 trials. Most of that is settling, so the example
 takes 2.5 seconds with 20 years of it, 18 with 200 and 83 with 1,000.
 
+**A plan can have at most ten million positions.** That's each grade's largest planned number, from its
+`positions` and `position_changes`, added up. Ten million take about 1.1 GB for each trial that's
+running, and one runs on each core. Memory also grows with months and trials, since every month of every
+trial is kept, so a plan within the limit can still run out. The exit code is then 102.
+
 The exit code is 1 for a mistake in the plan, 2 for a bad command line or a file that can't be read, and
 3 if the output couldn't be written. If the output's reader goes away, as with `| head`, it's 141.
 
@@ -94,7 +99,7 @@ fewer Managers:
     {"name": "Manager", "positions": 950,
      "position_changes": [{"from_month": 4, "positions": 750}], ...}
 
-The months must go up, from 1 to the plan's `months`, and the numbers are whole, from 0 to a billion.
+The months must go up, from 1 to the plan's `months`, and the numbers are whole, and can be 0.
 Until its first change, and during settling, a grade's planned number is its `positions`. Changes take
 effect after the month's starts and departures, and before any promotion or offer.
 
@@ -206,6 +211,7 @@ accepted, are only tested.
   from within, it's below it in any month.
 - The freeze, a change of positions or a pay rise begins after the last month.
 - A rise takes pay above a trillion.
+- The grades' largest planned numbers add up to more than ten million.
 
 **The report:** the budget and the reasons for the gap, once rounded, add up exactly to the "Wage cost"
 below them. To make that so, a reason may be rounded the other way in its last digit.

@@ -3,6 +3,9 @@ import json { Json }
 import unicode { name_key }
 import ./scales { PayScales, cents_in, stays_within_a_trillion }
 
+// A plan with more than this, at each grade's largest, could run out of memory.
+const max_positions = 10_000_000
+
 // These two are far above any real payroll's numbers. They only keep arithmetic from overflowing.
 const max_count = 1_000_000_000
 pub type Money = Decimal(2)
@@ -27,7 +30,8 @@ pub type PaySteps = List<Pay>
 
 pub type Name = Text where not it.is_blank(), "can't be blank"
 
-pub type Positions = Int where 0 <= it <= max_count
+pub type Positions = Int where 0 <= it <= max_positions
+pub type FirstPositions = Int where 1 <= it <= max_positions
 
 // A grade's planned number of posts, from this month on.
 pub data PositionChange { from_month: Count, positions: Positions }
@@ -43,7 +47,7 @@ pub type PayRises = List<PayRise> where rises_are_in_order(it), "must go up by f
 
 pub data Grade {
   name: Name,
-  positions: Count,
+  positions: FirstPositions,
   position_changes: PositionChanges = [],
   pay_steps: PaySteps,
   months_per_step: Count = 12,
@@ -181,6 +185,12 @@ fn Plan.mistake(self) -> Text? {
   }
 
   if @freeze.first_month > @months { return "the freeze begins after the last month" }
+
+  most = @grades.sum(grade => grade.most_planned())
+  if most > max_positions {
+    return "the grades' largest numbers of positions add up to {most.with_commas()}, "
+      + "and the limit is {max_positions.with_commas()}"
+  }
 
   var names = Set<Text>()
   for at, grade in @grades {

@@ -32,7 +32,7 @@ test "a freeze covers its first and last months" {
 
 test "a bad value is refused with its place" {
   expect refusal_with(`"positions": 8`, `"positions": 0`)
-    == `"grades[1].positions": must be 1 to 1000000000`
+    == `"grades[1].positions": must be 1 to 10000000`
   expect refusal_with(`"percent": 30`, `"percent": 101`) == `"leaving[0].percent": must be 0 to 100`
   expect refusal_with(`"percent": 30`, `"percent": "NaN"`)
     == `"leaving[0].percent": must be 0 to 100`
@@ -68,10 +68,10 @@ test "a grade's planned number is its positions until its first change, and then
   expect small().grades[1].planned(18) == 8
 }
 
-test "position changes can be in any month of the projection, and from 0 to a billion" {
-  changes = `[{"from_month": 1, "positions": 0}, {"from_month": 18, "positions": 1000000000}]`
+test "position changes can be in any month of the projection, and from 0 to the limit" {
+  changes = `[{"from_month": 1, "positions": 0}, {"from_month": 18, "positions": 9999970}]`
   expect parse(small_changing(changes)).grades[1].position_changes
-    == changes_of([(1, 0), (18, 1_000_000_000)])
+    == changes_of([(1, 0), (18, 9_999_970)])
   expect parse(small_changing("[]")) == small()
 }
 
