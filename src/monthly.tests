@@ -1,5 +1,7 @@
 import ./plan { Freeze, Grade }
-import ./samples { changes_of, cost_of, eleven_trials, exactly, plain_grade, plan_of, rises_of }
+import ./samples {
+  changes_of, cost_of, eleven_trials, exactly, plain_grade, plan_of, rises_of, term_of,
+}
 
 test "each month has a row for each scenario and measure" {
   // Everyone leaves each month, and is replaced at once unless there's a freeze.
@@ -39,6 +41,57 @@ test "with no settling, the founder is still there to leave in month 1" {
     "2,no_freeze,empty_posts,1.00,1.00,1.00",
     "2,freeze,empty_posts,1.00,1.00,1.00",
   ]
+}
+
+// Returns the rows that aren't all zero, for one post with a fixed term and a freeze in month 1.
+fn rows_for_one_post(grade: Grade, months: Int, settling_years: Int) -> List<Text> {
+  freeze = Freeze { first_month: 1, months: 1 }
+  plan = Plan { ..plan_of([grade], 10.0), months, settling_years, freeze }
+  text = as_csv(plan, trials.run(plan, 1, 4000))
+  text.lines()[1..].filter(line => not line.ends_with(",0.00,0.00,0.00")).map(line => "{line}")
+}
+
+fn fellow() -> Grade {
+  Grade {
+    ..plain_grade("Fellow", 1, 60_000),
+    months_to_offer: exactly(2),
+    months_to_start: exactly(1),
+    leaving: term_of(1),
+  }
+}
+
+// The rows of a post that's empty in between 10% and half of the trials, in both scenarios.
+fn sometimes_empty(month: Int, wage: Str) -> List<Text> {
+  Scenario.all.flat_map(scenario => [
+    "{month},{scenario.name},wage_cost,0.00,{wage},{wage}",
+    "{month},{scenario.name},headcount,0.00,1.00,1.00",
+    "{month},{scenario.name},empty_posts,0.00,0.00,1.00",
+  ])
+}
+
+// The fellow's post is empty for 3 months in 16, and the trainee's for 5 in 30. No one month has a
+// tenth of the hires or the departures.
+test "a post with a fixed term can be anywhere in its cycle in month 1" {
+  expect rows_for_one_post(fellow(), 2, 40)
+    == sometimes_empty(1, "5000.00") + sometimes_empty(2, "5000.00")
+
+  trainee = Grade {
+    ..plain_grade("Trainee", 1, 36_000),
+    months_to_offer: exactly(3),
+    months_to_start: exactly(2),
+    leaving: term_of(2),
+  }
+
+  expect rows_for_one_post(trainee, 1, 5) == sometimes_empty(1, "3000.00")
+}
+
+test "with no settling, a post with a fixed term begins as held" {
+  held = Scenario.all.flat_map(scenario => [
+    "1,{scenario.name},wage_cost,5000.00,5000.00,5000.00",
+    "1,{scenario.name},headcount,1.00,1.00,1.00",
+  ])
+
+  expect rows_for_one_post(fellow(), 2, 0) == held + sometimes_empty(2, "5000.00")
 }
 
 test "each row has the 10th percentile, the median and the 90th, in that order" {

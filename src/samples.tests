@@ -98,6 +98,11 @@ pub fn exactly(months: Int) -> Delay { Delay { min: months, max: months } }
 
 pub fn leaving_at(percent: F64) -> LeavingRates { [LeavingRate { from_year: 0, percent }] }
 
+// Nobody leaves before this many years, and then everyone does.
+pub fn term_of(years: Int) -> LeavingRates {
+  leaving_at(0.0) + [LeavingRate { from_year: years, percent: 100.0 }]
+}
+
 // A grade with one step and no delays, that's filled from outside.
 pub fn plain_grade(name: Str, positions: Int, pay: Pay) -> Grade {
   Grade {
