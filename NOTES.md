@@ -38,8 +38,16 @@ None.
 - The budget is each month's planned posts, all filled, at that month's `budget_pay`.
 - Each trial invents its own workforce, by running the plan for `settling_years` with no freeze. So month 1
   begins with some posts empty and some offers accepted, and ranges include not knowing today's staff.
-- Settling begins with every post held by someone who was hired straight into it, and has served at most
-  40 years. With `settling_years` of 0, that's the workforce at the end of month 0.
+- A grade has a fixed term if its leaving rate first reaches 100% after year 0. If `settling_years` is
+  above 0, its posts begin settling spread evenly through their cycle of service, search and notice. So do
+  those of each grade that promotions join to it, directly or through others. Each post's place in the
+  cycle is drawn by itself, so trials still differ.
+- In those grades, a founder may have come by promotion, and then began on the lowest step. They've served
+  at most the longest of the grades' terms, up to 1,000 years, where a grade with none counts as 40. A post
+  that begins empty counts as a departure from its own grade.
+- Any other grade begins settling with every post held by someone who was hired straight into it, and has
+  served at most 40 years. With `settling_years` of 0, every grade does, and that's the workforce at the
+  end of month 0.
 - A trial's two scenarios share that workforce, and each post's luck in each month: in who leaves, and
   in how and when it's filled. "Freeze saves" is the range of the differences within trials, so it
   needn't equal the difference of the two medians. It can be below zero, as a freeze changes who is there.

@@ -1,9 +1,10 @@
 // Invents a workforce, and advances it a month at a time.
 import random { Rng }
+import ./cycles { Cycle }
 import ./leaving { Leaving }
 import ./pay
 import ./plan { Delay, Grade, Months, Plan }
-import ./roster { Chain, Person, Place, Post, Roster, Search, founders_in, has_true_service }
+import ./roster { Chain, Person, Place, Post, Roster, Search, posts_in, has_true_service }
 import ./scales { PayScale, PayScales }
 
 pub type Event =
@@ -109,7 +110,8 @@ pub fn Company.invent(plan: Plan, seed: Int, trial: Int) -> Company {
   company
 }
 
-// Returns a company with every post held by someone who was hired straight into it.
+// Returns a company with every post held by someone who was hired straight into it. But if it's
+// going to settle, a fixed term has its posts spread through their cycle, so some are empty.
 fn Company.found(plan: Plan, seed: Int, trial: Int, month: Int) -> Company {
   proved require month <= 0
 
@@ -117,6 +119,12 @@ fn Company.found(plan: Plan, seed: Int, trial: Int, month: Int) -> Company {
   claim result.roster.month == month and result.roster.freeze is none
 
   var rng = random.stream(seed, 2 * trial)
+  spreads: List<Cycle?> = if month < 0 {
+    cycles.of_grades(plan)
+  } else {
+    plan.grades.map(_ => none)
+  }
+
   var levels = List<Level>(), places = List<Place>()
   for index, grade in plan.grades {
     invariant levels.size == index
@@ -132,12 +140,12 @@ fn Company.found(plan: Plan, seed: Int, trial: Int, month: Int) -> Company {
     }
 
     invariant every i, each in plan.grades {
-      founders_in(places, i) == if i < index { each.positions } else { 0 }
+      posts_in(places, i) == if i < index { each.positions } else { 0 }
     }
 
-    leaving = Leaving.new(grade.leaving else plan.leaving)
+    leaving = Leaving.new(plan.leaving_in(grade))
     first_post = places.size
-    places += places_for(grade, index, leaving, edit rng)
+    places += places_for(grade, index, leaving, spreads[index], edit rng)
     first_added = first_post + grade.positions
     scales = PayScales.new(grade)
     levels.push(Level { grade, scales, first_post, first_added, end_post: places.size, leaving })
@@ -145,29 +153,48 @@ fn Company.found(plan: Plan, seed: Int, trial: Int, month: Int) -> Company {
 
   roster = Roster.new(month, plan.grades.map(grade => grade.min_months_in_grade), places)
 
-  // A first post is numbered as its founder is. The others get their numbers when they're added.
-  post_numbers =
-    roster.posts.map(post => if post.status is :held(founder) { founder.id } else { -1 })
+  // The first posts are numbered in order. The others get their numbers when they're added.
+  var post_numbers = List.filled(places.size, -1), next_number = 0
+  for at, place in places {
+    if place.phase is :closed { continue }
+    post_numbers[at] = next_number
+    next_number += 1
+  }
+
   Company {
     levels,
     roster,
     leaving_rng: random.stream(seed, 2 * trial + 1),
     filling_seed: rng.next(),
     post_numbers,
-    next_number: roster.opening_headcount,
+    next_number,
   }
 }
 
-// Returns a founder for each of the grade's positions, and then room for the posts that it adds.
-fn places_for(grade: Grade, index: Size, leaving: Leaving, edit rng: Rng) -> List<Place> {
+// Returns a place for each of the grade's positions, and then room for the posts that it adds.
+fn places_for(
+  grade: Grade,
+  index: Size,
+  leaving: Leaving,
+  cycle: Cycle?,
+  edit rng: Rng,
+) -> List<Place> {
   claim result.size >= grade.positions and result.all(place => place.grade == index)
   claim every i: Int {
-    founders_in(result, i) == if i == index { grade.positions } else { 0 }
+    posts_in(result, i) == if i == index { grade.positions } else { 0 }
   }
 
-  tenures = leaving.draw_tenures(grade.positions, edit rng)
-  var places = tenures.map(months_served => Place { grade: index, months_served })
-  places.grow_by(grade.most_added(), Place { grade: index, months_served: none })
+  var places = List<Place>()
+  if cycle is some(spread) {
+    for _ in 0..grade.positions {
+      places.push(Place { grade: index, phase: spread.draw(grade, edit rng) })
+    }
+  } else {
+    tenures = leaving.draw_tenures(grade.positions, edit rng)
+    places = tenures.map(served => Place { grade: index, phase: :held(served, served) })
+  }
+
+  places.grow_by(grade.most_added(), Place { grade: index, phase: :closed })
   places
 }
 

@@ -2,8 +2,9 @@
 import random { Rng }
 import ./plan { LeavingRates, Months }
 
-// No founder has served longer than this, even if the plan says that nobody leaves.
-const longest_career = 40 * 12
+// Without a fixed term, no founder has served longer than this, even if the plan says that nobody
+// leaves.
+pub const longest_career = 40 * 12
 
 data Band { from_month: Int, chance: F64 }
 
@@ -21,7 +22,7 @@ pub fn Leaving.new(rates: LeavingRates) -> Leaving {
 }
 
 // The chance of leaving at the end of someone's nth month of service.
-fn Leaving.chance(self, nth_month: Int) -> F64 {
+pub fn Leaving.chance(self, nth_month: Int) -> F64 {
   band = @bands.last_where(band => band.from_month < nth_month) else return 0.0
   band.chance
 }

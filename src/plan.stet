@@ -94,6 +94,8 @@ fn rises_are_in_order(rises: [PayRise]) -> Bool {
   every i in 1..rises.size { rises[i - 1].from_month < rises[i].from_month }
 }
 
+pub fn Delay.mean(self) -> F64 { F64(@min + @max) / 2.0 }
+
 pub fn Freeze.last_month(self) -> Int { @first_month + @months - 1 }
 
 pub fn Freeze.covers(self, month: Int) -> Bool {
@@ -152,6 +154,14 @@ pub fn Grade.most_added(self) -> Size {
 pub fn Plan.positions(self) -> Int { @grades.sum(grade => grade.positions) }
 
 pub fn Plan.planned(self, month: Int) -> Int { @grades.sum(grade => grade.planned(month)) }
+
+pub fn Plan.leaving_in(self, grade: Grade) -> read LeavingRates { grade.leaving else @leaving }
+
+// The year in which the grade's leaving rate first reaches 100%, if that's after year 0.
+pub fn Plan.fixed_term(self, grade: Grade) -> Months? {
+  rate = try @leaving_in(grade).first_where(rate => rate.percent == 100.0)
+  if rate.from_year > 0 { rate.from_year } else { none }
+}
 
 pub fn Grade.fills_from_within(self) -> Bool { @percent_from_within > 0.0 }
 

@@ -1,7 +1,7 @@
 // Who holds each post. A roster changes only through the methods here, so the claims on its type
 // cover every trial, whatever the simulation chooses to do. Make any new change a method too, since
 // `claim every method` doesn't cover a plain function.
-import ./plan { Freeze, Months }
+import ./plan { Count, Freeze, Months }
 
 // The projection begins in month 1, and earlier months are the invented past.
 pub data Person { id: Int, hired: Int, entered_grade: Int, first_step: Size }
@@ -231,41 +231,57 @@ fn Person.new(id: Int, hired: Int) -> Person {
   Person { id, hired, entered_grade: hired, first_step: 0 }
 }
 
-// A place in a new roster. It has a founder, who was hired straight into the grade and has served
-// this long, or else it's room for a post that's added later.
-pub data Place { grade: Size, months_served: Months? }
+// Where a post is in a new roster. An empty one began its own chain, and a closed one is room for a
+// post that's added later.
+pub type Phase =
+  | held(months_served: Months, months_in_grade: Months)
+  | open(Route, months_empty: Months, due_in: Count)
+  | accepted(months_empty: Size, starts_in: Count)
+  | closed
 
-pub spec fn founders_in(places: [Place], grade: Int) -> Int {
-  places.count(place => place.grade == grade and place.months_served is not none)
+pub data Place { grade: Size, phase: Phase }
+
+pub spec fn posts_in(places: [Place], grade: Int) -> Int {
+  places.count(place => place.grade == grade and place.phase is not :closed)
 }
 
-// Makes a post for each founder, so none is empty. The other places begin as closed.
+// A founder gets this id.
+fn Place.status(self, month: Int, id: Int) -> Status {
+  match @phase {
+    :held(served, in_grade) =>
+      :held(Person { id, hired: month - served, entered_grade: month - in_grade, first_step: 0 })
+    :open(route, months_empty, due_in) => {
+      opened = month - months_empty
+      :open(Search { route, opened, due: month + due_in }, Chain { grade: @grade, began: opened })
+    }
+    :accepted(months_empty, starts_in) =>
+      :accepted(month + starts_in, Chain { grade: @grade, began: month - months_empty })
+    :closed => :closed
+  }
+}
+
 pub fn Roster.new(month: Int, min_months_in_grade: [Months], places: [Place]) -> Roster {
   require places.all(place => place.grade < min_months_in_grade.size)
 
   claim result.posts.size == places.size
-  claim every grade, planned in result.planned { planned == founders_in(places, grade) }
+  claim every grade, planned in result.planned { planned == posts_in(places, grade) }
   claim every at, place in places {
-    result.posts[at].grade == place.grade
-      and if place.months_served is some(months_served) {
-        result.posts[at].status is :held(person)
-          and person.hired == month - months_served
-          and person.entered_grade == person.hired
-      } else {
-        result.posts[at].status is :closed
-      }
+    status = result.posts[at].status
+    result.posts[at].grade == place.grade and match place.phase {
+      :held(months_served, months_in_grade) => status is :held(person)
+        and person.hired == month - months_served
+        and person.entered_grade == month - months_in_grade
+      :open(_, _, _) => status is :open(_, _)
+      :accepted(_, _) => status is :accepted(_, _)
+      :closed => status is :closed
+    }
   }
 
   var posts = List<Post>(), planned = List.filled(min_months_in_grade.size, 0), headcount = 0
   for place in places {
-    if place.months_served is some(months_served) {
-      person = Person.new(headcount, month - months_served)
-      posts.push(Post { grade: place.grade, status: :held(person) })
-      planned[place.grade] += 1
-      headcount += 1
-    } else {
-      posts.push(Post { grade: place.grade, status: :closed })
-    }
+    posts.push(Post { grade: place.grade, status: place.status(month, headcount) })
+    if place.phase is not :closed { planned[place.grade] += 1 }
+    if place.phase is :held(_, _) { headcount += 1 }
   }
 
   Roster {

@@ -6,9 +6,9 @@ fn three_posts() -> Roster {
     0,
     [12, 0],
     [
-      Place { grade: 0, months_served: 11 },
-      Place { grade: 0, months_served: 12 },
-      Place { grade: 1, months_served: 50 },
+      Place { grade: 0, phase: :held(11, 11) },
+      Place { grade: 0, phase: :held(12, 12) },
+      Place { grade: 1, phase: :held(50, 50) },
     ],
   )
 }
@@ -102,7 +102,7 @@ test "a post that's taken back opens as usual" {
 }
 
 test "a new post begins a chain in its own grade" {
-  places = [Place { grade: 0, months_served: 5 }, Place { grade: 1, months_served: none }]
+  places = [Place { grade: 0, phase: :held(5, 5) }, Place { grade: 1, phase: :closed }]
   var roster = Roster.new(0, [0, 0], places)
   expect roster.planned == [1, 0] and roster.opening_headcount == 1
   roster.next_month()
