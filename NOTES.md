@@ -43,8 +43,8 @@ None.
   those of each grade that promotions join to it, directly or through others. Each post's place in the
   cycle is drawn by itself, so trials still differ.
 - In those grades, a founder may have come by promotion, and then began on the lowest step. They've served
-  at most the longest of the grades' terms, up to 1,000 years, where a grade with none counts as 40. A post
-  that begins empty counts as a departure from its own grade.
+  at most 40 years, or the longest of those grades' terms, up to 1,000. A post that begins empty counts as
+  a departure from its own grade.
 - Any other grade begins settling with every post held by someone who was hired straight into it, and has
   served at most 40 years. With `settling_years` of 0, every grade does, and that's the workforce at the
   end of month 0.

@@ -531,7 +531,7 @@ test "a post is filled with the same luck with a freeze as without" (shape: Plan
 // happened. It checks that against the rules, and against the events that the report is made from.
 // Each date is checked in the month when it's set and in every month after, so it can be relied on.
 test "an audit of each month agrees with the rules and the events" (shape: PlanShape, seed: u8) {
-  plan = shape.maybe_rising(Plan { ..shape.plan(), settling_years: each(0, 40) })
+  plan = shape.maybe_rising(Plan { ..shape.plan(), settling_years: each(0, 1, 40) })
   var company = Company.invent(plan, seed, 0)
   company.set_freeze(plan.freeze)
   for month in 1..=plan.months {
@@ -634,7 +634,7 @@ fn Company.chances(self, number: Int) -> List<F64> {
 // This works out from README.md's rules how many of each grade's posts close and open, given who
 // left and who was promoted. It follows posts by their numbers to see which ones did.
 test "an audit of each month's posts agrees with the plan's changes" (shape: PlanShape, seed: u8) {
-  plan = Plan { ..shape.plan_with(has_changes: true), settling_years: each(0, 40) }
+  plan = Plan { ..shape.plan_with(has_changes: true), settling_years: each(0, 1, 40) }
   var company = Company.invent(plan, seed, 0)
   if each(false, true) { company.set_freeze(plan.freeze) }
   var ever_seen = Set.of(company.by_number().keys())

@@ -111,10 +111,9 @@ fn Careers.flow(self, grade: Grade, candidates: [F64]) -> Flow {
 // from one decides who is in the next, and so how many that one needs. So this goes round until
 // each grade gives up just as many as the next one takes.
 fn balance(plan: Plan, ladder: [Grade]) -> List<Cycle> {
-  var most_served = 0
-  for grade in ladder {
-    term = plan.fixed_term(grade).map(years => min(12 * years, longest_term))
-    most_served = max(most_served, term else longest_career)
+  var most_served = longest_career
+  for years in ladder.filter_map(grade => plan.fixed_term(grade)) {
+    most_served = max(most_served, min(12 * years, longest_term))
   }
 
   var careers = ladder.map(grade => Careers.new(plan, grade, most_served)), flows = List<Flow>()

@@ -138,7 +138,7 @@ pub data GradeShape {
   min_quarters: Few,
   within: Share,
   delays: [(Few, Few); 3],
-  leaving: (Share, Share)?,
+  leaving: (Share, Share, Bool)?,  // in year 0 and after it, and whether there's a two-year term
   changes: [(Few, Several)?; 4],   // the months that each waits, and its number
   rises: [(Few, Hundredths)?; 4],  // the months that each waits, and its percent
 }
@@ -167,8 +167,9 @@ fn GradeShape.grade(self, index: Int) -> Grade {
     months_to_promote: delays[0],
     months_to_offer: delays[1],
     months_to_start: delays[2],
-    leaving: @leaving.map(((early, late)) => {
-      leaving_at(F64(early)) + [LeavingRate { from_year: 1, percent: F64(late) }]
+    leaving: @leaving.map(((early, late, has_term)) => {
+      rates = leaving_at(F64(early)) + [LeavingRate { from_year: 1, percent: F64(late) }]
+      if has_term { rates + [LeavingRate { from_year: 2, percent: 100.0 }] } else { rates }
     }),
   }
 }

@@ -1,7 +1,7 @@
 import ./plan { Delay, Grade, LeavingRate }
 import ./samples {
   PlanShape, budget_by_hand, cost_of, exactly, leaving_at, offers_if_thawed, plain_grade, plan_of,
-  planned_by_hand, small, yearly_pay_by_hand,
+  planned_by_hand, small, term_of, yearly_pay_by_hand,
 }
 
 test "where nobody leaves, every post is paid every month" {
@@ -311,6 +311,20 @@ test "blocked chains take the grade's whole range of delays to start" {
   // Each was blocked from its departure to the end of month 12.
   months_after_the_end = totals.chain_months - totals.empty_months[Int(Wait.freeze)]
   expect is_near(F64(months_after_the_end) / 2000.0, 3.0)
+}
+
+// The searches outlast the one year of settling, so many of these chains began before it.
+test "with a fixed term, a chain that began before settling has its whole length" {
+  grade = Grade {
+    ..plain_grade("A", 4300, 12_000),
+    months_to_offer: exactly(25),
+    months_to_start: exactly(5),
+    leaving: term_of(1),
+  }
+
+  plan = Plan { ..plan_of([grade], 0.0), months: 43, settling_years: 1 }
+  totals = run_one(plan, 1, 0).no_freeze.grades[0]
+  expect totals.chains == 4300 and totals.chain_months == 30 * 4300
 }
 
 const example: [u8] = embed "../examples/company.json"
