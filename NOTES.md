@@ -71,7 +71,7 @@ None.
 - With an even number of steps, the default `budget_pay` is the lower of the middle two.
 - Time to promotion leaves out people who weren't promoted during the projection, and trials in which
   nobody was. The report says "none" where there's nothing to average.
-- A plan with one grade gets no tables of promotions or chains.
+- A plan with one grade gets no tables of promotions or chains, and so no line about closed posts.
 - A chain counts if its last job's outside offer is made during the projection, or is due by the last
   month and still blocked by the freeze. It counts under the grade whose departure or new post began it,
   even if that was before month 1. One whose search isn't yet due, that waits for a promotion, or whose
@@ -89,5 +89,5 @@ None.
   they differ only in case, in spaces at either end, or in how an accent was typed.
 - Money is added up exactly. A printed amount is right to its last digit, or to 15 digits if it has more.
   The exception is a reason for the gap, which may be rounded the other way so that its column adds up.
-- So that arithmetic can't overflow, months, years and trials go up to a billion, and pay to a trillion.
-  That goes for a `budget_pay` too, and for each amount as it's rounded after a pay rise.
+- So that arithmetic can't overflow, months, `from_year` and trials go up to a billion, and pay to a
+  trillion. That goes for a `budget_pay` too, and for each amount as it's rounded after a pay rise.

@@ -90,6 +90,29 @@ A plan is JSON, in a file or on standard input (`-`). Start from [the example](e
 A delay is written `{"min": 1, "max": 3}`, and each whole number of months in it is equally likely.
 [NOTES.md](NOTES.md) has the model's other assumptions.
 
+## Fixed terms
+A grade has a fixed term if its leaving rate first reaches 100% after year 0:
+
+    "leaving": [{"from_year": 0, "percent": 0}, {"from_year": 3, "percent": 100}]
+
+For any `settling_years` above 0, it reaches month 1 with its posts spread evenly through their cycle of
+service, search and notice. With 2 months to an offer and 1 to a start, each of these posts turns over
+every 40 months. So of 1,000, about 25 have an offer due in each month, and about 75 are empty. A term
+runs from joining the company, so grades that are joined by promotions are spread together.
+
+These limits remain:
+- **With `settling_years` of 0,** every post begins as held. That leaves a wave of empty posts which
+  comes round in every cycle, and can make "Freeze saves" several times too low.
+- **A rate just under 100% is no fixed term,** and nor is 100% from year 0. Those begin with every post
+  held too, so a wave can outlast settling. With 99.99% above, a three-month freeze on pay of 60,000 saves
+  795 thousand after 39 years, and 625 after 41. To check such a plan, try a year more and a year less.
+- **The spread is even on average.** Each trial draws its own, so one trial's months differ by chance.
+- **Where promotions join grades of only a few posts,** the spread is close but not exact. With 4 posts
+  under 2, the mean number that are empty moves by about 10% through the cycle.
+- **Nobody begins with over 1,000 years of service,** so a longer term isn't spread over its whole length.
+- **Pay steps and chains still need settling.** It begins as if each promotion had been to the lowest
+  step, and each empty post had begun its own chain.
+
 ## Adding and cutting positions
 [examples/reorganization.json](examples/reorganization.json) is the example with more Specialists and
 fewer Managers:
@@ -237,6 +260,9 @@ below them. To make that so, a reason may be rounded the other way in its last d
   and so is every cost before the first. Wages and each reason for the gap agree with a plain count.
 - Against what chance predicts: leaving rates, delays, promotion by lot, and the share filled from
   within, with and without a freeze.
+- Fixed terms: that posts are spread through their cycle, against cases worked by hand. On generated
+  plans of up to three grades, with 1 to 3 years of settling, no month has more departures or empty posts
+  than chance allows.
 - Against cases worked by hand: the length of settling, and the figures in the report and the CSV,
   including their percentiles and means.
 - That time to promotion has settled after 40 years: for the example's Managers and Directors, and for

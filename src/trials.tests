@@ -352,7 +352,7 @@ test "with no freeze, the first year is like the tenth" {
   expect is_near(first_year_over_tenth(results, month => F64(month.empty_posts)), 1.0)
 }
 
-// Many founders outlast 20 years of settling here, so wages then drift: by 0.2% at full size.
+// Many founders outlast 20 years of settling here, so it matters how they were drawn.
 test "where careers are long, wages drift by less than half a percent in ten years" {
   leaving = leaving_at(4.0) + [LeavingRate { from_year: 30, percent: 100.0 }]
   results = run(Plan { ..example_decade(), settling_years: each(20, 40), leaving }, 1, 40)
