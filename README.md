@@ -104,11 +104,12 @@ These limits remain:
 - **With `settling_years` of 0,** every post begins as held. That leaves a wave of empty posts which
   comes round in every cycle, and can make "Freeze saves" several times too low.
 - **A rate just under 100% is no fixed term,** and nor is 100% from year 0. Those begin with every post
-  held too, so a wave can outlast settling. With 99.99% above, a three-month freeze on pay of 60,000 saves
-  795 thousand after 39 years, and 625 after 41. To check such a plan, try a year more and a year less.
+  held too, so a wave can outlast settling. With 99.99% in place of 100%, a three-month freeze of those
+  posts, at 60,000 each, saves 795 thousand after 39 years and 625 after 41. To check such a plan, try a
+  year more and a year less of settling.
 - **The spread is even on average.** Each trial draws its own, so one trial's months differ by chance.
-- **Where promotions join grades of only a few posts,** the spread is close but not exact. With 4 posts
-  under 2, the mean number that are empty moves by about 10% through the cycle.
+- **Where promotions join grades of only a few posts,** the spread is close but not exact. With 4 posts in
+  one grade and 2 in the next, the mean number that are empty moves by about 10% through the cycle.
 - **Nobody begins with over 1,000 years of service,** so a longer term isn't spread over its whole length.
 - **Pay steps and chains still need settling.** It begins as if each promotion had been to the lowest
   step, and each empty post had begun its own chain.
@@ -252,8 +253,8 @@ below them. To make that so, a reason may be rounded the other way in its last d
 - On generated plans: that only a freeze keeps a post open once it's due to be filled, that a post has
   the same luck in both scenarios, in who leaves it and in how it's filled, and that wages and empty
   posts agree with a plain count. Printed wage costs are tested with pay from a cent to a trillion.
-  The share filled from within counts just the offers that were made, or that lifting the freeze lets out.
-  Each plan is tried with and without changes of positions.
+  The share filled from within counts just the offers that were made, or that lifting the freeze lets
+  out. Each plan is tried with and without changes of positions, and some have fixed terms.
 - On generated plans with changes: how many posts close, are taken back and are added in each month,
   the counts of those awaiting closure, and that the months before the first change go as with none.
 - On generated plans with pay rises: that who leaves, is hired or is promoted, and when, is as with none,
