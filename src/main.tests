@@ -67,20 +67,24 @@ test "a mistake in pay rises exits with 1, and is named" with scenarios {
 const golden_report: [u8] = embed "../test/golden/report.txt"
 const golden_monthly: [u8] = embed "../test/golden/monthly.csv"
 
-// The projection ends in the freeze. The golden files are from a build that counts no blocked
-// chains, and the report has everything but the last table's last column. That build always settled
-// for 20 years. Its share filled from within is mended by hand, to be the same with the freeze.
-test "blocked offers change no figure but their chains' months and the share" with scenarios {
+// The projection ends in the freeze, so some offers are still blocked.
+test "a seed's whole report and CSV are as recorded" with scenarios {
   with_tool(() => {
     input = small_settling("20").replace(`"months": 18`, `"months": 6`)
-    expect run_command("- --trials 20 --monthly", input: input).stdout.bytes == golden_monthly
+    expect run_command("- --trials 20", input: input).stdout == golden_report.utf8_lossy()
+    expect run_command("- --trials 20 --monthly", input: input).stdout
+      == golden_monthly.utf8_lossy()
+  })
+}
 
-    var lines = run_command("- --trials 20", input: input).stdout.lines().map(line => "{line}")
-    for at in lines.size - 3..lines.size {
-      lines[at].truncate(lines[at].size - "  Months with freeze".size)
-    }
+const hospital_plan: [u8] = embed "../test/golden/hospital.json"
+const hospital_report: [u8] = embed "../test/golden/hospital.txt"
 
-    expect lines == golden_report.utf8_lossy().lines().map(line => "{line}")
+// This plan has grades with and without a fixed term, promotions, a cut, new posts and a pay rise.
+test "a seed's report is as recorded for a plan that makes every kind of draw" with scenarios {
+  with_tool(() => {
+    expect run_command("- --trials 20 --seed 11", input: hospital_plan.utf8_lossy())
+      == CommandResult { exit_code: 0, stdout: hospital_report.utf8_lossy() }
   })
 }
 

@@ -32,6 +32,6 @@ Grade  Planned  No freeze  With freeze
 Lead      75.0       64.3         64.3
 
 Vacancy chains, until an outsider starts (means, with no freeze unless it says so)
-Departure from  Chains  Jobs opened  Most jobs  Months
-Clerk              3.6          1.0          1     2.7
-Lead               0.7          1.6          2     3.7
+Departure from  Chains  Jobs opened  Most jobs  Months  Months with freeze
+Clerk              3.6          1.0          1     2.7                 4.7
+Lead               0.7          1.6          2     3.7                 6.2
