@@ -455,8 +455,7 @@ fn Company.advance_to_leavers(edit self) -> Map<Int, Person> {
 
 // Nobody leaves in their first two years, and everyone does after one more month.
 test "leaving goes by time in the company, which a promotion doesn't restart" {
-  leaving = leaving_at(0.0) + [LeavingRate { from_year: 2, percent: 100.0 }]
-  var company = Company.invent(Plan { ..small(), leaving }, 1, 0), promoted_leavers = 0
+  var company = Company.invent(Plan { ..small(), leaving: term_of(2) }, 1, 0), promoted_leavers = 0
   for month in 1..=60 {
     for _, person in company.advance_to_leavers() {
       expect month - person.hired == 25

@@ -1,18 +1,13 @@
-import ./plan { LeavingRate, LeavingRates }
-import ./samples { exactly, leaving_at, plain_grade, plan_of, term_of }
-
-fn rates(pairs: [(Int, F64)]) -> LeavingRates {
-  pairs.map(((from_year, percent)) => LeavingRate { from_year, percent })
-}
+import ./samples { exactly, leaving_at, plain_grade, plan_of, rates_of, term_of }
 
 fn spread_grades(plan: Plan) -> List<Bool> { of_grades(plan).map(cycle => cycle is not none) }
 
 test "a grade has a fixed term if its rate first reaches 100% after year 0" {
   for (leaving, is_fixed) in [
     (term_of(1), true),
-    (rates([(0, 20.0), (3, 100.0), (4, 5.0)]), true),
-    (rates([(0, 0.0), (3, 99.99)]), false),
-    (rates([(0, 100.0), (1, 0.0), (3, 100.0)]), false),
+    (rates_of([(0, 20.0), (3, 100.0), (4, 5.0)]), true),
+    (rates_of([(0, 0.0), (3, 99.99)]), false),
+    (rates_of([(0, 100.0), (1, 0.0), (3, 100.0)]), false),
   ] {
     grade = plain_grade("A", 1, 1000)
     expect spread_grades(Plan { ..plan_of([grade], 0.0), leaving }) == [is_fixed]

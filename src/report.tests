@@ -4,31 +4,25 @@ import ./pay
 import ./plan { Freeze, Grade, Money }
 import ./samples {
   PlanShape, changes_of, cost_of, eleven_trials, exactly, leaving_at, offers_if_thawed, pay_by_hand,
-  plain_grade, plan_of, rises_of,
+  plain_grade, plan_of, revolving_door, rises_of,
 }
 
-// The one post's holder always leaves after a month, so nothing is left to chance. It's held in
-// months 4, 8 and 12 without the freeze, and in months 4 and 9 with it.
-fn revolving_door() -> Plan {
-  grade = Grade {
-    ..plain_grade("Clerk", 1, 12_000),
-    budget_pay: 10_800,
-    months_to_offer: exactly(1),
-    months_to_start: exactly(2),
-  }
-
-  plan_of([grade], 100.0)
+fn with_report_of<T>(plan: Plan, results: [Trial], look: fn(Report) -> T) -> T {
+  look(Report { plan, seed: 1, trials: results })
 }
 
-fn with_report(plan: Plan, look: fn(Report)) {
-  look(Report { plan, seed: 1, trials: trials.run(plan, 1, 3) })
+// Runs three trials of the plan, and looks at their report.
+fn with_report<T: Owned>(plan: Plan, look: fn(Report) -> T) -> T {
+  with_report_of(plan, trials.run(plan, 1, 3), look)
 }
 
 // Returns a section's lines below its title and headings, with the padding taken out.
 fn rows_of(text: Str) -> List<Text> { text.lines()[2..].map(line => line.words().list().join(" ")) }
 
 test "wage cost and its gap from the budget, worked by hand" {
-  with_report(revolving_door(), report => {
+  var plan = revolving_door()
+  plan.grades[0].budget_pay = 10_800
+  with_report(plan, report => {
     expect rows_of(report.wage_cost())
       == ["Year 1 10,800 3,000 (3,000 to 3,000) 2,000 (2,000 to 2,000) 1,000 (1,000 to 1,000)"]
     expect rows_of(report.budget_gap()) == [
@@ -47,15 +41,9 @@ test "wage cost and its gap from the budget, worked by hand" {
 // Returns the pay that's saved while searching, while blocked and before a start, for one clerk who
 // always leaves after a month. The length of settling decides where month 1 falls in that cycle.
 fn waits_after(settling_years: Int, months: Int, to_offer: Int, to_start: Int) -> List<Text> {
-  grade = Grade {
-    ..plain_grade("Clerk", 1, 12_000),
-    months_to_offer: exactly(to_offer),
-    months_to_start: exactly(to_start),
-  }
-
   freeze = Freeze { first_month: 2, months: 3 }
-  plan = Plan { ..plan_of([grade], 100.0), months, settling_years, freeze }
-  rows_of(Report { plan, seed: 1, trials: trials.run(plan, 1, 3) }.budget_gap())[2..5]
+  plan = Plan { ..revolving_door(to_offer, to_start), months, settling_years, freeze }
+  with_report(plan, report => rows_of(report.budget_gap()))[2..5]
     .map(row => row.words().list().last_items(2).join(" "))
 }
 
@@ -161,28 +149,29 @@ test "every printed wage cost is what was paid, at any size of pay and budget" (
   }
 
   plan = shape.maybe_rising(plan)
-  report = Report { plan, seed: 1, trials: trials.run(plan, 1, 1) }
-  cents_per_digit = if report.money() is :whole {
-    100
-  } else if report.money() is :thousands {
-    100_000
-  } else {
-    1_000_000
-  }
-
-  by_month = as_csv(plan, report.trials)
-  for column, scenario in Scenario.all {
-    paid = payrolls(plan, scenario)
-    rows = by_month.lines().filter(line => line.contains(",{scenario.name},wage_cost,"))
-    for at, yearly_cents in paid {
-      expect is_twelfth_of(rows[at].split(',').list()[4], 1, yearly_cents)
+  with_report_of(plan, trials.run(plan, 1, 1), report => {
+    cents_per_digit = if report.money() is :whole {
+      100
+    } else if report.money() is :thousands {
+      100_000
+    } else {
+      1_000_000
     }
 
-    total = rows_of(report.wage_cost())[2].words().list()[2 + 4 * column]
-    expect is_twelfth_of(total, cents_per_digit, paid.sum())
-    below_reasons = rows_of(report.budget_gap())[wage_cost_row(report)].words().list()[2 + column]
-    expect is_twelfth_of(below_reasons, cents_per_digit, paid.sum())
-  }
+    by_month = as_csv(plan, report.trials)
+    for column, scenario in Scenario.all {
+      paid = payrolls(plan, scenario)
+      rows = by_month.lines().filter(line => line.contains(",{scenario.name},wage_cost,"))
+      for at, yearly_cents in paid {
+        expect is_twelfth_of(rows[at].split(',').list()[4], 1, yearly_cents)
+      }
+
+      total = rows_of(report.wage_cost())[2].words().list()[2 + 4 * column]
+      expect is_twelfth_of(total, cents_per_digit, paid.sum())
+      below_reasons = rows_of(report.budget_gap())[wage_cost_row(report)].words().list()[2 + column]
+      expect is_twelfth_of(below_reasons, cents_per_digit, paid.sum())
+    }
+  })
 }
 
 test "empty posts, worked by hand" {
@@ -247,8 +236,7 @@ test "time to promotion is what the plan gives, for any wait of up to 40 years" 
 // Returns the rows on chains, for a projection of this length and a freeze in these months.
 fn chain_rows(plan: Plan, months: Int, frozen_from: Int, frozen_to: Int) -> List<Text> {
   freeze = Freeze { first_month: frozen_from, months: frozen_to - frozen_from + 1 }
-  changed = Plan { ..plan, months, freeze }
-  rows_of(Report { plan: changed, seed: 1, trials: trials.run(changed, 1, 3) }.chains())
+  with_report(Plan { ..plan, months, freeze }, report => rows_of(report.chains()))
 }
 
 // The clerk who leaves in month 1 is replaced in month 4. The next leaves in month 5, and that
@@ -337,8 +325,9 @@ test "a freeze hides no outside job from the share filled from within" (shape: P
     happened += company.advance()
 
     shorter = Plan { ..plan, months: month }
-    report = Report { plan: shorter, seed: 1, trials: trials.run(shorter, 1, 1) }
-    for below, row in rows_of(report.filled_from_within()) {
+    shares =
+      with_report_of(shorter, trials.run(shorter, 1, 1), report => report.filled_from_within())
+    for below, row in rows_of(shares) {
       within = happened.count(event => event is :promoted(from, _) and from == below)
       outside = (happened + blocked).count(event => event is :offered(to, _, _) and to == below + 1)
       expect row.ends_with(" {tenths_or_none(ratio(100 * within, within + outside))}")
@@ -381,7 +370,7 @@ test "a lead's minimum runs from their promotion, and not from when its chain be
 fn with_uneven_report(fill: fn(edit Trial, Int), look: fn(Report)) {
   grades = [plain_grade("A", 10, 12_000), plain_grade("B", 2, 24_000)]
   plan = Plan { ..plan_of(grades, 0.0), months: 24 }
-  look(Report { plan, seed: 1, trials: eleven_trials(plan, fill) })
+  with_report_of(plan, eleven_trials(plan, fill), look)
 }
 
 // The medians are 200 a month apart, but the median saving within a trial is 179.
@@ -530,7 +519,7 @@ test "the months of all the trials' chains don't overflow" {
     trial.freeze.grades[0].chain_months = 1_000_000_000 * 1_000_000_000
   }
 
-  expect rows_of(Report { plan, seed: 1, trials: results }.chains())
+  expect with_report_of(plan, results, report => rows_of(report.chains()))
     == ["Clerk 3.0 1.0 1 3.0 1,000,000,000.0"]
 }
 
@@ -780,10 +769,11 @@ test "posts awaiting closure have a mean cost, and a range for each changed grad
     trial.freeze.grades[1].awaiting_at_end = 2 * n * n
   })
 
-  report = Report { plan, seed: 1, trials: results }
-  expect rows_of(report.budget_gap())[..2]
-    == ["Budget, with every post filled 7,220 7,220", "Posts awaiting closure 0 70"]
-  expect rows_of(report.awaiting_closure()) == ["B 1,500 0.0 (0.0 to 0.0) 50.0 (2.0 to 162.0)"]
+  with_report_of(plan, results, report => {
+    expect rows_of(report.budget_gap())[..2]
+      == ["Budget, with every post filled 7,220 7,220", "Posts awaiting closure 0 70"]
+    expect rows_of(report.awaiting_closure()) == ["B 1,500 0.0 (0.0 to 0.0) 50.0 (2.0 to 162.0)"]
+  })
 }
 
 test "the unit of money goes by the positions before any change" {

@@ -96,12 +96,15 @@ pub fn cost_of(amount: Int) -> Cost { 1200 * amount }
 
 pub fn exactly(months: Int) -> Delay { Delay { min: months, max: months } }
 
-pub fn leaving_at(percent: F64) -> LeavingRates { [LeavingRate { from_year: 0, percent }] }
+// Each pair is a year of service, and the percent who leave in a year from then on.
+pub fn rates_of(pairs: [(Int, F64)]) -> LeavingRates {
+  pairs.map(((from_year, percent)) => LeavingRate { from_year, percent })
+}
+
+pub fn leaving_at(percent: F64) -> LeavingRates { rates_of([(0, percent)]) }
 
 // Nobody leaves before this many years, and then everyone does.
-pub fn term_of(years: Int) -> LeavingRates {
-  leaving_at(0.0) + [LeavingRate { from_year: years, percent: 100.0 }]
-}
+pub fn term_of(years: Int) -> LeavingRates { rates_of([(0, 0.0), (years, 100.0)]) }
 
 // A grade with one step and no delays, that's filled from outside.
 pub fn plain_grade(name: Str, positions: Int, pay: Pay) -> Grade {
@@ -122,6 +125,18 @@ pub fn plan_of(grades: [Grade], percent_leaving: F64) -> Plan {
     leaving: leaving_at(percent_leaving),
     grades,
   }
+}
+
+// The one post's holder always leaves after a month, so nothing is left to chance. With the default
+// delays, it's held in months 4, 8 and 12 without the freeze, and in months 4 and 9 with it.
+pub fn revolving_door(months_to_offer: Int = 1, months_to_start: Int = 2) -> Plan {
+  grade = Grade {
+    ..plain_grade("Clerk", 1, 12_000),
+    months_to_offer: exactly(months_to_offer),
+    months_to_start: exactly(months_to_start),
+  }
+
+  plan_of([grade], 100.0)
 }
 
 type Few = Int where 0 <= it <= 4

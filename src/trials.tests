@@ -1,7 +1,7 @@
 import ./plan { Delay, Grade, LeavingRate }
 import ./samples {
   PlanShape, budget_by_hand, cost_of, exactly, leaving_at, offers_if_thawed, plain_grade, plan_of,
-  planned_by_hand, small, term_of, yearly_pay_by_hand,
+  planned_by_hand, revolving_door, small, term_of, yearly_pay_by_hand,
 }
 
 test "where nobody leaves, every post is paid every month" {
@@ -14,13 +14,7 @@ test "where nobody leaves, every post is paid every month" {
 // Each holder works a month and leaves, and the post then takes a month to offer and two to start.
 // So the one post is held in months 0, 4, 8 and 12, and offered in months 2, 6 and 10.
 test "a worked example of a freeze" {
-  grade = Grade {
-    ..plain_grade("A", 1, 12_000),
-    months_to_offer: exactly(1),
-    months_to_start: exactly(2),
-  }
-
-  trial = run_one(plan_of([grade], 100.0), 1, 0)
+  trial = run_one(revolving_door(), 1, 0)
   expect trial.no_freeze.months.map(month => month.hires) == [0, 0, 0, 1, 0, 0, 0, 1, 0, 0, 0, 1]
   expect trial.no_freeze.grades[0].empty_months == [0, 3, 0, 6]
   expect trial.no_freeze.grades[0].chains == 3 and trial.no_freeze.grades[0].chain_months == 9
