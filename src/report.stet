@@ -5,6 +5,8 @@ import ./plan { Plan }
 import ./scales { PayScales }
 import ./trials { Cost, GradeTotals, Outcome, Scenario, Trial, Wait, in_currency, monthly }
 
+part budget_gap
+
 // There is at least one trial.
 pub data Report { plan: read Plan, seed: Int, trials: [Trial] }
 
@@ -57,9 +59,6 @@ fn Report.total(self, scenario: Scenario, measure: fn(Outcome) -> i128) -> i128 
   @trials.sum(trial => measure(trial.outcome(scenario)))
 }
 
-// Turns a cost over all the trials into their mean. What the division drops is too small to show.
-fn Report.mean_cost(self, total: Cost) -> F64 { in_currency(total / @trials.size) }
-
 // Each month's budget, from month 1 on.
 fn Report.budgets(self) -> List<Cost> {
   var budgets = List.filled(@plan.months, Cost(0))
@@ -108,62 +107,6 @@ fn Report.wage_row(self, label: Str, budgets: [Cost], start: Size, end: Size) ->
   row += @ranges(money, outcome => in_currency(wages_between(outcome, start, end)))
   row.push(money.range(savings))
   row
-}
-
-// Adds up a cost over all the grades and all the trials.
-fn Report.total_cost(self, scenario: Scenario, cost: fn(GradeTotals) -> Cost) -> Cost {
-  @total(scenario, outcome => outcome.grades.sum(totals => cost(totals)))
-}
-
-// Returns the budget, each reason's effect, and the sum of those, rounded for printing. They're
-// means, since medians wouldn't add up.
-fn Report.gap_column(self, scenario: Scenario) -> List<i128> {
-  claim result.last() is some(total) and result[..result.size - 1].sum() == total
-
-  var amounts: List<Cost> = [@budgets().sum() * @trials.size]
-  if @plan.has_changes() {
-    amounts.push(@total_cost(scenario, totals => totals.awaiting_budget))
-  }
-
-  for wait in Wait.all {
-    amounts.push(-@total_cost(scenario, totals => totals.empty_budget[Int(wait)]))
-  }
-
-  amounts.push(@total_cost(scenario, totals => totals.paid_over_budget))
-
-  // Rounding the running total, and not each line, makes the printed lines add up too.
-  var column = List<i128>(), total: Cost = 0, shown: i128 = 0
-  money = @money()
-  for amount in amounts {
-    total += amount
-    rounded = money.round(@mean_cost(total))
-    column.push(rounded - shown)
-    shown = rounded
-  }
-
-  column + [shown]
-}
-
-fn Report.budget_gap(self) -> Text {
-  var labels: List<Text> = ["Budget, with every post filled"]
-  if @plan.has_changes() { labels.push("Posts awaiting closure") }
-  labels += Wait.all.map(wait => "Empty: {wait.title}")
-  labels += ["Pay above or below the budgeted rate", "Wage cost"]
-
-  columns = Scenario.all.map(scenario => @gap_column(scenario))
-  var rows: List<List<Text>> = [["Mean over the whole period"] + scenario_titles()]
-  for at, label in labels {
-    rows.push([label] + columns.map(column => @money().show(column[at])))
-  }
-
-  knock_on = Scenario.all.map(scenario => {
-    total = @total_cost(scenario, totals => totals.empty_budget_after_promotion)
-    @money().number(@mean_cost(total))
-  })
-
-  section("Why spending differs from the budget{@money().suffix}", rows)
-    + "Jobs opened by promotions make up {knock_on[0]} of the empty posts' pay, "
-    + "or {knock_on[1]} with the freeze.\n"
 }
 
 fn Report.empty_posts(self) -> Text {

@@ -43,8 +43,10 @@ test "wage cost and its gap from the budget, worked by hand" {
 fn waits_after(settling_years: Int, months: Int, to_offer: Int, to_start: Int) -> List<Text> {
   freeze = Freeze { first_month: 2, months: 3 }
   plan = Plan { ..revolving_door(to_offer, to_start), months, settling_years, freeze }
-  with_report(plan, report => rows_of(report.budget_gap()))[2..5]
-    .map(row => row.words().list().last_items(2).join(" "))
+  reasons = ["searching outside", "offer blocked by the freeze", "offer accepted, not yet started"]
+  with_report(plan, report => {
+    reasons.map(reason => gap_figures(report, "Empty: {reason}").join(" "))
+  })
 }
 
 test "the projection goes on from where settling ends, worked by hand" {
@@ -62,17 +64,26 @@ test "a part of a year has its own row and budget" {
   })
 }
 
-// In the budget's gap, a plan with changes has a line more.
-fn wage_cost_row(report: Report) -> Size {
-  if report.plan.has_changes() { 7 } else { 6 }
+// Reads a figure as it's printed, counting in its last digit.
+fn digits_of(figure: Str) -> Int {
+  figure.replace(",", "").replace(".", "").to_int() else panic("a figure is a number")
 }
 
-// Reads a column of the budget's gap as it's printed, counting in its last digit.
-fn printed_gap(report: Report, column: Size) -> List<Int> {
-  rows_of(report.budget_gap())[..=wage_cost_row(report)].map(row => {
-    cell = row.words().list().last_items(2)[column]
-    cell.replace(",", "").replace(".", "").to_int() else panic("a cell is a number")
-  })
+// Returns the words that follow the label, in the section's one row that has it.
+fn row_after(text: Str, label: Str) -> List<Text> {
+  [row] =
+    rows_of(text).filter(each => each.starts_with("{label} ")) else panic("one row has the label")
+  row.trim_prefix(label).words().map(word => "{word}")
+}
+
+// Returns each scenario's figure in a line of the budget's gap.
+fn gap_figures(report: Report, label: Str) -> List<Text> { row_after(report.budget_gap(), label) }
+
+// Adds up a column of the gap as it's printed, above the wage cost.
+fn printed_sum(report: Report, column: Size) -> Int {
+  rows = rows_of(report.budget_gap())
+  end = rows.find_where(row => row.starts_with("Wage cost ")) else panic("the gap has a total")
+  rows[..end].sum(row => digits_of(row.words().list().last_items(2)[column]))
 }
 
 test "the printed reasons add up to the wages that were paid" (shape: PlanShape) {
@@ -81,9 +92,8 @@ test "the printed reasons add up to the wages that were paid" (shape: PlanShape)
   with_report(shape.maybe_rising(plan), report => {
     money = report.money()
     for at, scenario in Scenario.all {
-      printed = printed_gap(report, at)
-      total = printed[printed.size - 1]
-      expect printed[..printed.size - 1].sum() == total
+      total = digits_of(gap_figures(report, "Wage cost")[at])
+      expect printed_sum(report, at) == total
       paid =
         F64(report.total(scenario, outcome => outcome.wages())) / F64(cost_of(report.trials.size))
       expect (F64(total) - paid / money.unit * 10.0.powi(money.places)).abs() < 0.500_001
@@ -95,8 +105,8 @@ test "the printed reasons add up to the wages that were paid" (shape: PlanShape)
 test "the printed reasons add up even where pay dwarfs the budget" {
   grade = Grade { ..plain_grade("A", 1001, 1_000_000_000_000), budget_pay: 0.07 }
   with_report(Plan { ..plan_of([grade], 30.0), months: 240 }, report => {
-    printed = printed_gap(report, each(0, 1))
-    expect printed[..6].sum() == printed[6]
+    column = each(0, 1)
+    expect printed_sum(report, column) == digits_of(gap_figures(report, "Wage cost")[column])
   })
 }
 
@@ -104,7 +114,7 @@ test "the printed reasons add up even where pay dwarfs the budget" {
 test "the reasons end at the wages that were paid, even where the budget dwarfs them" {
   grade = Grade { ..plain_grade("A", 10_000, 60_000), budget_pay: 1_000_000_000_000 }
   with_report(Plan { ..plan_of([grade], 0.0), months: 120 }, report => {
-    expect rows_of(report.budget_gap())[6] == "Wage cost 6,000.00 6,000.00"
+    expect gap_figures(report, "Wage cost") == ["6,000.00", "6,000.00"]
   })
 }
 
@@ -130,8 +140,7 @@ fn payrolls(plan: Plan, scenario: Scenario) -> List<i128> {
 
 // Says whether a figure is a twelfth of the yearly pay, to its last digit or else its fifteenth.
 fn is_twelfth_of(figure: Str, cents_per_digit: Int, yearly_cents: i128) -> Bool {
-  digits = figure.replace(",", "").replace(".", "").to_int() else panic("a figure is a number")
-  (i128(digits) * cents_per_digit * 12 - yearly_cents).abs()
+  (i128(digits_of(figure)) * cents_per_digit * 12 - yearly_cents).abs()
     <= cents_per_digit * 6 + yearly_cents / 10.pow(15)
 }
 
@@ -166,9 +175,9 @@ test "every printed wage cost is what was paid, at any size of pay and budget" (
         expect is_twelfth_of(rows[at].split(',').list()[4], 1, yearly_cents)
       }
 
-      total = rows_of(report.wage_cost())[2].words().list()[2 + 4 * column]
+      total = row_after(report.wage_cost(), "Total")[1 + 4 * column]
       expect is_twelfth_of(total, cents_per_digit, paid.sum())
-      below_reasons = rows_of(report.budget_gap())[wage_cost_row(report)].words().list()[2 + column]
+      below_reasons = gap_figures(report, "Wage cost")[column]
       expect is_twelfth_of(below_reasons, cents_per_digit, paid.sum())
     }
   })
@@ -204,7 +213,7 @@ test "promotions and chains, worked by hand" {
     expect rows_of(report.time_to_promotion()) == ["Clerk 0 3.0 (3.0 to 3.0) 2.8 (2.8 to 2.8)"]
     expect rows_of(report.filled_from_within()) == ["Lead 100.0 100.0 100.0"]
     expect rows_of(report.chains()) == ["Clerk 0.0 none 0 none none", "Lead 4.0 2.0 2 2.0 2.3"]
-    expect rows_of(report.budget_gap())[1] == "Empty: waiting for a promotion -16,000 -16,000"
+    expect gap_figures(report, "Empty: waiting for a promotion") == ["-16,000", "-16,000"]
     expect report.budget_gap().contains("make up 0 of the empty posts' pay, or 1,000 with")
   })
 }
@@ -486,7 +495,7 @@ test "a report of two grades has its heading and all six tables" {
 test "the unit of money goes by a year's budget" {
   with_report(plan_of([plain_grade("A", 1, 1_200_000)], 0.0), report => {
     expect report.wage_cost().starts_with("Wage cost, in thousands\n")
-    expect rows_of(report.budget_gap())[0] == "Budget, with every post filled 1,200 1,200"
+    expect gap_figures(report, "Budget, with every post filled") == ["1,200", "1,200"]
   })
 }
 
@@ -770,8 +779,8 @@ test "posts awaiting closure have a mean cost, and a range for each changed grad
   })
 
   with_report_of(plan, results, report => {
-    expect rows_of(report.budget_gap())[..2]
-      == ["Budget, with every post filled 7,220 7,220", "Posts awaiting closure 0 70"]
+    expect gap_figures(report, "Budget, with every post filled") == ["7,220", "7,220"]
+    expect gap_figures(report, "Posts awaiting closure") == ["0", "70"]
     expect rows_of(report.awaiting_closure()) == ["B 1,500 0.0 (0.0 to 0.0) 50.0 (2.0 to 162.0)"]
   })
 }
@@ -779,8 +788,7 @@ test "posts awaiting closure have a mean cost, and a range for each changed grad
 test "the unit of money goes by the positions before any change" {
   grade = Grade { ..plain_grade("A", 1, 600_000), position_changes: changes_of([(1, 200)]) }
   with_report(plan_of([grade], 0.0), report => {
-    expect rows_of(report.budget_gap())[0]
-      == "Budget, with every post filled 120,000,000 120,000,000"
+    expect gap_figures(report, "Budget, with every post filled") == ["120,000,000", "120,000,000"]
   })
 }
 
@@ -898,6 +906,6 @@ test "empty posts and those awaiting closure go by each month's budget" {
 test "the unit of money goes by the budget before any rise" {
   grade = Grade { ..plain_grade("A", 1, 600_000), pay_rises: rises_of([(1, 100)]) }
   with_report(plan_of([grade], 0.0), report => {
-    expect rows_of(report.budget_gap())[0] == "Budget, with every post filled 1,200,000 1,200,000"
+    expect gap_figures(report, "Budget, with every post filled") == ["1,200,000", "1,200,000"]
   })
 }
