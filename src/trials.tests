@@ -1,7 +1,7 @@
-import ./plan { Delay, Grade, LeavingRate }
+import ./plan { Delay, Grade }
 import ./samples {
   PlanShape, budget_by_hand, cost_of, exactly, leaving_at, offers_if_thawed, plain_grade, plan_of,
-  planned_by_hand, revolving_door, small, term_of, yearly_pay_by_hand,
+  planned_by_hand, rates_of, revolving_door, small, term_of, yearly_pay_by_hand,
 }
 
 test "where nobody leaves, every post is paid every month" {
@@ -346,9 +346,11 @@ test "with no freeze, the first year is like the tenth" {
   expect is_near(first_year_over_tenth(results, month => F64(month.empty_posts)), 1.0)
 }
 
-// Many founders outlast 20 years of settling here, so it matters how they were drawn.
+// Many founders outlast 20 years of settling here, so it matters how they were drawn. A last rate
+// of 100% is a fixed term, whose posts are spread through their cycle. With 99.99% they all begin
+// as held, with lengths of service from `draw_tenures`.
 test "where careers are long, wages drift by less than half a percent in ten years" {
-  leaving = leaving_at(4.0) + [LeavingRate { from_year: 30, percent: 100.0 }]
+  leaving = rates_of([(0, 4.0), (30, each(99.99, 100.0))])
   results = run(Plan { ..example_decade(), settling_years: each(20, 40), leaving }, 1, 40)
   expect (first_year_over_tenth(results, month => F64(month.wages)) - 1.0).abs() < 0.005
 }
