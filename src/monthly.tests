@@ -1,4 +1,5 @@
-import ./plan { Freeze, Grade }
+import json
+import ./plan { Freeze, Grade, refusal }
 import ./samples {
   changes_of, cost_of, eleven_trials, exactly, plain_grade, plan_of, rises_of, term_of,
 }
@@ -250,4 +251,21 @@ test "a promotion in the month of a rise goes by the risen pay" {
     both + [[9500, 3, 0, 1, 0, 0], [10_200, 3, 0, 0, 0, 0]],
     both + [[7000, 2, 1, 0, 0, 0], [7700, 2, 1, 0, 0, 0]],
   )
+}
+
+// In month 2 the clerk earns 26,400, and the lead 25,200.
+test "a rise may overtake the grade above only if that takes nobody by promotion" {
+  clerk = Grade { ..plain_grade("Clerk", 1, 24_000), pay_rises: rises_of([(2, 10)]) }
+  lead = Grade { ..plain_grade("Lead", 1, 25_200), pay_rises: rises_of([(3, 10)]) }
+  freeze = Freeze { first_month: 1, months: 1 }
+  var entered = Plan { ..plan_of([clerk, lead], 0.0), months: 3, freeze }
+  accepted = plan.parse(json.encode(entered))
+  text = as_csv(accepted, trials.run(accepted, 1, 3))
+  scenario = each(Scenario.all)
+  for at, cost in [4100, 4300, 4510] {
+    expect text.contains("\n{at + 1},{scenario.name},wage_cost,{cost}.00,{cost}.00,{cost}.00\n")
+  }
+
+  entered.grades[1].percent_from_within = 50.0
+  expect refusal(json.encode(entered)).contains("above Lead's in month 2")
 }

@@ -6,7 +6,7 @@ import ./samples {
 const company: [u8] = embed "../examples/company.json"
 const reorganization: [u8] = embed "../examples/reorganization.json"
 
-fn refusal(source: Str) -> Text {
+pub fn refusal(source: Str) -> Text {
   _ = parse(source) catch e { return e.message }
   "accepted"
 }
@@ -217,6 +217,44 @@ test "fields that contradict each other are refused" {
     == "the freeze begins after the last month"
   expect refusal(json.encode(Plan { ..small(), grades: [] })) == "the plan has no grades"
 }
+
+// Each mistake is mended once it's been named, which uncovers the next.
+test "of several mistakes, the plan's come first, then each grade's, and then the rises'" {
+  var plan = Plan { ..small(), freeze: Freeze { first_month: 19, months: 1 } }
+  plan.grades[0].percent_from_within = 50.0
+  plan.grades[0].position_changes = changes_of([(19, 1)])
+  plan.grades[0].budget_pay = 1_000_000_000_000
+  plan.grades[0].pay_rises = rises_of([(2, 100), (19, 1)])
+  plan.grades[1] = Grade { ..plan.grades[0], name: "CLERK", positions: 10_000_000, pay_steps: [1] }
+
+  expect_named(plan, "Clerk is the lowest grade")
+  plan.grades[0].percent_from_within = 0.0
+  expect_named(plan, "the freeze begins after")
+  plan.freeze.first_month = 1
+  expect_named(plan, "the grades' largest numbers")
+  plan.grades[1].positions = 1
+
+  expect_named(plan, "Clerk's position_changes")
+  plan.grades[0].position_changes = []
+  expect_named(plan, "two grades are named CLERK")
+  plan.grades[1].name = "Lead"
+  expect_named(plan, "Lead's position_changes")
+  plan.grades[1].position_changes = []
+  expect_named(plan, "Lead's top step pays less")
+  plan.grades[1].pay_steps = [48_000]
+
+  expect_named(plan, "Clerk's pay_rises go past")
+  plan.grades[0].pay_rises = rises_of([(2, 100)])
+  expect_named(plan, "Clerk's pay_rises take pay above a trillion")
+  plan.grades[0].budget_pay = none
+  expect_named(plan, "Lead's pay_rises go past")
+  plan.grades[1].pay_rises = rises_of([(2, 1)])
+  expect_named(plan, "Lead's pay_rises take pay above a trillion")
+  plan.grades[1].budget_pay = none
+  expect_named(plan, "Clerk's pay_rises take its top step above Lead's")
+}
+
+fn expect_named(plan: Plan, mistake: Str) { expect refusal(json.encode(plan)).starts_with(mistake) }
 
 test "two grades can't share a name by spelling it differently" {
   again = each("Employ\u{e9} ", " Employ\u{e9}", "Employe\u{301}", "EMPLOY\u{c9}")

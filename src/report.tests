@@ -8,12 +8,12 @@ import ./samples {
   plain_grade, plan_of, revolving_door, rises_of,
 }
 
-fn with_report_of<T>(plan: Plan, results: [Trial], look: fn(Report) -> T) -> T {
-  look(Report { plan, seed: 1, trials: results })
+pub fn with_report_of<T>(plan: Plan, results: [Trial], look: fn(Report) -> T, seed: Int = 1) -> T {
+  look(Report { plan, seed, trials: results })
 }
 
 // Runs three trials of the plan, and looks at their report.
-pub fn with_report<T: Owned>(plan: Plan, look: fn(Report) -> T) -> T {
+fn with_report<T: Owned>(plan: Plan, look: fn(Report) -> T) -> T {
   with_report_of(plan, trials.run(plan, 1, 3), look)
 }
 
