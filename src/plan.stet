@@ -13,13 +13,14 @@ pub type Pay = Money where 0 < it <= 1_000_000_000_000
 
 pub type Count = Int where 1 <= it <= max_count
 pub type Months = Int where 0 <= it <= max_count
+pub type Years = Int where 0 <= it <= max_count
 pub type Percent = F64 where 0.0 <= it <= 100.0, "must be 0 to 100"
 
 // A whole number of months. Each from `min` to `max` is equally likely.
 pub data Delay { min: Months, max: Months } where min <= max, "min is above max"
 
 // The share who leave in a year, among those with at least `from_year` full years of service.
-pub data LeavingRate { from_year: Months, percent: Percent }
+pub data LeavingRate { from_year: Years, percent: Percent }
 
 pub type LeavingRates = List<LeavingRate>
   where covers_every_tenure(it), "must begin at from_year 0, and go up from there"
@@ -36,14 +37,16 @@ pub type FirstPositions = Int where 1 <= it <= max_positions
 // A grade's planned number of posts, from this month on.
 pub data PositionChange { from_month: Count, positions: Positions }
 
-pub type PositionChanges = List<PositionChange> where months_go_up(it), "must go up by from_month"
+pub type PositionChanges = List<PositionChange>
+  where goes_up_by(it, change => change.from_month), "must go up by from_month"
 
 pub type RisePercent = Decimal(2) where 0 < it <= 100
 
 // A grade's steps and its budget go up by this much, from the start of this month.
 pub data PayRise { from_month: Count, percent: RisePercent }
 
-pub type PayRises = List<PayRise> where rises_are_in_order(it), "must go up by from_month"
+pub type PayRises = List<PayRise>
+  where goes_up_by(it, rise => rise.from_month), "must go up by from_month"
 
 pub data Grade {
   name: Name,
@@ -80,18 +83,13 @@ Plan is Json
 
 pub data InvalidPlan { message: Text }
 
+// Says whether each entry begins later than the one before it.
+fn goes_up_by<T>(entries: [T], start: fn(T) -> Int) -> Bool {
+  every i in 1..entries.size { start(entries[i - 1]) < start(entries[i]) }
+}
+
 fn covers_every_tenure(rates: [LeavingRate]) -> Bool {
-  rates.size > 0
-    and rates[0].from_year == 0
-    and every i in 1..rates.size { rates[i - 1].from_year < rates[i].from_year }
-}
-
-fn months_go_up(changes: [PositionChange]) -> Bool {
-  every i in 1..changes.size { changes[i - 1].from_month < changes[i].from_month }
-}
-
-fn rises_are_in_order(rises: [PayRise]) -> Bool {
-  every i in 1..rises.size { rises[i - 1].from_month < rises[i].from_month }
+  rates.size > 0 and rates[0].from_year == 0 and goes_up_by(rates, rate => rate.from_year)
 }
 
 pub fn Delay.mean(self) -> F64 { F64(@min + @max) / 2.0 }
@@ -127,27 +125,31 @@ pub fn Grade.planned(self, month: Int) -> Positions {
   if begun == 0 { @positions } else { @position_changes[begun - 1].positions }
 }
 
+// The largest number that any of the grade's changes plans, or 0 if it has none.
+fn Grade.most_planned_by_changes(self) -> Positions {
+  var most: Positions = 0
+  for change in @position_changes { most = max(most, change.positions) }
+  most
+}
+
 // The grade's largest planned number.
 fn Grade.most_planned(self) -> Positions {
   claim every month: Int { @planned(month) <= result }
   claim result == @positions or @position_changes.any(change => change.positions == result)
 
-  var most: Positions = @positions
-  for change in @position_changes { most = max(most, change.positions) }
-  most
+  max(@positions, @most_planned_by_changes())
 }
 
-// A bound on how many posts that the plan added this grade can have at once. It's at most all its
-// rises, and at most its largest planned number, since nothing is added while posts await closure.
+// A bound on how many added posts this grade can have at once. It's at most all its increases. And
+// a change adds posts only up to its own number, so a larger `positions` calls for no more room.
 pub fn Grade.most_added(self) -> Size {
-  var rises = 0, largest = 0, before: Int = @positions
+  var increases = 0, before: Int = @positions
   for change in @position_changes {
-    rises += max(change.positions - before, 0)
-    largest = max(largest, change.positions)
+    increases += max(change.positions - before, 0)
     before = change.positions
   }
 
-  min(rises, largest)
+  min(increases, @most_planned_by_changes())
 }
 
 // All the grades' positions, before any change.
@@ -158,7 +160,7 @@ pub fn Plan.planned(self, month: Int) -> Int { @grades.sum(grade => grade.planne
 pub fn Plan.leaving_in(self, grade: Grade) -> read LeavingRates { grade.leaving else @leaving }
 
 // The year in which the grade's leaving rate first reaches 100%, if that's after year 0.
-pub fn Plan.fixed_term(self, grade: Grade) -> Months? {
+pub fn Plan.fixed_term(self, grade: Grade) -> Years? {
   rate = try @leaving_in(grade).first_where(rate => rate.percent == 100.0)
   if rate.from_year > 0 { rate.from_year } else { none }
 }

@@ -68,6 +68,15 @@ test "a grade's planned number is its positions until its first change, and then
   expect small().grades[1].planned(18) == 8
 }
 
+test "the room for added posts goes by a grade's changes, and not by its first positions" {
+  lead = Grade {
+    ..small().grades[1],
+    position_changes: changes_of([(1, 0), (2, 3), (3, 0), (4, 3)]),
+  }
+
+  expect lead.most_planned() == 8 and lead.most_added() == 3
+}
+
 test "position changes can be in any month of the projection, and from 0 to the limit" {
   changes = `[{"from_month": 1, "positions": 0}, {"from_month": 18, "positions": 9999970}]`
   expect parse(small_changing(changes)).grades[1].position_changes
