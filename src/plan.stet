@@ -171,25 +171,37 @@ pub fn Grade.has_changes(self) -> Bool { not @position_changes.is_empty() }
 
 pub fn Plan.has_changes(self) -> Bool { @grades.any(grade => grade.has_changes()) }
 
-spec fn Plan.top_pay_never_falls(self) -> Bool {
-  every at in 1..@grades.size { @grades[at - 1].top_pay() <= @grades[at].top_pay() }
+// Each field's type refuses a value that's wrong by itself, and `mistake` finds everything else.
+pub fn parse(source: [u8]) -> Plan {
+  claim if succeeds { result.is_consistent() }
+
+  plan = json.decode_strict<Plan>(source) catch e { fail InvalidPlan { message: "{e}" } }
+  if plan.mistake() is some(message) { fail InvalidPlan { message } }
+  plan
 }
 
+// Says whether the fields agree with each other, which is all that a Plan needs to be accepted.
 spec fn Plan.is_consistent(self) -> Bool {
+  @has_sound_outline() and @has_sound_grades() and @has_sound_rises()
+}
+
+// Finds a mistake that involves more than one field. This order decides which of several is named.
+fn Plan.mistake(self) -> Text? {
+  claim (result is none) == @is_consistent()
+
+  @mistake_in_outline() else @mistake_in_grades() else @mistake_in_rises()
+}
+
+spec fn Plan.has_sound_outline(self) -> Bool {
   @grades.size > 0
     and not (@grades[0].percent_from_within > 0.0)
     and @freeze.first_month <= @months
     and @grades.sum(grade => grade.most_planned()) <= 10_000_000
-    and @top_pay_never_falls()
-    and @grades.all(grade => grade.position_changes.all(change => change.from_month <= @months))
-    and every at, grade in @grades {
-      every earlier in 0..at { name_key(@grades[earlier].name) != name_key(grade.name) }
-    }
 }
 
-// Finds a mistake that involves more than one field.
-fn Plan.mistake(self) -> Text? {
-  claim (result is none) == @is_consistent()
+// Finds a mistake in the plan as a whole: in its lowest grade, its freeze or its size.
+fn Plan.mistake_in_outline(self) -> Text? {
+  claim (result is none) == @has_sound_outline()
 
   lowest = @grades.first() else return "the plan has no grades"
   if lowest.percent_from_within > 0.0 {
@@ -203,6 +215,25 @@ fn Plan.mistake(self) -> Text? {
     return "the grades' largest numbers of positions add up to {most.with_commas()}, "
       + "and the limit is {max_positions.with_commas()}"
   }
+
+  none
+}
+
+spec fn Plan.top_pay_never_falls(self) -> Bool {
+  every at in 1..@grades.size { @grades[at - 1].top_pay() <= @grades[at].top_pay() }
+}
+
+spec fn Plan.has_sound_grades(self) -> Bool {
+  @top_pay_never_falls()
+    and @grades.all(grade => grade.position_changes.all(change => change.from_month <= @months))
+    and every at, grade in @grades {
+      every earlier in 0..at { name_key(@grades[earlier].name) != name_key(grade.name) }
+    }
+}
+
+// Finds a mistake in a grade's name, its changes of positions or its top step.
+fn Plan.mistake_in_grades(self) -> Text? {
+  claim (result is none) == @has_sound_grades()
 
   var names = Set<Text>()
   for at, grade in @grades {
@@ -274,12 +305,4 @@ fn Plan.mistake_in_rises(self) -> Text? {
   }
 
   none
-}
-
-pub fn parse(source: [u8]) -> Plan {
-  claim if succeeds { result.is_consistent() and result.has_sound_rises() }
-
-  plan = json.decode_strict<Plan>(source) catch e { fail InvalidPlan { message: "{e}" } }
-  if (plan.mistake() else plan.mistake_in_rises()) is some(message) { fail InvalidPlan { message } }
-  plan
 }
