@@ -60,7 +60,7 @@ pub type Company {
   claim every method except [set_freeze] { @roster.freeze == old @roster.freeze }
   claim every method except [advance] { @roster.month_start == old @roster.month_start }
   claim every method except [set_freeze, advance] { respects_offers(old @roster, @roster) }
-  claim every method except [advance, change_positions, cut, raise] {
+  claim every method except [advance, change_positions, cut_positions, add_positions] {
     @roster.planned == old @roster.planned
   }
 
@@ -380,8 +380,8 @@ fn Company.change_positions(edit self, index: Size) {
   claim replans(old @roster, @roster, index, @levels[index].grade.planned(@roster.month))
 
   change = @levels[index].grade.planned(@roster.month) - @roster.planned[index]
-  if change < 0 { @cut(index, -change) }
-  if change > 0 { @raise(index, change) }
+  if change < 0 { @cut_positions(index, -change) }
+  if change > 0 { @add_positions(index, change) }
 }
 
 data Opening { at: Size, month: Int }
@@ -423,7 +423,7 @@ fn Company.closing_order(self, index: Size) -> List<Opening> {
 }
 
 // Closes open posts. If there aren't enough, the rest of the cut awaits closure.
-fn Company.cut(edit self, index: Size, count: Size) {
+fn Company.cut_positions(edit self, index: Size, count: Size) {
   claim replans(old @roster, @roster, index, (old @roster).planned[index] - count)
 
   // No post is closed while one of its grade that opened later is kept.
@@ -452,7 +452,7 @@ fn Company.cut(edit self, index: Size, count: Size) {
 }
 
 // Takes back posts that await closure, and adds new ones for the rest.
-fn Company.raise(edit self, index: Size, count: Size) {
+fn Company.add_positions(edit self, index: Size, count: Size) {
   claim replans(old @roster, @roster, index, (old @roster).planned[index] + count)
 
   level = @levels[index]

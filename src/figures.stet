@@ -13,21 +13,21 @@ pub fn Range.of(values: [F64]) -> Range? {
 }
 
 // Numbers are shown in multiples of `unit`, to this many decimal places.
-pub table Scale | unit: F64 | places: Int | suffix: Str {
-  whole         | 1.0       | 0           | ""
-  tenths        | 1.0       | 1           | ""
-  thousands     | 1e3       | 0           | ", in thousands"
-  millions      | 1e6       | 2           | ", in millions"
+pub table NumberFormat | unit: F64 | places: Int | suffix: Str {
+  whole                | 1.0       | 0           | ""
+  tenths               | 1.0       | 1           | ""
+  thousands            | 1e3       | 0           | ", in thousands"
+  millions             | 1e6       | 2           | ", in millions"
 }
 
-// Picks a scale that shows a year's budget to at least four digits.
-pub fn Scale.for_money(yearly_budget: F64) -> Scale {
+// Picks a format that shows a year's budget to at least four digits.
+pub fn NumberFormat.for_money(yearly_budget: F64) -> NumberFormat {
   if yearly_budget >= 1e8 { :millions } else if yearly_budget >= 1e6 { :thousands } else { :whole }
 }
 
 // Rounds to the last digit that is shown, and counts in that digit. So 1.26 is 13 in tenths. These
 // counts add up exactly, where large floats wouldn't.
-pub fn Scale.round(self, value: F64) -> i128 {
+pub fn NumberFormat.round(self, value: F64) -> i128 {
   step = @unit / 10.0.powi(@places)
 
   // It goes by way of text, since a float converts to nothing wider than an Int.
@@ -36,7 +36,7 @@ pub fn Scale.round(self, value: F64) -> i128 {
   }
 }
 
-pub fn Scale.show(self, rounded: i128) -> Text {
+pub fn NumberFormat.show(self, rounded: i128) -> Text {
   sign = if rounded < 0 { "-" } else { "" }
   digits = "{rounded.abs()}".pad_start(@places + 1, '0')
   point = digits.size - @places
@@ -44,25 +44,25 @@ pub fn Scale.show(self, rounded: i128) -> Text {
   "{sign}{digits[..point].with_commas()}{fraction}"
 }
 
-pub fn Scale.number(self, value: F64) -> Text { @show(@round(value)) }
+pub fn NumberFormat.number(self, value: F64) -> Text { @show(@round(value)) }
 
-pub fn Scale.range(self, values: [F64]) -> Text {
+pub fn NumberFormat.range(self, values: [F64]) -> Text {
   range = Range.of(values) else return "none"
   "{@number(range.median)} ({@number(range.low)} to {@number(range.high)})"
 }
 
 test "a range is the median and the middle 80%" {
   values = List.filled_by(101, i => F64(100 - i))
-  expect Scale.whole.range(values) == "50 (10 to 90)"
-  expect Scale.tenths.range([2.0]) == "2.0 (2.0 to 2.0)"
-  expect Scale.whole.range([]) == "none"
+  expect NumberFormat.whole.range(values) == "50 (10 to 90)"
+  expect NumberFormat.tenths.range([2.0]) == "2.0 (2.0 to 2.0)"
+  expect NumberFormat.whole.range([]) == "none"
 }
 
-test "numbers are scaled, and zero has no sign" {
-  expect Scale.for_money(999_999.0).number(-123_456.7) == "-123,457"
-  expect Scale.for_money(1e6).number(1_234_567.0) == "1,235"
-  expect Scale.for_money(1e8).number(1_234_567_890.0) == "1,234.57"
-  expect Scale.millions.number(-4000.0) == "0.00"
-  expect Scale.millions.number(-50_000.0) == "-0.05"
-  expect Scale.whole.number(1e20) == "100,000,000,000,000,000,000"
+test "numbers are shown in their unit, and zero has no sign" {
+  expect NumberFormat.for_money(999_999.0).number(-123_456.7) == "-123,457"
+  expect NumberFormat.for_money(1e6).number(1_234_567.0) == "1,235"
+  expect NumberFormat.for_money(1e8).number(1_234_567_890.0) == "1,234.57"
+  expect NumberFormat.millions.number(-4000.0) == "0.00"
+  expect NumberFormat.millions.number(-50_000.0) == "-0.05"
+  expect NumberFormat.whole.number(1e20) == "100,000,000,000,000,000,000"
 }

@@ -1,9 +1,9 @@
 // The report for people to read.
 import unicode
-import ./figures { Scale }
+import ./figures { NumberFormat }
 import ./plan { Plan }
 import ./scales { PayScales }
-import ./trials { Cost, GradeTotals, Outcome, Scenario, Trial, Wait, in_currency, monthly }
+import ./trials { Cost, GradeTotals, Outcome, Scenario, Trial, Wait, in_currency, cost_per_month }
 
 part budget_gap
 
@@ -48,9 +48,9 @@ fn section(title: Str, rows: [List<Text>]) -> Text {
 fn scenario_titles() -> List<Text> { Scenario.all.map(scenario => "{scenario.title}") }
 
 // Returns a cell for each scenario. A trial in which the measure is none is left out.
-fn Report.ranges(self, scale: Scale, measure: fn(Outcome) -> F64?) -> List<Text> {
+fn Report.ranges(self, format: NumberFormat, measure: fn(Outcome) -> F64?) -> List<Text> {
   Scenario.all.map(scenario => {
-    scale.range(@trials.filter_map(trial => measure(trial.outcome(scenario))))
+    format.range(@trials.filter_map(trial => measure(trial.outcome(scenario))))
   })
 }
 
@@ -65,7 +65,7 @@ fn Report.budgets(self) -> List<Cost> {
   for grade in @plan.grades {
     scales = PayScales.new(grade)
     for month in 1..=@plan.months {
-      budgets[month - 1] += monthly(scales.in_month(month).budget) * grade.planned(month)
+      budgets[month - 1] += cost_per_month(scales.in_month(month).budget) * grade.planned(month)
     }
   }
 
@@ -73,9 +73,9 @@ fn Report.budgets(self) -> List<Cost> {
 }
 
 // The unit goes by a year's budget before any change or rise.
-fn Report.money(self) -> Scale {
-  month = @plan.grades.sum(grade => monthly(grade.budgeted_pay()) * grade.positions)
-  Scale.for_money(in_currency(12 * month))
+fn Report.money(self) -> NumberFormat {
+  month = @plan.grades.sum(grade => cost_per_month(grade.budgeted_pay()) * grade.positions)
+  NumberFormat.for_money(in_currency(12 * month))
 }
 
 fn Report.wage_cost(self) -> Text {
@@ -164,7 +164,7 @@ fn Report.pooled(
   ratio(@total(scenario, outcome => part(outcome)), @total(scenario, outcome => whole(outcome)))
 }
 
-fn tenths_or_none(value: F64?) -> Text { Scale.tenths.number(value else return "none") }
+fn tenths_or_none(value: F64?) -> Text { NumberFormat.tenths.number(value else return "none") }
 
 // This shows where a grade falls short of its share because nobody below it is eligible. A job
 // whose offer is still blocked will go to an outsider, so it counts as one that has.
@@ -184,7 +184,7 @@ fn Report.filled_from_within(self) -> Text {
       tenths_or_none(share)
     })
 
-    rows.push([grade.name, Scale.tenths.number(grade.percent_from_within)] + shares)
+    rows.push([grade.name, NumberFormat.tenths.number(grade.percent_from_within)] + shares)
   }
 
   section("Percent of jobs filled from within", rows)
@@ -202,7 +202,7 @@ fn Report.chains(self) -> Text {
       else panic("there's at least one trial")
     months =
       Scenario.all.map(scenario => @per_chain(scenario, index, totals => totals.chain_months))
-    rows.push([grade.name, Scale.tenths.number(count), jobs, "{longest}"] + months)
+    rows.push([grade.name, NumberFormat.tenths.number(count), jobs, "{longest}"] + months)
   }
 
   title = "Vacancy chains, until an outsider starts (means, with no freeze unless it says so)"

@@ -28,7 +28,7 @@ fn Wait.of(search: Search, month: Int) -> Wait {
 // floats would lose a little with each wage.
 pub type Cost = i128
 
-pub fn monthly(yearly: Pay) -> Cost { yearly.units }
+pub fn cost_per_month(yearly: Pay) -> Cost { yearly.units }
 
 // Converts a finished total to the plan's currency, for statistics and printing.
 pub fn in_currency(cost: Cost) -> F64 { F64(cost) / 1200.0 }
@@ -144,10 +144,10 @@ fn Outcome.count_posts(
 
     edit totals = @grades[post.grade]
     scale = scales[post.grade]
-    budget = monthly(scale.budget)
+    budget = cost_per_month(scale.budget)
     (wait, chain) = match post.status {
       :held(person) => {
-        wage = monthly(pay.current(plan.grades[post.grade], scale, person, roster.month))
+        wage = cost_per_month(pay.current(plan.grades[post.grade], scale, person, roster.month))
         month.wages += wage
         totals.paid_over_budget += wage - budget
         continue
@@ -166,7 +166,7 @@ fn Outcome.count_posts(
 
 fn Outcome.count_awaiting(edit self, scales: [read PayScale], roster: Roster) {
   for index, awaiting in roster.awaiting {
-    @grades[index].awaiting_budget += monthly(scales[index].budget) * awaiting
+    @grades[index].awaiting_budget += cost_per_month(scales[index].budget) * awaiting
     @grades[index].awaiting_at_end = awaiting
   }
 }
