@@ -1,5 +1,5 @@
 import ./plan { Freeze, Grade }
-import ./samples { PlanShape, cost_of, plain_grade, plan_of, revolving_door }
+import ./samples { PlanShape, cost_of, plain_grade, plan_of, revolving_door, total_wages }
 
 test "wage cost and its gap from the budget, worked by hand" {
   var plan = revolving_door()
@@ -75,8 +75,7 @@ test "the printed reasons add up to the wages that were paid" (shape: PlanShape)
     for at, scenario in Scenario.all {
       total = digits_of(gap_figures(report, "Wage cost")[at])
       expect printed_sum(report, at) == total
-      paid =
-        F64(report.total(scenario, outcome => outcome.wages())) / F64(cost_of(report.trials.size))
+      paid = F64(report.total(scenario, total_wages)) / F64(cost_of(report.trials.size))
       expect (F64(total) - paid / money.unit * 10.0.powi(money.places)).abs() < 0.500_001
     }
   })

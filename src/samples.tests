@@ -94,6 +94,8 @@ pub fn yearly_pay_by_hand(grade: Grade, person: Person, month: Int) -> Money {
 // A whole amount in the plan's currency.
 pub fn cost_of(amount: Int) -> Cost { 1200 * amount }
 
+pub fn total_wages(outcome: Outcome) -> Cost { outcome.months.sum(month => month.wages) }
+
 pub fn exactly(months: Int) -> Delay { Delay { min: months, max: months } }
 
 // Each pair is a year of service, and the percent who leave in a year from then on.

@@ -73,8 +73,6 @@ pub fn Trial.outcome(self, scenario: Scenario) -> read Outcome {
   }
 }
 
-pub fn Outcome.wages(self) -> Cost { @months.sum(month => month.wages) }
-
 fn Outcome.count_event(edit self, event: Event) {
   match event {
     :departed(_) => {}
@@ -164,10 +162,9 @@ fn Outcome.count_posts(
   }
 }
 
-fn Outcome.count_awaiting(edit self, scales: [read PayScale], roster: Roster) {
+fn Outcome.count_awaiting_budget(edit self, scales: [read PayScale], roster: Roster) {
   for index, awaiting in roster.awaiting {
     @grades[index].awaiting_budget += cost_per_month(scales[index].budget) * awaiting
-    @grades[index].awaiting_at_end = awaiting
   }
 }
 
@@ -256,8 +253,13 @@ fn project(plan: Plan, scenario: Scenario, take company: Company) -> Outcome {
 
     scales = company.pay_scales()
     outcome.count_posts(plan, scales, company.roster, edit month)
-    outcome.count_awaiting(scales, company.roster)
+    outcome.count_awaiting_budget(scales, company.roster)
     outcome.months.push(month)
+  }
+
+  // These two go by how the last month leaves things.
+  for index, awaiting in company.roster.awaiting {
+    outcome.grades[index].awaiting_at_end = awaiting
   }
 
   outcome.count_blocked(plan.freeze, company)

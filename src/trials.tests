@@ -1,7 +1,7 @@
 import ./plan { Delay, Grade }
 import ./samples {
   PlanShape, budget_by_hand, cost_of, exactly, leaving_at, offers_if_thawed, plain_grade, plan_of,
-  planned_by_hand, rates_of, revolving_door, small, term_of, yearly_pay_by_hand,
+  planned_by_hand, rates_of, revolving_door, small, term_of, total_wages, yearly_pay_by_hand,
 }
 
 test "where nobody leaves, every post is paid every month" {
@@ -22,7 +22,7 @@ test "a worked example of a freeze" {
   // In the freeze, month 4's start is honored, and month 6's offer waits until month 7.
   expect trial.freeze.months.map(month => month.hires) == [0, 0, 0, 1, 0, 0, 0, 0, 1, 0, 0, 0]
   expect trial.freeze.grades[0].empty_months == [0, 3, 1, 6]
-  expect trial.freeze.wages() == cost_of(2000)
+  expect total_wages(trial.freeze) == cost_of(2000)
 }
 
 fn headcount(plan: Plan, outcome: Outcome, month: Int) -> Int {
@@ -51,7 +51,7 @@ test "headcount and money add up" (shape: PlanShape, seed: u8) {
     explained += totals.awaiting_budget - totals.empty_budget.sum() + totals.paid_over_budget
   }
 
-  expect explained == outcome.wages()
+  expect explained == total_wages(outcome)
 }
 
 // Says why a post is empty, from the plan's freeze and not from how late the search is.
