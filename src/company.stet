@@ -187,7 +187,7 @@ fn places_for(
   var places = List<Place>()
   if cycle is some(spread) {
     for _ in 0..grade.positions {
-      places.push(Place { grade: index, phase: spread.draw(grade, edit rng) })
+      places.push(Place { grade: index, phase: spread.draw(edit rng) })
     }
   } else {
     tenures = leaving.draw_tenures(grade.positions, edit rng)

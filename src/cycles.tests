@@ -33,7 +33,7 @@ fn phases(plan: Plan, count: Size) -> List<Phase> {
   top = plan.grades.size - 1
   cycle = of_grades(plan)[top] else panic("the plan has a fixed term")
   var rng = random.new(1)
-  List.filled_by(count, _ => cycle.draw(plan.grades[top], edit rng))
+  List.filled_by(count, _ => cycle.draw(edit rng))
 }
 
 fn is_about(count: Int, expected: F64) -> Bool {
