@@ -211,6 +211,10 @@ pub fn Company.pay_scales(self) -> List<read PayScale> {
 }
 
 // Runs the next month. Everything happens on its first day, so the roster afterward is who is paid.
+//
+// src/cycles.stet repeats these rules as averages: the order of a month's events, who can be
+// promoted, and how and when a post is filled. If you change one here or in the methods below,
+// change it there too, or grades with a fixed term will begin with a wave of empty posts.
 pub fn Company.advance(edit self) -> List<Event> {
   claim @roster.month == old @roster.month + 1
   claim if (old self).is_on_plan() { @is_on_plan() }
@@ -330,7 +334,7 @@ fn Company.outside_search(self, at: Size, opened: Int) -> Search {
   Search { route: :outside, opened, due: @roster.month + delay }
 }
 
-// Decides how a post that opens this month will be filled.
+// Decides how a post that opens this month will be filled. Keep src/cycles.stet in step with it.
 fn Company.new_search(self, at: Size) -> Search {
   grade = @grade_of(at)
   var rng = @luck(:route, at, @roster.month)
@@ -496,6 +500,8 @@ fn Level.step_for(self, below: Level, person: Person, month: Int) -> Size {
   pay.step_on_promotion(@scales.in_month(month), old_pay)
 }
 
+// Fills the posts whose promotion is due, by lot. If there's no candidate, the search turns
+// outside. Keep src/cycles.stet in step with it.
 fn Company.promote_into(edit self, index: Size, edit events: List<Event>) {
   level = @levels[index]
   below = @levels[index - 1]
@@ -528,6 +534,7 @@ fn Company.promote_into(edit self, index: Size, edit events: List<Event>) {
   }
 }
 
+// Makes the outside offers that are due. Keep src/cycles.stet in step with it.
 fn Company.make_offers(edit self, index: Size, edit events: List<Event>) {
   level = @levels[index]
   month = @roster.month

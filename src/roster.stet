@@ -1,6 +1,9 @@
 // Who holds each post. A roster changes only through the methods here, so the claims on its type
 // cover every trial, whatever the simulation chooses to do. Make any new change a method too, since
 // `claim every method` doesn't cover a plain function.
+//
+// src/cycles.stet repeats the rules for who is eligible and when an outsider starts, so a change to
+// those has to go there too.
 import ./plan { Count, Freeze, Months }
 
 // The projection begins in month 1, and earlier months are the invented past.
