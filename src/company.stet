@@ -2,8 +2,9 @@
 import random { Rng }
 import ./cycles { Cycle }
 import ./leaving { Leaving }
+import ./luck { Luck, founding_rng }
 import ./pay
-import ./plan { Delay, Grade, Months, Plan }
+import ./plan { Grade, Months, Plan }
 import ./roster { Chain, Person, Place, Post, Roster, Search, posts_in, has_true_service }
 import ./scales { PayScale, PayScales }
 
@@ -24,23 +25,9 @@ type Level {
 }
   claim @scales.belong_to(@grade)
 
-// What a draw decides about filling a post. Each comes up at most once for a post and a month.
-type Choice = route | months_to_promote | lot | months_to_offer | months_to_start
-
-// The draws that only a plan with changes makes. They're apart, so that they shift no Choice.
-type Chance = closing | leaving_added_post
-
 // A run with a freeze and one without get the same luck, post by post and month by month. So they
 // differ only in what follows from the blocked offers.
-pub type Company {
-  levels: List<Level>,
-  pub readonly roster: Roster,
-  leaving_rng: Rng,  // gives one draw in each month to each post that it began with, held or not
-  filling_seed: u64,
-  // A post's luck goes by its number. That's the same in both runs, though its place may not be.
-  post_numbers: List<Int>,
-  next_number: Int,
-}
+pub type Company { levels: List<Level>, pub readonly roster: Roster, luck: Luck }
   // A level begins with its grade's number of posts, and has just the roster's places in that
   // grade. Its minimum is the one that the roster enforces.
   claim @levels.size == @roster.min_months_in_grade.size
@@ -118,7 +105,7 @@ fn Company.found(plan: Plan, seed: Int, trial: Int, month: Int) -> Company {
   claim result.follows(plan)
   claim result.roster.month == month and result.roster.freeze is none
 
-  var rng = random.stream(seed, 2 * trial)
+  var rng = founding_rng(seed, trial)
   spreads: List<Cycle?> = if month < 0 {
     cycles.of_grades(plan)
   } else {
@@ -152,23 +139,7 @@ fn Company.found(plan: Plan, seed: Int, trial: Int, month: Int) -> Company {
   }
 
   roster = Roster.new(month, plan.grades.map(grade => grade.min_months_in_grade), places)
-
-  // The first posts are numbered in order. The others get their numbers when they're added.
-  var post_numbers = List.filled(places.size, -1), next_number = 0
-  for at, place in places {
-    if place.phase is :closed { continue }
-    post_numbers[at] = next_number
-    next_number += 1
-  }
-
-  Company {
-    levels,
-    roster,
-    leaving_rng: random.stream(seed, 2 * trial + 1),
-    filling_seed: rng.next(),
-    post_numbers,
-    next_number,
-  }
+  Company { levels, roster, luck: Luck.new(seed, trial, places, edit rng) }
 }
 
 // Returns a place for each of the grade's positions, and then room for the posts that it adds.
@@ -302,66 +273,48 @@ pub fn Company.advance(edit self) -> List<Event> {
   events
 }
 
-// Returns a generator for this one choice, which no other draw can shift.
-fn Company.luck(self, choice: Choice, at: Size, month: Int) -> Rng {
-  var monthly = random.stream(@filling_seed, month)
-  random.stream(monthly.next(), @post_numbers[at] * Choice.all.size + Int(choice))
-}
-
-// Returns this month's draw for the post, from 0 up to 1.
-fn Company.chance(self, chance: Chance, at: Size) -> F64 {
-  var monthly = random.stream(@filling_seed, @roster.month)
-  _ = monthly.next()  // This one seeds the month's choices.
-  var rng = random.stream(monthly.next(), @post_numbers[at] * Chance.all.size + Int(chance))
-  rng.float()
-}
-
-fn Company.draw(self, delay: Delay, choice: Choice, at: Size, month: Int) -> Months {
-  var rng = @luck(choice, at, month)
-  rng.between(delay.min, delay.max)
-}
-
 fn Company.grade_of(self, at: Size) -> read Grade { @levels[@roster.posts[at].grade].grade }
 
 // Returns the months from a post's outside offer until the outsider starts. It goes by when the
 // offer was due, so it's the same however long a freeze holds that up.
 pub fn Company.notice(self, at: Size, due: Int) -> Months {
-  @draw(@grade_of(at).months_to_start, :months_to_start, at, due)
+  @luck.length_of(@grade_of(at).months_to_start, :months_to_start, at, due)
 }
 
-fn Company.outside_search(self, at: Size, opened: Int) -> Search {
-  delay = @draw(@grade_of(at).months_to_offer, :months_to_offer, at, @roster.month)
+// This and `new_search` are inline, which saves about 5% where a plan adds many posts.
+inline fn Company.outside_search(self, at: Size, opened: Int) -> Search {
+  delay = @luck.length_of(@grade_of(at).months_to_offer, :months_to_offer, at, @roster.month)
   Search { route: :outside, opened, due: @roster.month + delay }
 }
 
 // Decides how a post that opens this month will be filled. Keep src/cycles.stet in step with it.
-fn Company.new_search(self, at: Size) -> Search {
+inline fn Company.new_search(self, at: Size) -> Search {
   grade = @grade_of(at)
-  var rng = @luck(:route, at, @roster.month)
+  var rng = @luck.rng(:route, at, @roster.month)
   if not rng.chance(grade.percent_from_within / 100.0) { return @outside_search(at, @roster.month) }
-  delay = @draw(grade.months_to_promote, :months_to_promote, at, @roster.month)
+  delay = @luck.length_of(grade.months_to_promote, :months_to_promote, at, @roster.month)
   Search { route: :within, opened: @roster.month, due: @roster.month + delay }
 }
 
 fn Company.take_departures(edit self, index: Size, edit events: List<Event>) {
   level = @levels[index]
   month = @roster.month
-  var rng = @leaving_rng  // A local one can stay in registers.
+  var rng = @luck.leaving_rng  // A local one can stay in registers.
   for at in level.first_post..level.first_added {
-    luck = rng.float()
+    draw = rng.float()  // An empty post takes one too, so that it shifts no other's.
     :held(person) = @roster.posts[at].status else continue
-    if level.leaving.leaves(month - person.hired, luck) {
+    if level.leaving.leaves(month - person.hired, draw) {
       @roster.depart(at, @new_search(at))
       events.push(:departed(index))
     }
   }
 
-  @leaving_rng = rng
+  @luck.leaving_rng = rng
 
   // Added posts have their own draws. Choosing between the two in one loop slows every plan.
   for at in level.first_added..level.end_post {
     :held(person) = @roster.posts[at].status else continue
-    if level.leaving.leaves(month - person.hired, @chance(:leaving_added_post, at)) {
+    if level.leaving.leaves(month - person.hired, @luck.fraction(:leaving_added_post, at, month)) {
       @roster.depart(at, @new_search(at))
       events.push(:departed(index))
     }
@@ -421,7 +374,7 @@ fn Company.closing_order(self, index: Size) -> List<Opening> {
     open.push(Opening { at, month: search.opened })
   }
 
-  open.sort_by(opening => @chance(:closing, opening.at))
+  open.sort_by(opening => @luck.fraction(:closing_order, opening.at, @roster.month))
   open.sort_by(opening => -opening.month)  // This is stable, so ties stay in the lot's order.
   open
 }
@@ -463,6 +416,7 @@ fn Company.add_positions(edit self, index: Size, count: Size) {
   taken_back = min(count, @roster.awaiting[index])
   @roster.take_back(index, taken_back)
 
+  first_number = @luck.reserve_numbers(count)
   var at = level.first_added
   for nth in 0..count - taken_back {
     invariant level.first_post <= at
@@ -470,12 +424,9 @@ fn Company.add_positions(edit self, index: Size, count: Size) {
 
     at += @roster.posts[at..level.end_post].find_where(post => post.status is :closed)
       else panic("there's room for all that the plan adds")
-    @post_numbers[at] = @next_number + nth
+    @luck.number_post(at, first_number + nth)
     @roster.add(at, @new_search(at))
   }
-
-  // The other run may take back fewer, so the whole rise uses up numbers in both.
-  @next_number += count
 }
 
 // Each of these posts is listed once, and its holder has served the minimum.
@@ -523,7 +474,7 @@ fn Company.promote_into(edit self, index: Size, edit events: List<Event>) {
       continue
     }
 
-    var lot = @luck(:lot, to, month)
+    var lot = @luck.rng(:who_is_promoted, to, month)
     from = candidates.swap_remove(lot.below(candidates.size))
     prove are_candidates(@roster, candidates) and candidates.all(at => at != from and at != to)
 

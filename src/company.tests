@@ -1,4 +1,5 @@
-import ./plan { Freeze, LeavingRate, PaySteps }
+import ./luck { Draw }
+import ./plan { Delay, Freeze, LeavingRate, PaySteps }
 import ./roster { Post }
 import ./samples {
   PlanShape, changes_of, exactly, leaving_at, pay_by_hand, plain_grade, plan_of, planned_by_hand,
@@ -282,16 +283,16 @@ test "no two trials, months, posts or choices draw the same random numbers" {
     var company = Company.found(small(), 7, trial, 0)
     for month in -10..10 {
       for at in 0..5 {
-        seen.add(company.leaving_rng.next())
-        for choice in Choice.all {
-          var rng = company.luck(choice, at, month)
+        seen.add(company.luck.leaving_rng.next())
+        for draw in Draw.all {
+          var rng = company.luck.rng(draw, at, month)
           seen.extend([rng.next(), rng.next()])
         }
       }
     }
   }
 
-  expect seen.size == 5 * 20 * 5 * (1 + 2 * Choice.all.size)
+  expect seen.size == 5 * 20 * 5 * (1 + 2 * Draw.all.size)
 }
 
 // Each grade has all its posts replaced by new ones in every other month.
@@ -303,12 +304,8 @@ test "nor do added posts, even in the same place, or the draws that changes need
     _ = company.advance()
     for at, post in company.roster.posts {
       if post.status is :closed { continue }
-      numbers.add(company.post_numbers[at])
-      draws += Chance.all.map(chance => company.chance(chance, at))
-      for choice in Choice.all {
-        var rng = company.luck(choice, at, month)
-        draws.push(rng.float())
-      }
+      numbers.add(company.luck.post_numbers[at])
+      draws += Draw.all.map(draw => company.luck.fraction(draw, at, month))
     }
   }
 
@@ -433,8 +430,8 @@ fn Company.by_number(self) -> Map<Int, Post> {
   var found = Map<Int, Post>()
   for at, post in @roster.posts {
     if post.status is :closed { continue }
-    expect not found.has(@post_numbers[at])
-    found[@post_numbers[at]] = post
+    expect not found.has(@luck.post_numbers[at])
+    found[@luck.post_numbers[at]] = post
   }
 
   found
@@ -621,13 +618,13 @@ test "a rise's new posts have the same luck, though one scenario has more of the
   expect new_in_both.size == 17 + 9 and with_freeze.size == 2 + 20 + 9
   for number in new_in_both {
     expect with_freeze.get(number) == without.get(number)
-    expect frozen.chances(number) == unfrozen.chances(number)
+    expect frozen.draws_of(number) == unfrozen.draws_of(number)
   }
 }
 
-fn Company.chances(self, number: Int) -> List<F64> {
-  at = @post_numbers.find(number) else panic("the post is there")
-  Chance.all.map(chance => @chance(chance, at))
+fn Company.draws_of(self, number: Int) -> List<F64> {
+  at = @luck.post_numbers.find(number) else panic("the post is there")
+  Draw.all.map(draw => @luck.fraction(draw, at, @roster.month))
 }
 
 // This works out from README.md's rules how many of each grade's posts close and open, given who
