@@ -1,4 +1,5 @@
-// Invents a workforce, and advances it a month at a time.
+// Advances a workforce a month at a time. src/founding.stet invents one, and src/luck.stet deals
+// its random draws.
 import random { Rng }
 import ./cycles { Cycle }
 import ./leaving { Leaving }
@@ -7,6 +8,8 @@ import ./pay
 import ./plan { Grade, Months, Plan }
 import ./roster { Chain, Person, Place, Post, Roster, Search, posts_in, has_true_service }
 import ./scales { PayScale, PayScales }
+
+part founding
 
 pub type Event =
   | departed(grade: Size)
@@ -79,94 +82,6 @@ pub spec fn Company.follows(self, plan: Plan) -> Bool {
   @levels.size == plan.grades.size
     and @is_on_plan()
     and every index, grade in plan.grades { identical(@levels[index].grade, grade) }
-}
-
-// Returns a workforce at the end of month 0. Each trial of each seed has its own.
-pub fn Company.invent(plan: Plan, seed: Int, trial: Int) -> Company {
-  claim result.follows(plan)
-  claim result.roster.month == 0 and result.roster.freeze is none
-
-  // One workforce runs for just the plan's years, and no freeze applies in any of them.
-  claim Roster.new.calls.size == 1
-  claim Company.advance.calls.size == 12 * plan.settling_years
-  claim before Company.advance(settling) { settling.roster.freeze is none }
-
-  settling_months = 12 * plan.settling_years
-  var company = Company.found(plan, seed, trial, -settling_months)
-  for _ in 0..settling_months { _ = company.advance() }
-  company
-}
-
-// Returns a company with every post held by someone who was hired straight into it. But if it's
-// going to settle, a fixed term has its posts spread through their cycle, so some are empty.
-fn Company.found(plan: Plan, seed: Int, trial: Int, month: Int) -> Company {
-  proved require month <= 0
-
-  claim result.follows(plan)
-  claim result.roster.month == month and result.roster.freeze is none
-
-  var rng = founding_rng(seed, trial)
-  spreads: List<Cycle?> = if month < 0 {
-    cycles.of_grades(plan)
-  } else {
-    plan.grades.map(_ => none)
-  }
-
-  var levels = List<Level>(), places = List<Place>()
-  for index, grade in plan.grades {
-    invariant levels.size == index
-    invariant every i, level in levels {
-      identical(level.grade, plan.grades[i])
-        and level.first_added - level.first_post == level.grade.positions
-        and level.first_added <= level.end_post <= places.size
-        and every at in level.first_post..level.end_post { places[at].grade == i }
-    }
-
-    invariant every at, place in places {
-      place.grade < index and levels[place.grade].first_post <= at < levels[place.grade].end_post
-    }
-
-    invariant every i, each in plan.grades {
-      posts_in(places, i) == if i < index { each.positions } else { 0 }
-    }
-
-    leaving = Leaving.new(plan.leaving_in(grade))
-    first_post = places.size
-    places += places_for(grade, index, leaving, spreads[index], edit rng)
-    first_added = first_post + grade.positions
-    scales = PayScales.new(grade)
-    levels.push(Level { grade, scales, first_post, first_added, end_post: places.size, leaving })
-  }
-
-  roster = Roster.new(month, plan.grades.map(grade => grade.min_months_in_grade), places)
-  Company { levels, roster, luck: Luck.new(seed, trial, places, edit rng) }
-}
-
-// Returns a place for each of the grade's positions, and then room for the posts that it adds.
-fn places_for(
-  grade: Grade,
-  index: Size,
-  leaving: Leaving,
-  cycle: Cycle?,
-  edit rng: Rng,
-) -> List<Place> {
-  claim result.size >= grade.positions and result.all(place => place.grade == index)
-  claim every i: Int {
-    posts_in(result, i) == if i == index { grade.positions } else { 0 }
-  }
-
-  var places = List<Place>()
-  if cycle is some(spread) {
-    for _ in 0..grade.positions {
-      places.push(Place { grade: index, phase: spread.draw(edit rng) })
-    }
-  } else {
-    tenures = leaving.draw_tenures(grade.positions, edit rng)
-    places = tenures.map(served => Place { grade: index, phase: :held(served, served) })
-  }
-
-  places.grow_by(grade.most_added(), Place { grade: index, phase: :closed })
-  places
 }
 
 pub fn Company.set_freeze(edit self, freeze: plan.Freeze) { @roster.set_freeze(freeze) }

@@ -6,6 +6,11 @@ import ./samples {
   rises_of, small, term_of, yearly_pay_by_hand,
 }
 
+// Returns a company at the end of month 0, with every post held by a founder.
+fn unsettled(plan: Plan, trial: Int = 0) -> Company {
+  Company.invent(Plan { ..plan, settling_years: 0 }, 1, trial)
+}
+
 // Five grades of one post each, always filled from within. Only the top one's holder leaves.
 fn ladder(months_to_promote: Int, min_months_in_grade: Int) -> Plan {
   var grades = List.filled_by(5, index => Grade {
@@ -24,7 +29,7 @@ fn open_grades(company: Company) -> List<Size> {
 }
 
 test "one senior departure opens five jobs" {
-  var company = Company.found(ladder(0, 0), 1, 0, 0)
+  var company = unsettled(ladder(0, 0))
   expect company.advance() is [
     :departed(4),
     :promoted(3, _),
@@ -36,7 +41,7 @@ test "one senior departure opens five jobs" {
 }
 
 test "with a delay, the jobs open in turn" {
-  var company = Company.found(ladder(2, 0), 1, 0, 0)
+  var company = unsettled(ladder(2, 0))
   for expected in [[4], [4], [3]] {
     _ = company.advance()
     expect open_grades(company) == expected
@@ -44,7 +49,7 @@ test "with a delay, the jobs open in turn" {
 }
 
 test "a post goes outside if nobody below has served the minimum" {
-  var company = Company.found(ladder(0, 1000), 1, 0, 0)
+  var company = unsettled(ladder(0, 1000))
   expect company.advance() == [:departed(4), :offered(4, Chain { grade: 4, began: 1 }, 1)]
 }
 
@@ -84,19 +89,19 @@ test "each length of a delay is equally likely, and comes from the open post's g
     months_to_start: Delay { min: 20, max: 24 },
   }
 
-  var company = Company.found(two_grades(lower, upper), 1, 0, -1)
-  _ = company.advance()  // In month 0, everyone in the upper grade leaves.
-  expect is_spread_evenly(due_months(company, 1, :within), 2, 4)
-  expect is_spread_evenly(due_months(company, 1, :outside), 5, 8)
+  var company = unsettled(two_grades(lower, upper))
+  _ = company.advance()  // In month 1, everyone in the upper grade leaves.
+  expect is_spread_evenly(due_months(company, 1, :within), 1 + 2, 1 + 4)
+  expect is_spread_evenly(due_months(company, 1, :outside), 1 + 5, 1 + 8)
 
   var notices = List<Int>()
-  for month in 1..=8 {
+  for month in 2..=9 {
     for event in company.advance() {
       if event is :offered(1, _, start) { notices.push(start - month) }
     }
 
-    if month == 2 {
-      expect is_spread_evenly(due_months(company, 0, :outside), 2 + 11, 2 + 12)
+    if month == 3 {
+      expect is_spread_evenly(due_months(company, 0, :outside), 3 + 11, 3 + 12)
     }
   }
 
@@ -109,7 +114,7 @@ test "promotion is by lot" {
   plan = two_grades(plain_grade("A", 4, 1000), upper)
   var posts = List<Int>(), seniorities = List<Int>()
   for trial in 0..1000 {
-    var company = Company.found(plan, 1, trial, 0)
+    var company = unsettled(plan, trial)
     lower = people(company.roster.posts[..4]).values().map(((person, _)) => person)
     _ = company.advance()
     :held(promoted) = company.roster.posts[4].status else panic("there's no delay")
@@ -128,7 +133,7 @@ test "a promotion is to the lowest step that's a raise, or to the top step if no
 
   lower = Grade { ..plain_grade("A", 1, 1000), pay_steps: [1000, 2000], min_months_in_grade: 12 }
   upper = Grade { ..plain_grade("B", 1, 1000), pay_steps: steps, percent_from_within: 100.0 }
-  var company = Company.found(two_grades(lower, upper), 1, 0, 0)
+  var company = unsettled(two_grades(lower, upper))
   expect company.advance() is [:departed(1), :promoted(0, _), _]
   expect company.roster.posts[1].status is :held(person) and person.first_step == expected
 }
@@ -151,7 +156,7 @@ test "a promotion's step goes by that month's pay and that month's steps" {
 
 test "in a freeze, promotions go on at the plan's share and the other posts stay empty" {
   upper = Grade { ..plain_grade("B", 2000, 1000), percent_from_within: 30.0 }
-  var company = Company.found(two_grades(plain_grade("A", 3000, 1000), upper), 1, 0, 0)
+  var company = unsettled(two_grades(plain_grade("A", 3000, 1000), upper))
   company.set_freeze(Freeze { first_month: 1, months: 3 })
   promotions = company.advance().count(event => event is :promoted(_, _))
   expect 540 <= promotions <= 660
@@ -172,7 +177,7 @@ fn Grade.changing(self, changes: [(Int, Int)]) -> Grade {
 
 // Returns the company after running this many months, with no settling and no freeze.
 fn after_months(plan: Plan, months: Int, trial: Int = 0) -> Company {
-  var company = Company.found(plan, 1, trial, 0)
+  var company = unsettled(plan, trial)
   for _ in 0..months { _ = company.advance() }
   company
 }
@@ -269,18 +274,10 @@ test "people leave added posts at the plan's rate, and those are filled by the g
   expect 1900 <= people(company.roster.posts).count((id, _) => first.has(id)) <= 2100
 }
 
-test "an invented workforce depends on the seed and the trial, and nothing else" {
-  posts = Company.invent(small(), 7, 3).roster.posts
-  expect Company.invent(small(), 7, 3).roster.posts == posts
-  expect Company.invent(small(), 7, 4).roster.posts != posts
-  expect Company.invent(small(), 8, 3).roster.posts != posts
-  expect Company.invent(small(), 7, 3).roster.month == 0
-}
-
 test "no two trials, months, posts or choices draw the same random numbers" {
   var seen = Set<u64>()
   for trial in 0..5 {
-    var company = Company.found(small(), 7, trial, 0)
+    var company = Company.found(small(), 7, trial)
     for month in -10..10 {
       for at in 0..5 {
         seen.add(company.luck.leaving_rng.next())
@@ -311,25 +308,6 @@ test "nor do added posts, even in the same place, or the draws that changes need
 
   expect numbers.size == 5 * 2 * 3 and numbers.all(number => number >= 4)
   expect Set.of(draws.map(draw => draw.bits())).size == draws.size
-}
-
-// The founder leaves in the first month, and the search outlasts the invented past.
-test "a workforce settles for the plan's number of years before month 1" {
-  (settling_years, first_month) = each((1, -11), (20, -239), (40, -479), (1000, -11_999))
-  grade = Grade { ..plain_grade("A", 1, 1000), months_to_offer: exactly(20_000) }
-  company = Company.invent(Plan { ..plan_of([grade], 100.0), settling_years }, 1, 0)
-  expect company.roster.posts[0].status is :open(_, chain) and chain.began == first_month
-}
-
-test "with no settling, every post is held by a founder" (shape: PlanShape, seed: u8) {
-  plan = Plan { ..shape.plan(), settling_years: 0 }
-  company = Company.invent(plan, seed, 0)
-  expect company.roster.month == 0 and company.by_number().size == plan.positions()
-  for _, post in company.by_number() {
-    expect post.status is :held(person)
-      and person.entered_grade == person.hired
-      and -40 * 12 <= person.hired <= 0
-  }
 }
 
 type Term = Int where 1 <= it <= 3

@@ -5,9 +5,8 @@
 // ladder, whose grades are each filled from the one before, through these steps:
 // 1. `Careers.follow` finds how long the people who come into a grade stay there.
 // 2. `Careers.flow` finds how many promotions and hires a month that takes, and who is in post.
-// 3. `balance` repeats those until the grades agree on their promotions, and makes each one's
-//    Cycle.
-// 4. `Cycle.draw` puts one post at a random point of that.
+// 3. `balance` repeats those until the grades agree on their promotions, and makes their Cycles.
+// 4. `Cycle.draw` puts one post at a random point of its grade's cycle.
 import arrays
 import random { Rng }
 import ./leaving { Leaving, longest_career }
@@ -145,7 +144,7 @@ fn is_out_of_balance(chance: F64, needed: F64) -> Bool {
 // Returns the cycles of grades that are each filled from the one before. The chance of moving up
 // from one decides who is in the next, and so how many that one needs. So this goes round until
 // each grade gives up just as many as the next one takes.
-fn balance(plan: Plan, ladder: [Grade]) -> List<Cycle> {
+pub fn balance(plan: Plan, ladder: [Grade]) -> List<Cycle> {
   most_served = longest_service(plan, ladder)
   var careers = ladder.map(grade => Careers.new(plan, grade, most_served)), flows = List<Flow>()
   for _ in 0..most_rounds {
@@ -170,22 +169,6 @@ fn balance(plan: Plan, ladder: [Grade]) -> List<Cycle> {
   }
 
   List.filled_by(ladder.size, at => Cycle.new(ladder[at], careers[at], flows[at]))
-}
-
-// Returns the cycle of each grade that has a fixed term, or that promotions join to one.
-pub fn of_grades(plan: Plan) -> List<Cycle?> {
-  var cycles = List<Cycle?>()
-  for end in 1..=plan.grades.size {
-    if plan.grades.get(end) is some(above) and above.fills_from_within() { continue }
-    ladder = plan.grades[cycles.size..end]
-    if ladder.any(grade => plan.fixed_term(grade) is not none) {
-      for cycle in balance(plan, ladder) { cycles.push(cycle) }
-    } else {
-      cycles.grow_to(end, none)
-    }
-  }
-
-  cycles
 }
 
 type Stage = held | awaiting_promotion | searching | on_notice

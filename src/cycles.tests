@@ -1,37 +1,9 @@
-import ./samples { exactly, leaving_at, plain_grade, plan_of, rates_of, term_of }
+import ./samples { exactly, leaving_at, plain_grade, plan_of, term_of }
 
-fn spread_grades(plan: Plan) -> List<Bool> { of_grades(plan).map(cycle => cycle is not none) }
-
-test "a grade has a fixed term if its rate first reaches 100% after year 0" {
-  for (leaving, is_fixed) in [
-    (term_of(1), true),
-    (rates_of([(0, 20.0), (3, 100.0), (4, 5.0)]), true),
-    (rates_of([(0, 0.0), (3, 99.99)]), false),
-    (rates_of([(0, 100.0), (1, 0.0), (3, 100.0)]), false),
-  ] {
-    grade = plain_grade("A", 1, 1000)
-    expect spread_grades(Plan { ..plan_of([grade], 0.0), leaving }) == [is_fixed]
-
-    own = plan_of([Grade { ..grade, leaving }], 0.0)
-    expect spread_grades(Plan { ..own, leaving: term_of(2) }) == [is_fixed]
-  }
-}
-
-test "only the grades that promotions join to a fixed term are spread with it" {
-  grades = [0.0, 50.0, 0.0, 50.0, 50.0, 0.0].map(percent_from_within => Grade {
-    ..plain_grade("A", 5, 1000),
-    percent_from_within,
-  })
-
-  var plan = plan_of(grades, 10.0)
-  plan.grades[each(2, 3, 4)].leaving = term_of(3)
-  expect spread_grades(plan) == [false, false, true, true, true, false]
-}
-
-// Draws this many posts of the plan's top grade.
+// Draws this many posts of the top grade, in a plan that's one ladder.
 fn phases(plan: Plan, count: Size) -> List<Phase> {
   top = plan.grades.size - 1
-  cycle = of_grades(plan)[top] else panic("the plan has a fixed term")
+  cycle = balance(plan, plan.grades)[top]
   var rng = random.new(1)
   List.filled_by(count, _ => cycle.draw(edit rng))
 }

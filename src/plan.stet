@@ -167,6 +167,18 @@ pub fn Plan.fixed_term(self, grade: Grade) -> Years? {
 
 pub fn Grade.fills_from_within(self) -> Bool { @percent_from_within > 0.0 }
 
+// Splits the grades into ladders, in which each grade but the first is filled from the one before.
+pub fn Plan.ladders(self) -> List<[Grade]> {
+  var ladders = List<[Grade]>(), start = 0
+  for end in 1..=@grades.size {
+    if @grades.get(end) is some(above) and above.fills_from_within() { continue }
+    ladders.push(@grades[start..end])
+    start = end
+  }
+
+  ladders
+}
+
 pub fn Grade.has_changes(self) -> Bool { not @position_changes.is_empty() }
 
 pub fn Plan.has_changes(self) -> Bool { @grades.any(grade => grade.has_changes()) }
