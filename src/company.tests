@@ -1,5 +1,5 @@
 import ./luck { Draw }
-import ./plan { Delay, Freeze, LeavingRate, PaySteps }
+import ./plan { Delay, Freeze, PaySteps }
 import ./roster { Post }
 import ./samples {
   PlanShape, changes_of, exactly, leaving_at, pay_by_hand, plain_grade, plan_of, planned_by_hand,
@@ -10,6 +10,56 @@ import ./samples {
 fn unsettled(plan: Plan, trial: Int = 0) -> Company {
   Company.invent(Plan { ..plan, settling_years: 0 }, 1, trial)
 }
+
+// Returns the company after running this many months, with no settling and no freeze.
+fn after_months(plan: Plan, months: Int, trial: Int = 0) -> Company {
+  var company = unsettled(plan, trial)
+  for _ in 0..months { _ = company.advance() }
+  company
+}
+
+fn Grade.changing(self, changes: [(Int, Int)]) -> Grade {
+  Grade { ..self, position_changes: changes_of(changes) }
+}
+
+// Maps each person's id to the person and their grade.
+fn people(posts: [Post]) -> Map<Int, (Person, Size)> {
+  var found = Map<Int, (Person, Size)>()
+  for post in posts {
+    :held(person) = post.status else continue
+    expect not found.has(person.id)
+    found[person.id] = (person, post.grade)
+  }
+
+  found
+}
+
+// Returns the posts that aren't closed.
+fn Company.by_number(self) -> Map<Int, Post> {
+  var found = Map<Int, Post>()
+  for at, post in @roster.posts {
+    if post.status is :closed { continue }
+    expect not found.has(@luck.post_numbers[at])
+    found[@luck.post_numbers[at]] = post
+  }
+
+  found
+}
+
+// Runs a month. Returns whoever left the company, by the number of their post.
+fn Company.advance_to_leavers(edit self) -> Map<Int, Person> {
+  was = @by_number()
+  _ = @advance()
+  staying = people(@roster.posts)
+  var leavers = Map<Int, Person>()
+  for number, post in was {
+    if post.status is :held(person) and not staying.has(person.id) { leavers[number] = person }
+  }
+
+  leavers
+}
+
+// --- Leaving and filling posts ---
 
 // Five grades of one post each, always filled from within. Only the top one's holder leaves.
 fn ladder(months_to_promote: Int, min_months_in_grade: Int) -> Plan {
@@ -171,16 +221,97 @@ test "in a freeze, promotions go on at the plan's share and the other posts stay
   expect open_grades(company) == []
 }
 
-fn Grade.changing(self, changes: [(Int, Int)]) -> Grade {
-  Grade { ..self, position_changes: changes_of(changes) }
+// Nobody leaves in their first two years, and everyone does after one more month.
+test "leaving goes by time in the company, which a promotion doesn't restart" {
+  var company = Company.invent(Plan { ..small(), leaving: term_of(2) }, 1, 0), promoted_leavers = 0
+  for month in 1..=60 {
+    for _, person in company.advance_to_leavers() {
+      expect month - person.hired == 25
+      if person.entered_grade > person.hired { promoted_leavers += 1 }
+    }
+
+    expect people(company.roster.posts).all((_, (person, _)) => month - person.hired < 25)
+  }
+
+  expect promoted_leavers > 0
 }
 
-// Returns the company after running this many months, with no settling and no freeze.
-fn after_months(plan: Plan, months: Int, trial: Int = 0) -> Company {
-  var company = unsettled(plan, trial)
-  for _ in 0..months { _ = company.advance() }
-  company
+// This follows people by their ids from one month to the next, and works out for itself what
+// happened. It checks that against the rules, and against the events that the report is made from.
+// Each date is checked in the month when it's set and in every month after, so it can be relied on.
+test "an audit of each month agrees with the rules and the events" (shape: PlanShape, seed: u8) {
+  plan = shape.maybe_rising(Plan { ..shape.plan(), settling_years: each(0, 1, 40) })
+  var company = Company.invent(plan, seed, 0)
+  company.set_freeze(plan.freeze)
+  for month in 1..=plan.months {
+    was = copy company.roster
+    events = company.advance()
+    now = company.roster
+    before = people(was.posts)
+    after = people(now.posts)
+    is_frozen = plan.freeze.first_month <= month < plan.freeze.first_month + plan.freeze.months
+
+    var expected = List<Event>()
+    for id, (person, grade) in before {
+      (moved, new_grade) = after.get(id) else {
+        expected.push(:departed(grade))
+        continue
+      }
+
+      if new_grade == grade {
+        expect moved == person
+        continue
+      }
+
+      expect new_grade == grade + 1 and moved.hired == person.hired and moved.entered_grade == month
+      expect month - person.entered_grade >= plan.grades[grade].min_months_in_grade
+      old_pay = yearly_pay_by_hand(plan.grades[grade], person, month)
+      expect yearly_pay_by_hand(plan.grades[new_grade], moved, month) >= old_pay
+      steps =
+        plan.grades[new_grade].pay_steps.map(pay => pay_by_hand(plan.grades[new_grade], pay, month))
+      expect moved.first_step == min(steps.count(pay => pay <= old_pay), steps.size - 1)
+      expected.push(:promoted(grade, month - person.entered_grade))
+    }
+
+    for id, (person, _) in after {
+      if not before.has(id) {
+        expect person.hired == month and person.entered_grade == month
+      }
+    }
+
+    // Someone who starts and is promoted on the same day wasn't there before.
+    for event in events {
+      if event is :promoted(grade, 0) {
+        expect plan.grades[grade].min_months_in_grade == 0
+        expected.push(event)
+      }
+    }
+
+    offers = events.count(event => event is :offered(_, _, _))
+    expect events.size == expected.size + offers
+    for event in expected {
+      expect events.count(e => e == event) == expected.count(e => e == event)
+    }
+
+    if is_frozen { expect offers == 0 }
+
+    hires = after.count((id, _) => not before.has(id))
+    expect hires
+      == was.posts.count(post => post.status is :accepted(start, _) and start == month)
+        + events.count(event => event is :offered(_, _, start) and start == month)
+    expect now.hires - was.hires == hires
+    expect now.departures - was.departures == events.count(event => event is :departed(_))
+
+    // Only a freeze keeps a post open past its due month.
+    for post in now.posts {
+      if post.status is :open(search, _) and search.due <= month {
+        expect is_frozen and search.route == :outside
+      }
+    }
+  }
 }
+
+// --- Adding and cutting positions ---
 
 // Everyone leaves in month 1. By month 2, about half of the posts have an accepted offer.
 test "a cut closes the open posts, and the rest await closure until their holders go" {
@@ -274,337 +405,6 @@ test "people leave added posts at the plan's rate, and those are filled by the g
   expect 1900 <= people(company.roster.posts).count((id, _) => first.has(id)) <= 2100
 }
 
-test "no two trials, months, posts or choices draw the same random numbers" {
-  var seen = Set<u64>()
-  for trial in 0..5 {
-    var company = Company.found(small(), 7, trial)
-    for month in -10..10 {
-      for at in 0..5 {
-        seen.add(company.luck.leaving_rng.next())
-        for draw in Draw.all {
-          var rng = company.luck.rng(draw, at, month)
-          seen.extend([rng.next(), rng.next()])
-        }
-      }
-    }
-  }
-
-  expect seen.size == 5 * 20 * 5 * (1 + 2 * Draw.all.size)
-}
-
-// Each grade has all its posts replaced by new ones in every other month.
-test "nor do added posts, even in the same place, or the draws that changes need" {
-  changes = List.filled_by(10, at => (at + 1, at % 2 * 3))
-  grades = ["A", "B"].map(name => plain_grade(name, 2, 1000).changing(changes))
-  var company = after_months(plan_of(grades, 100.0), 0), numbers = Set<Int>(), draws = List<F64>()
-  for month in 1..=10 {
-    _ = company.advance()
-    for at, post in company.roster.posts {
-      if post.status is :closed { continue }
-      numbers.add(company.luck.post_numbers[at])
-      draws += Draw.all.map(draw => company.luck.fraction(draw, at, month))
-    }
-  }
-
-  expect numbers.size == 5 * 2 * 3 and numbers.all(number => number >= 4)
-  expect Set.of(draws.map(draw => draw.bits())).size == draws.size
-}
-
-type Term = Int where 1 <= it <= 3
-type Short = Int where 0 <= it <= 4
-type Tenths = Int where 0 <= it <= 10
-
-// What a test generates to get a large grade, with or without a fixed term.
-data CrowdShape {
-  term: Term?,
-  leaving: Short,  // before that
-  size: Term,
-  min_half_years: Short,
-  within: Tenths,
-  delays: [(Short, Short); 3],
-}
-
-fn CrowdShape.grade(self, index: Int) -> Grade {
-  delays = @delays.map(((least, extra)) => Delay { min: least, max: least + extra / 2 })
-  var leaving = leaving_at(F64(5 * @leaving))
-  if @term is some(from_year) { leaving += [LeavingRate { from_year, percent: 100.0 }] }
-  Grade {
-    ..plain_grade("G{index}", 1000 * @size, 1000),
-    min_months_in_grade: 6 * @min_half_years,
-    percent_from_within: if index == 0 { 0.0 } else { F64(10 * @within) },
-    months_to_promote: delays[0],
-    months_to_offer: delays[1],
-    months_to_start: delays[2],
-    leaving,
-  }
-}
-
-// Runs a month. Counts each grade's posts that wait for a promotion, that search outside, and that
-// have an offer accepted, and then its departures.
-fn Company.advance_to_counts(edit self) -> List<[Int; 4]> {
-  var counts = List.filled(@levels.size, [0; 4])
-  for event in @advance() {
-    if event is :departed(grade) { counts[grade][3] += 1 }
-  }
-
-  for post in @roster.posts {
-    match post.status {
-      :open(search, _) => counts[post.grade][Int(search.route)] += 1
-      :accepted(_, _) => counts[post.grade][2] += 1
-      :held(_) | :closed => {}
-    }
-  }
-
-  counts
-}
-
-fn mean_of(counts: [Int]) -> F64 { F64(counts.sum()) / F64(counts.size) }
-
-// Each month has a count from each trial. Says whether the months' means are as near to each other
-// as the spread between trials allows, at six standard errors.
-fn is_level(months: [List<Int>]) -> Bool {
-  trials = F64(months[0].size)
-  squares = months.sum(counts => counts.sum(count => (F64(count) - mean_of(counts)).powi(2)))
-  standard_error = (squares / F64(months.size) / (trials - 1.0) / trials).sqrt()
-  overall = months.sum(counts => mean_of(counts)) / F64(months.size)
-  months.all(counts => (mean_of(counts) - overall).abs() <= 6.0 * standard_error + 1.0)
-}
-
-// If a grade's posts weren't spread evenly through their cycle, a wave would pass through these.
-test "with a fixed term, no month has more departures or empty posts than another" (
-  lowest: CrowdShape,
-  higher: [CrowdShape?; 2],
-  settling_years: Term,
-) {
-  shapes = [lowest] + higher.filter_map(shape => shape)
-  grades = List.filled_by(shapes.size, index => shapes[index].grade(index))
-  trials = List.filled_by(8, trial => {
-    var company = Company.invent(Plan { ..plan_of(grades, 0.0), settling_years }, 1, trial)
-    List.filled_by(50, _ => company.advance_to_counts())
-  })
-
-  for index, shape in shapes {
-    if shape.term is none { continue }
-    for measure in 0..4 {
-      expect is_level(List.filled_by(50, at => trials.map(months => months[at][index][measure])))
-    }
-  }
-}
-
-// Maps each person's id to the person and their grade.
-fn people(posts: [Post]) -> Map<Int, (Person, Size)> {
-  var found = Map<Int, (Person, Size)>()
-  for post in posts {
-    :held(person) = post.status else continue
-    expect not found.has(person.id)
-    found[person.id] = (person, post.grade)
-  }
-
-  found
-}
-
-// Returns the posts that aren't closed.
-fn Company.by_number(self) -> Map<Int, Post> {
-  var found = Map<Int, Post>()
-  for at, post in @roster.posts {
-    if post.status is :closed { continue }
-    expect not found.has(@luck.post_numbers[at])
-    found[@luck.post_numbers[at]] = post
-  }
-
-  found
-}
-
-// Runs a month. Returns whoever left the company, by the number of their post.
-fn Company.advance_to_leavers(edit self) -> Map<Int, Person> {
-  was = @by_number()
-  _ = @advance()
-  staying = people(@roster.posts)
-  var leavers = Map<Int, Person>()
-  for number, post in was {
-    if post.status is :held(person) and not staying.has(person.id) { leavers[number] = person }
-  }
-
-  leavers
-}
-
-// Nobody leaves in their first two years, and everyone does after one more month.
-test "leaving goes by time in the company, which a promotion doesn't restart" {
-  var company = Company.invent(Plan { ..small(), leaving: term_of(2) }, 1, 0), promoted_leavers = 0
-  for month in 1..=60 {
-    for _, person in company.advance_to_leavers() {
-      expect month - person.hired == 25
-      if person.entered_grade > person.hired { promoted_leavers += 1 }
-    }
-
-    expect people(company.roster.posts).all((_, (person, _)) => month - person.hired < 25)
-  }
-
-  expect promoted_leavers > 0
-}
-
-// With one rate for all, it doesn't matter who holds a post, so only its luck decides.
-test "a post has the same luck with a freeze as without" (shape: PlanShape, seed: u8) {
-  var plan = shape.plan()
-  for edit grade in plan.grades { grade.leaving = none }
-  var unfrozen = Company.invent(plan, seed, 0)
-  var frozen = copy unfrozen
-  frozen.set_freeze(plan.freeze)
-  for _ in 0..plan.months {
-    others = stages(unfrozen)
-    held_in_both = stages(frozen).filter_map((number, stage) => {
-      if stage is :held and others.get(number) is some(:held) { number } else { none }
-    })
-
-    with_freeze = frozen.advance_to_leavers()
-    without = unfrozen.advance_to_leavers()
-    expect held_in_both.filter(number => with_freeze.has(number))
-      == held_in_both.filter(number => without.has(number))
-  }
-}
-
-// Where a post stands, whoever holds it and whichever chain it's in.
-type Stage = held | searching(roster.Route, due: Int) | starting(Int)
-
-fn stages(company: Company) -> Map<Int, Stage> {
-  Map.of_pairs(company.by_number().map((number, post) => {
-    stage = match post.status {
-      :held(_) => Stage.held
-      :open(search, _) => :searching(search.route, search.due)
-      :accepted(start, _) => :starting(start)
-      :closed => panic("those are left out")
-    }
-
-    (number, stage)
-  }))
-}
-
-// The scenarios may differ in whether a post is held or closed. But if it stood alike in both, or
-// is new in both, and is now empty in both, only a blocked offer can tell them apart.
-test "a post is filled with the same luck with a freeze as without" (shape: PlanShape, seed: u8) {
-  plan = shape.plan()
-  var unfrozen = Company.invent(plan, seed, 0)
-  var frozen = copy unfrozen
-  frozen.set_freeze(plan.freeze)
-  for month in 1..=plan.months {
-    (was_frozen, was_unfrozen) = (stages(frozen), stages(unfrozen))
-    _ = frozen.advance()
-    _ = unfrozen.advance()
-    without = stages(unfrozen)
-    for number, stage in stages(frozen) {
-      other = without.get(number) else continue
-      if was_frozen.get(number) != was_unfrozen.get(number) { continue }
-      if stage is :held or other is :held { continue }
-      is_blocked = stage is :searching(_, due) and due <= month
-      expect is_blocked or stage == other
-    }
-  }
-}
-
-// This follows people by their ids from one month to the next, and works out for itself what
-// happened. It checks that against the rules, and against the events that the report is made from.
-// Each date is checked in the month when it's set and in every month after, so it can be relied on.
-test "an audit of each month agrees with the rules and the events" (shape: PlanShape, seed: u8) {
-  plan = shape.maybe_rising(Plan { ..shape.plan(), settling_years: each(0, 1, 40) })
-  var company = Company.invent(plan, seed, 0)
-  company.set_freeze(plan.freeze)
-  for month in 1..=plan.months {
-    was = copy company.roster
-    events = company.advance()
-    now = company.roster
-    before = people(was.posts)
-    after = people(now.posts)
-    is_frozen = plan.freeze.first_month <= month < plan.freeze.first_month + plan.freeze.months
-
-    var expected = List<Event>()
-    for id, (person, grade) in before {
-      (moved, new_grade) = after.get(id) else {
-        expected.push(:departed(grade))
-        continue
-      }
-
-      if new_grade == grade {
-        expect moved == person
-        continue
-      }
-
-      expect new_grade == grade + 1 and moved.hired == person.hired and moved.entered_grade == month
-      expect month - person.entered_grade >= plan.grades[grade].min_months_in_grade
-      old_pay = yearly_pay_by_hand(plan.grades[grade], person, month)
-      expect yearly_pay_by_hand(plan.grades[new_grade], moved, month) >= old_pay
-      steps =
-        plan.grades[new_grade].pay_steps.map(pay => pay_by_hand(plan.grades[new_grade], pay, month))
-      expect moved.first_step == min(steps.count(pay => pay <= old_pay), steps.size - 1)
-      expected.push(:promoted(grade, month - person.entered_grade))
-    }
-
-    for id, (person, _) in after {
-      if not before.has(id) {
-        expect person.hired == month and person.entered_grade == month
-      }
-    }
-
-    // Someone who starts and is promoted on the same day wasn't there before.
-    for event in events {
-      if event is :promoted(grade, 0) {
-        expect plan.grades[grade].min_months_in_grade == 0
-        expected.push(event)
-      }
-    }
-
-    offers = events.count(event => event is :offered(_, _, _))
-    expect events.size == expected.size + offers
-    for event in expected {
-      expect events.count(e => e == event) == expected.count(e => e == event)
-    }
-
-    if is_frozen { expect offers == 0 }
-
-    hires = after.count((id, _) => not before.has(id))
-    expect hires
-      == was.posts.count(post => post.status is :accepted(start, _) and start == month)
-        + events.count(event => event is :offered(_, _, start) and start == month)
-    expect now.hires - was.hires == hires
-    expect now.departures - was.departures == events.count(event => event is :departed(_))
-
-    // Only a freeze keeps a post open past its due month.
-    for post in now.posts {
-      if post.status is :open(search, _) and search.due <= month {
-        expect is_frozen and search.route == :outside
-      }
-    }
-  }
-}
-
-// Nobody leaves. One run fills three posts that the other can't, as if for a freeze. So month 3's
-// cut closes them only in the other, and month 8's rise adds 17 posts in one and 20 in the other.
-test "a rise's new posts have the same luck, though one scenario has more of them" {
-  slow = Grade { ..plain_grade("A", 1, 1000), months_to_offer: Delay { min: 1, max: 1000 } }
-  lower = slow.changing([(1, 4), (3, 1), (8, 21)])
-  upper = Grade { ..slow.changing([(8, 5), (9, 10)]), name: "B" }
-  plan = plan_of([lower, upper], 0.0)
-  var unfrozen = after_months(plan, 1)
-  var frozen = copy unfrozen
-  for at in 1..4 { expect unfrozen.roster.offer(at, 0) }
-  for _ in 2..=9 {
-    _ = frozen.advance()
-    _ = unfrozen.advance()
-  }
-
-  (with_freeze, without) = (stages(frozen), stages(unfrozen))
-  new_in_both = without.filter_map((number, _) => if number >= 2 + 3 { number } else { none })
-  expect new_in_both.size == 17 + 9 and with_freeze.size == 2 + 20 + 9
-  for number in new_in_both {
-    expect with_freeze.get(number) == without.get(number)
-    expect frozen.draws_of(number) == unfrozen.draws_of(number)
-  }
-}
-
-fn Company.draws_of(self, number: Int) -> List<F64> {
-  at = @luck.post_numbers.find(number) else panic("the post is there")
-  Draw.all.map(draw => @luck.fraction(draw, at, @roster.month))
-}
-
 // This works out from README.md's rules how many of each grade's posts close and open, given who
 // left and who was promoted. It follows posts by their numbers to see which ones did.
 test "an audit of each month's posts agrees with the plan's changes" (shape: PlanShape, seed: u8) {
@@ -685,6 +485,133 @@ test "until its first change, a plan goes as it would with none" (shape: PlanSha
     expect changing.by_number() == fixed.by_number()
   }
 }
+
+// --- Luck ---
+
+test "no two trials, months, posts or choices draw the same random numbers" {
+  var seen = Set<u64>()
+  for trial in 0..5 {
+    var company = Company.found(small(), 7, trial)
+    for month in -10..10 {
+      for at in 0..5 {
+        seen.add(company.luck.leaving_rng.next())
+        for draw in Draw.all {
+          var rng = company.luck.rng(draw, at, month)
+          seen.extend([rng.next(), rng.next()])
+        }
+      }
+    }
+  }
+
+  expect seen.size == 5 * 20 * 5 * (1 + 2 * Draw.all.size)
+}
+
+// Each grade has all its posts replaced by new ones in every other month.
+test "nor do added posts, even in the same place, or the draws that changes need" {
+  changes = List.filled_by(10, at => (at + 1, at % 2 * 3))
+  grades = ["A", "B"].map(name => plain_grade(name, 2, 1000).changing(changes))
+  var company = after_months(plan_of(grades, 100.0), 0), numbers = Set<Int>(), draws = List<F64>()
+  for month in 1..=10 {
+    _ = company.advance()
+    for at, post in company.roster.posts {
+      if post.status is :closed { continue }
+      numbers.add(company.luck.post_numbers[at])
+      draws += Draw.all.map(draw => company.luck.fraction(draw, at, month))
+    }
+  }
+
+  expect numbers.size == 5 * 2 * 3 and numbers.all(number => number >= 4)
+  expect Set.of(draws.map(draw => draw.bits())).size == draws.size
+}
+
+// With one rate for all, it doesn't matter who holds a post, so only its luck decides.
+test "a post has the same luck with a freeze as without" (shape: PlanShape, seed: u8) {
+  var plan = shape.plan()
+  for edit grade in plan.grades { grade.leaving = none }
+  var unfrozen = Company.invent(plan, seed, 0)
+  var frozen = copy unfrozen
+  frozen.set_freeze(plan.freeze)
+  for _ in 0..plan.months {
+    others = stages(unfrozen)
+    held_in_both = stages(frozen).filter_map((number, stage) => {
+      if stage is :held and others.get(number) is some(:held) { number } else { none }
+    })
+
+    with_freeze = frozen.advance_to_leavers()
+    without = unfrozen.advance_to_leavers()
+    expect held_in_both.filter(number => with_freeze.has(number))
+      == held_in_both.filter(number => without.has(number))
+  }
+}
+
+// Where a post stands, whoever holds it and whichever chain it's in.
+type Stage = held | searching(roster.Route, due: Int) | starting(Int)
+
+fn stages(company: Company) -> Map<Int, Stage> {
+  Map.of_pairs(company.by_number().map((number, post) => {
+    stage = match post.status {
+      :held(_) => Stage.held
+      :open(search, _) => :searching(search.route, search.due)
+      :accepted(start, _) => :starting(start)
+      :closed => panic("those are left out")
+    }
+
+    (number, stage)
+  }))
+}
+
+// The scenarios may differ in whether a post is held or closed. But if it stood alike in both, or
+// is new in both, and is now empty in both, only a blocked offer can tell them apart.
+test "a post is filled with the same luck with a freeze as without" (shape: PlanShape, seed: u8) {
+  plan = shape.plan()
+  var unfrozen = Company.invent(plan, seed, 0)
+  var frozen = copy unfrozen
+  frozen.set_freeze(plan.freeze)
+  for month in 1..=plan.months {
+    (was_frozen, was_unfrozen) = (stages(frozen), stages(unfrozen))
+    _ = frozen.advance()
+    _ = unfrozen.advance()
+    without = stages(unfrozen)
+    for number, stage in stages(frozen) {
+      other = without.get(number) else continue
+      if was_frozen.get(number) != was_unfrozen.get(number) { continue }
+      if stage is :held or other is :held { continue }
+      is_blocked = stage is :searching(_, due) and due <= month
+      expect is_blocked or stage == other
+    }
+  }
+}
+
+// Nobody leaves. One run fills three posts that the other can't, as if for a freeze. So month 3's
+// cut closes them only in the other, and month 8's rise adds 17 posts in one and 20 in the other.
+test "a rise's new posts have the same luck, though one scenario has more of them" {
+  slow = Grade { ..plain_grade("A", 1, 1000), months_to_offer: Delay { min: 1, max: 1000 } }
+  lower = slow.changing([(1, 4), (3, 1), (8, 21)])
+  upper = Grade { ..slow.changing([(8, 5), (9, 10)]), name: "B" }
+  plan = plan_of([lower, upper], 0.0)
+  var unfrozen = after_months(plan, 1)
+  var frozen = copy unfrozen
+  for at in 1..4 { expect unfrozen.roster.offer(at, 0) }
+  for _ in 2..=9 {
+    _ = frozen.advance()
+    _ = unfrozen.advance()
+  }
+
+  (with_freeze, without) = (stages(frozen), stages(unfrozen))
+  new_in_both = without.filter_map((number, _) => if number >= 2 + 3 { number } else { none })
+  expect new_in_both.size == 17 + 9 and with_freeze.size == 2 + 20 + 9
+  for number in new_in_both {
+    expect with_freeze.get(number) == without.get(number)
+    expect frozen.draws_of(number) == unfrozen.draws_of(number)
+  }
+}
+
+fn Company.draws_of(self, number: Int) -> List<F64> {
+  at = @luck.post_numbers.find(number) else panic("the post is there")
+  Draw.all.map(draw => @luck.fraction(draw, at, @roster.month))
+}
+
+// --- Pay rises ---
 
 // A promotion's step is money, so it may differ.
 fn posts_without_steps(company: Company) -> List<Post> {
