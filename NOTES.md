@@ -67,15 +67,10 @@
 - Any entry in `position_changes` counts as a change for what's shown, even if it repeats the number.
 
 ### The report
-- The budget is each month's planned posts, all filled, at that month's `budget_pay`.
-- Month 1 begins with some posts empty and some offers accepted, and ranges include not knowing today's
-  staff.
-- "Freeze saves" is the range of the differences within trials, so it needn't equal the difference of the
-  two medians. It can be below zero, as a freeze changes who is there.
 - Money is added up exactly. Apart from a reason for the gap, a printed amount is right to its last digit,
   or to 15 digits if it has more.
 - Time to promotion leaves out people who weren't promoted during the projection, and trials in which
-  nobody was. The report says "none" where there's nothing to average.
+  nobody was.
 - A plan with one grade gets no tables of promotions or chains, and so no line about closed posts.
 - An offer is still blocked at the end if it's due by the last month and the freeze has held it up. That
   leaves out a post that has closed, whose search isn't yet due, or that waits for a promotion. In every
