@@ -85,7 +85,7 @@ The exit code is 1 for a mistake in the plan, 2 for a bad command line or a file
 3 if the output couldn't be written. If the output's reader goes away, as with `| head`, it's 141.
 
 ## Reading the report
-A figure such as "20 (17 to 23)" is a range. The first number is the median of the trials, and eight trials
+A figure such as "95 (65 to 133)" is a range. The first number is the median of the trials, and eight trials
 in ten fall between the other two. Each trial invents its own workforce, so a range includes not knowing
 today's staff. The report says "none" where there's nothing to average.
 
@@ -214,8 +214,8 @@ grades and the month. To mend it, raise the higher grade by then too, or give it
 
 ## What's proved, and what's tested
 The program is written in Stet, whose compiler proves claims about the code. What's proved holds for every
-plan and every seed. What's only tested has been tried on some of them. In short, the rules for people,
-posts, the freeze and pay are proved, and the figures that are printed are only tested. To check both, run
+plan and every seed. What's only tested has been tried on some of them. In short, the rules listed next are
+proved, and the figures that are printed are only tested. To check both, run
 `stet prove --thorough` and then `stet test --thorough --scripts`.
 
 ### Proved
