@@ -7,7 +7,6 @@
 // 2. `Careers.flow` finds how many promotions and hires a month that takes, and who is in post.
 // 3. `balance` repeats those until the grades agree on their promotions, and makes their Cycles.
 // 4. `Cycle.draw` puts one post at a random point of its grade's cycle.
-import arrays
 import random { Rng }
 import ./leaving { Leaving, longest_career }
 import ./plan { Count, Delay, Grade, Months, Plan }
@@ -179,9 +178,7 @@ pub type Cycle {
   careers: Careers,
   staff: List<Cohort>,
   held_up_to: List<F64>,  // the staff's running totals
-  awaiting_promotion: F64,
-  searching: F64,
-  on_notice: F64,
+  posts: [F64; 4],        // by Stage
 }
 
 fn Cycle.new(grade: Grade, careers: Careers, flow: Flow) -> Cycle {
@@ -190,34 +187,27 @@ fn Cycle.new(grade: Grade, careers: Careers, flow: Flow) -> Cycle {
   var held_up_to = flow.staff.map(cohort => cohort.in_post)
   for at in 1..held_up_to.size { held_up_to[at] += held_up_to[at - 1] }
   meant_for_promotion = (flow.promotions + flow.hires) * grade.percent_from_within / 100.0
-  Cycle {
-    grade,
-    careers,
-    staff: flow.staff,
-    held_up_to,
-    awaiting_promotion: meant_for_promotion * grade.months_to_promote.mean(),
-    searching: flow.hires * grade.months_to_offer.mean(),
-    on_notice: flow.hires * grade.months_to_start.mean(),
-  }
-}
 
-fn Cycle.posts_at(self, stage: Stage) -> F64 {
-  match stage {
-    :held => @held_up_to[@held_up_to.size - 1]
-    :awaiting_promotion => @awaiting_promotion
-    :searching => @searching
-    :on_notice => @on_notice
+  var posts = [0.0; 4]
+  for stage in Stage.all {
+    posts[Int(stage)] = match stage {
+      :held => held_up_to[held_up_to.size - 1]
+      :awaiting_promotion => meant_for_promotion * grade.months_to_promote.mean()
+      :searching => flow.hires * grade.months_to_offer.mean()
+      :on_notice => flow.hires * grade.months_to_start.mean()
+    }
   }
+
+  Cycle { grade, careers, staff: flow.staff, held_up_to, posts }
 }
 
 fn Cycle.draw_stage(self, edit rng: Rng) -> Stage {
-  drawn = rng.weighted(arrays.map(Stage.all, stage => @posts_at(stage)))
-    else panic("those add up to the grade's positions")
+  drawn = rng.weighted(@posts) else panic("those add up to the grade's positions")
   Stage.all[drawn]
 }
 
 fn Cycle.draw_months_served(self, edit rng: Rng) -> Months {
-  draw = rng.float() * @posts_at(:held)
+  draw = rng.float() * @posts[Int(Stage.held)]
   @held_up_to.partition_point(sum => sum <= draw)
 }
 

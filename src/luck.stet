@@ -9,7 +9,6 @@
 //   order, whether it's held, empty or closed. So every month uses just as many.
 // - Anything else is a Draw, which gets a new generator that goes only by the month, the post's
 //   number and the kind of draw.
-import arrays
 import random { Rng }
 import ./plan { Delay, Months }
 import ./roster { Place }
@@ -89,7 +88,7 @@ pub fn Luck.number_post(edit self, at: Size, number: Int) { @post_numbers[at] = 
 // are looked up when the program is built.
 pub inline fn Luck.rng(self, draw: Draw, at: Size, month: Int) -> Rng {
   var month_rng = random.stream(@posts_seed, month)
-  group_seeds = arrays.map(Group.all, _ => month_rng.next())
+  group_seeds = [month_rng.next(), month_rng.next()]  // by Group
   random.stream(group_seeds[Int(draw.group)], @post_numbers[at] * draw.group.slots + draw.slot)
 }
 
